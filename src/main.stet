@@ -1,1 +1,86 @@
-fn main() {}
+// The command line and the files. No other module uses a port.
+import cli
+import io
+import json
+import system
+import ./animation { Animation }
+import ./binary
+import ./document { Document }
+
+// Changes the length of a keyframe animation.
+data Options { command: Command }
+
+type Command =
+  | pack(source: cli.File, out: cli.File)  // make an animation file from JSON
+  | unpack(animation: cli.File)            // print an animation file as JSON
+
+Options is cli.Cli { command as "COMMAND" }
+
+// The ways that a run can fail. Each one holds the message for the user.
+type Failure = bad_input(Text) | write_failed(Text)
+
+fn bad_file(file: cli.File, problem: Str) -> Failure { :bad_input("{file.text()}: {problem}") }
+
+fn read_file(file: cli.File) -> List<u8> {
+  io.read(file.path()) catch e { fail Failure.bad_input("{e.unquoted()}") }
+}
+
+fn read_document(file: cli.File) -> Document {
+  contents = read_file(file)
+  binary.decode(contents) catch e { fail bad_file(file, e.message) }
+}
+
+fn check_document(file: cli.File, take document: Document) -> Animation {
+  Animation(document) catch e { fail bad_file(file, e.message) }
+}
+
+// Every file is written here, whole or not at all.
+fn save(document: Document, source: cli.File, out: cli.File) {
+  {
+    if io.is_same_file(source.path(), out.path()) {
+      fail bad_file(out, "the output would overwrite the input")
+    }
+
+    io.save(out.path(), binary.encode(document))
+  } catch io.Error(e) {
+    fail Failure.write_failed("{e.unquoted()}")
+  }
+}
+
+fn print(text: Str) {
+  io.with_stdout(add => add(text)) catch e {
+    fail Failure.write_failed("the output is incomplete: {e}")
+  }
+}
+
+fn pack(source: cli.File, out: cli.File) {
+  contents = read_file(source)
+  document = json.decode_strict<Document>(contents) catch e { fail bad_file(source, "{e}") }
+  save(check_document(source, document).document, source, out)
+}
+
+// The document isn't checked, so that a faulty one can be unpacked and mended.
+fn unpack(file: cli.File) { print(json.pretty(json.encode(read_document(file))) + "\n") }
+
+fn run(command: Command) {
+  match command {
+    :pack(source, out) => pack(source, out)
+    :unpack(file) => unpack(file)
+  }
+}
+
+fn report_error(exit_code: u8, message: Str) -> u8 {
+  io.report(exit_code, "retime: {system.unquoted_line(message)}")
+}
+
+fn main() -> u8 {
+  options = cli.read<Options>("retime") catch e { return cli.report(e) }
+  run(options.command) catch failure {
+    return match failure {
+      :bad_input(message) => report_error(2, message)
+      :write_failed(message) => report_error(3, message)
+    }
+  }
+
+  0
+}
