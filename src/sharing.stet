@@ -1,0 +1,75 @@
+// Shares frames among passages, one at a time, to whichever is furthest behind.
+import ./document { Frame, FrameCount }
+import ./survey { Passage }
+
+// Who is served first. A busy passage gets all of its own frames back before a quiet one gets any,
+// and grows beyond them only if no quiet one has room.
+type Rank = busy_and_hurried | quiet | busy_and_whole
+
+// A passage's request for one more frame, when it has `length` and used to have `frames`.
+data Bid { index: Size, rank: Rank, length: Frame, frames: FrameCount }
+
+// Adds `count` frames to the lengths, in proportion to the passages' old ones. No length goes over
+// its entry in `most`, and there has to be room for them all.
+pub fn hand_out(edit lengths: [Int], passages: [Passage], most: [Int], count: Size) {
+  require lengths.size == passages.size and lengths.size == most.size
+
+  var bids = Heap<Bid>(), left = count
+  for index, length in lengths {
+    bid_if_room(edit bids, index, passages[index], length, most[index])
+  }
+
+  while left > 0 {
+    alike = pop_alike(edit bids)
+    winners = if alike.size <= left { alike } else { odd_frame_winners(edit bids, alike, left) }
+    for winner in winners {
+      index = winner.index
+      lengths[index] += 1
+      left -= 1
+      bid_if_room(edit bids, index, passages[index], lengths[index], most[index])
+    }
+  }
+}
+
+fn bid_if_room(edit bids: Heap<Bid>, index: Size, passage: Passage, length: Int, most: Int) {
+  if length >= most { return }
+
+  busy_rank: Rank = if length < passage.frames { :busy_and_hurried } else { :busy_and_whole }
+  rank: Rank = if passage.pace is :quiet { :quiet } else { busy_rank }
+  bids.push(Bid { index, rank, length, frames: passage.frames }, is_served_before)
+}
+
+// Within a rank, the order is by (length + ½) / frames, which rounds each share to the nearest
+// frame. Ties are broken so that bids which are alike come one after another.
+fn is_served_before(a: Bid, b: Bid) -> Bool {
+  (Int(a.rank), (2 * a.length + 1) * b.frames, b.frames, a.index)
+    < (Int(b.rank), (2 * b.length + 1) * a.frames, a.frames, b.index)
+}
+
+// Passages that are alike are served together, since they may be two appearances of one clip, and
+// a frame's difference between them would cost a copy of it.
+fn pop_alike(edit bids: Heap<Bid>) -> List<Bid> {
+  first = bids.pop(is_served_before) else panic("the passages have room for every frame")
+  var alike: List<Bid> = [first]
+  while bids.peek() is some(next) and Bid { ..next, index: first.index } == first {
+    alike.push(next)
+    bids.pop(is_served_before)
+  }
+
+  alike
+}
+
+// Chooses who gets the last `count` frames, which are too few for all of `next_in_line`. Smaller
+// groups of the same rank get one each instead, and that group is only divided for what remains.
+fn odd_frame_winners(edit bids: Heap<Bid>, next_in_line: [Bid], count: Size) -> List<Bid> {
+  require count < next_in_line.size
+
+  var winners = List<Bid>()
+  while winners.size < count and bids.peek()?.rank == next_in_line[0].rank {
+    alike = pop_alike(edit bids)
+    if winners.size + alike.size <= count { winners.append(alike) }
+  }
+
+  winners.extend(next_in_line[..count - winners.size])
+  winners
+}

@@ -1,0 +1,51 @@
+fn quiet(frames: FrameCount) -> Passage { Passage { start: 0, frames, pace: :quiet } }
+
+fn busy(frames: FrameCount) -> Passage { Passage { start: 0, frames, pace: :busy } }
+
+// Starts each passage at one frame, and hands out the rest of `total`.
+fn share(passages: [Passage], total: Int) -> List<Int> {
+  var lengths = List.filled(passages.size, 1)
+  hand_out(edit lengths, passages, List.filled(passages.size, 1000), total - passages.size)
+  lengths
+}
+
+expect share([quiet(10), quiet(20), quiet(30)], 120) == [20, 40, 60]
+expect share([quiet(10), quiet(20), quiet(30)], 30) == [5, 10, 15]
+
+test "a busy passage is made whole first, and grows last" {
+  expect share([quiet(10), busy(10)], 8) == [1, 7]
+  expect share([quiet(10), busy(10)], 50) == [40, 10]
+  expect share([busy(10), busy(20)], 60) == [20, 40]
+}
+
+test "an odd frame goes elsewhere, and not to one of two twins" {
+  expect share([quiet(30), quiet(20), quiet(30)], 89) == [33, 23, 33]
+  expect share([quiet(30), busy(20), quiet(30)], 89) == [35, 20, 34]
+}
+
+test "a full passage is passed over" {
+  var lengths: List<Int> = [1, 1]
+  hand_out(edit lengths, [quiet(10), quiet(10)], [3, 99], 18)
+  expect lengths == [3, 17]
+}
+
+type Length = Int where 1 <= it <= 40
+
+test "quiet passages grow in proportion, give or take rounding" (
+  first: Length,
+  rest: List<Length>,
+  extra: u8,
+) {
+  passages = [quiet(first)] + rest.map(quiet)
+  var lengths = passages.map(passage => Int(passage.frames))
+  before = lengths.sum()
+  hand_out(edit lengths, passages, List.filled(passages.size, 1000), extra)
+  expect lengths.sum() == before + extra
+
+  // Some common factor puts each length from half a frame below its share to one and a half above.
+  for i, a in passages {
+    for j, b in passages {
+      expect (2 * lengths[i] - 3) * b.frames <= (2 * lengths[j] + 1) * a.frames
+    }
+  }
+}
