@@ -1,0 +1,31 @@
+// The whole job, from an animation and a length to a new animation.
+import ./animation { Animation }
+import ./document { Document, FrameCount }
+import ./rewrite { Version }
+import ./rules { Conflict, Rules }
+import ./schedule
+import ./survey { Survey }
+import ./timing { Timing }
+
+// The new animation, and how it came from the old one.
+pub data Retiming { document: Document, timing: Timing, versions: List<List<Version>> }
+
+// `survey` is the animation's own.
+pub fn retime(animation: Animation, survey: Survey, frames: FrameCount) -> Retiming fails Conflict {
+  claim if succeeds { is_deliverable(result.document, frames) }
+
+  timing = Timing(survey.passages, schedule.plan(Rules.of(survey), frames))
+  versions = rewrite.versions_of(animation, survey.appearances, timing)
+  document = rewrite.assemble(animation, versions)
+  if not is_deliverable(document, frames) {
+    panic("the new animation is sound, and has the length")
+  }
+
+  Retiming { document, timing, versions }
+}
+
+// A last look at the result, which relies on nothing that the survey or the timing said.
+pub fn is_deliverable(document: Document, frames: FrameCount) -> Bool {
+  animation = Animation(document) catch _ { return false }
+  animation.frames() == frames
+}

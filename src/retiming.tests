@@ -1,0 +1,83 @@
+import ./document { Timeline }
+import ./samples { animate, place, protect, slide, text }
+
+fn retimed(take timelines: List<Timeline>, frames: FrameCount) -> List<Timeline> {
+  animation = animate(timelines)
+  retime(animation, Survey.of(animation), frames).document.timelines
+}
+
+fn outline(timelines: [Timeline]) -> List<Text> {
+  timelines.map(timeline => {
+    clips = timeline.clips.map(placement => " {placement.clip}@{placement.start}")
+    "{timeline.name} {timeline.frames}{clips.join("")}"
+  })
+}
+
+const card = Timeline { name: "card", frames: 20 }
+const twice = Timeline { name: "ad", frames: 40, clips: [place("card", 0), place("card", 20)] }
+
+test "keyframes, texts and protected spans move together" {
+  before = Timeline {
+    name: "ad",
+    frames: 50,
+    tracks: [slide([(10, 0), (20, 90)], :ease_in)],
+    texts: [text("Hi", 20, 50, 25)],
+    protected: [protect("whoosh", 10, 20)],
+  }
+
+  after = Timeline {
+    name: "ad",
+    frames: 38,
+    tracks: [slide([(3, 0), (13, 90)], :ease_in)],
+    texts: [text("Hi", 13, 38, 25)],
+    protected: [protect("whoosh", 3, 13)],
+  }
+
+  expect retimed([before], 38) == [after]
+}
+
+test "appearances with the same timing still share their clip" {
+  expect outline(retimed([twice, card], 60)) == ["ad 60 card@0 card@30", "card 30"]
+}
+
+test "appearances with different timing get a copy" {
+  ad = Timeline { ..twice, texts: [text("Hi", 20, 40, 15)] }
+  expect outline(retimed([ad, card], 20)) == ["ad 20 card@0 card~2@5", "card 5", "card~2 15"]
+}
+
+test "an appearance that didn't change keeps the name" {
+  ad = Timeline { ..twice, protected: [protect("end", 20, 40)] }
+  expect outline(retimed([ad, card], 25)) == ["ad 25 card~2@0 card@5", "card 20", "card~2 5"]
+}
+
+test "a copy's name isn't one that's taken" {
+  taken = Timeline { name: "card~2", frames: 1 }
+  expect outline(retimed([twice, card, taken], 41))
+    == ["ad 41 card~3@0 card@21", "card 20", "card~3 21", "card~2 1"]
+}
+
+test "a clip is copied if only the inside of a clip within it differs" {
+  ad = Timeline { ..twice, texts: [text("A", 0, 10, 8), text("B", 30, 40, 8)] }
+  outer = Timeline { ..card, clips: [place("inner", 0)] }
+  inner = Timeline { name: "inner", frames: 20, tracks: [slide([(10, 0)])] }
+  expect outline(retimed([ad, outer, inner], 20)) == [
+    "ad 20 card@0 card~2@10",
+    "card 10 inner@0",
+    "card~2 10 inner~2@0",
+    "inner 10",
+    "inner~2 10",
+  ]
+}
+
+test "an unused timeline is left as it is, with the clips that it needs" {
+  spare = Timeline { name: "spare", frames: 20, clips: [place("card", 0)] }
+  expect outline(retimed([twice, card, spare], 60))
+    == ["ad 60 card~2@0 card~2@30", "card 20", "card~2 30", "spare 20 card@0"]
+}
+
+test "the last look rejects a wrong length and keyframes that collide" {
+  expect is_deliverable(Document { fps: 30, timelines: [card] }, 20)
+  expect not is_deliverable(Document { fps: 30, timelines: [card] }, 21)
+  collided = Timeline { ..card, tracks: [slide([(3, 0), (3, 1)])] }
+  expect not is_deliverable(Document { fps: 30, timelines: [collided] }, 20)
+}

@@ -1,0 +1,105 @@
+// Applies a timing to every timeline, and copies a clip if its appearances come out differently.
+import ./animation { Animation }
+import ./document { Caption, Document, Frame, Keyframe, Placement, Protection, Timeline, Track }
+import ./timing { Timing }
+
+// One form of a timeline in the result, and the old frames at which its appearances started.
+pub data Version { timeline: Timeline, appearances: List<Frame> }
+
+// Returns the versions of each timeline. The first of them keeps the timeline's name.
+pub fn versions_of(
+  animation: Animation,
+  appearances: [List<Frame>],
+  timing: Timing,
+) -> List<List<Version>> {
+  timelines = animation.document.timelines
+  is_needed_as_is = find_needed_as_is(animation, appearances)
+  var versions = List.filled(timelines.size, List<Version>()), names = ClipNames()
+
+  for position in animation.clips_first {
+    original = timelines[position]
+
+    // The original is entered first, so that if anything still uses it, it keeps its name.
+    var starts_by_form = Map<Timeline, List<Frame>>()
+    starts_by_form[original] = []
+    for start in appearances[position] {
+      starts_by_form.get_or_insert(retime_timeline(original, start, timing, names), []).push(start)
+    }
+
+    starts_by_form.retain((_, starts) => is_needed_as_is[position] or not starts.is_empty())
+    versions[position] =
+      starts_by_form.map((timeline, starts) => Version { timeline, appearances: starts })
+    name_copies(edit versions[position], animation)
+    for version in versions[position] {
+      for start in version.appearances { names[(original.name, start)] = version.timeline.name }
+    }
+  }
+
+  versions
+}
+
+// Each copy comes straight after the timeline that it was made from.
+pub fn assemble(animation: Animation, versions: [List<Version>]) -> Document {
+  timelines = versions.flat_map(forms => forms.map(version => version.timeline))
+  Document { fps: animation.document.fps, timelines }
+}
+
+// The version to place, by a clip's old name and the old frame at which it appears.
+type ClipNames = Map<(Text, Int), Text>
+
+// A timeline that never appears is left as it is, and so it needs its clips as they were.
+fn find_needed_as_is(animation: Animation, appearances: [List<Frame>]) -> List<Bool> {
+  var is_needed = appearances.map(starts => starts.is_empty())
+  for _, position in reverse animation.clips_first {
+    if not is_needed[position] { continue }
+    for placement in animation.document.timelines[position].clips {
+      is_needed[animation.position_of(placement.clip)] = true
+    }
+  }
+
+  is_needed
+}
+
+// Names the copies of logo as logo~2, logo~3 and so on, skipping any name that's taken.
+fn name_copies(edit versions: [Version], animation: Animation) {
+  var number = 2
+  for edit version in versions[1..] {
+    while animation.has_timeline("{version.timeline.name}~{number}") { number += 1 }
+    version.timeline.name += "~{number}"
+    number += 1
+  }
+}
+
+// Returns the timeline as it has to be for its appearance at the old frame `start`.
+fn retime_timeline(timeline: Timeline, start: Frame, timing: Timing, names: ClipNames) -> Timeline {
+  Timeline {
+    name: timeline.name,
+    frames: timing.distance(start, start + timeline.frames),
+    tracks: timeline.tracks.map(track => retime_track(track, start, timing)),
+    clips: timeline.clips.map(placement => Placement {
+      layer: placement.layer,
+      clip: names.get((placement.clip, start + placement.start))
+        else panic("a clip is rewritten before the timelines that place it"),
+      start: timing.distance(start, start + placement.start),
+    }),
+    texts: timeline.texts.map(text => Caption {
+      ..text,
+      start: timing.distance(start, start + text.start),
+      end: timing.distance(start, start + text.end),
+    }),
+    protected: timeline.protected.map(passage => Protection {
+      name: passage.name,
+      start: timing.distance(start, start + passage.start),
+      end: timing.distance(start, start + passage.end),
+    }),
+  }
+}
+
+fn retime_track(track: Track, start: Frame, timing: Timing) -> Track {
+  keyframes = track.keyframes.map(keyframe => Keyframe {
+    ..keyframe,
+    frame: timing.distance(start, start + keyframe.frame),
+  })
+
+  Track { layer: track.layer, property: track.property, keyframes }
+}
