@@ -10,6 +10,8 @@
   that a looser reading would allow.
 - **When is text visible?** For the span of frames that the file states for it. Opacity isn't looked
   at, so a fade counts as reading time unless the span leaves it out.
+- **What if a move is only partly protected?** Stretching it would change the protected part's speed,
+  so it gets new keyframes at the passage's edges. Its path stays the same, to half a thousandth.
 
 ## Rules that must always hold
 1. I get exactly the number of frames that I asked for.

@@ -1,5 +1,5 @@
 // What happens to a value between one keyframe and the next.
-import ./document { FrameRate, Keyframe, Property, Value }
+import ./document { Ease, Frame, FrameRate, Keyframe, Property, Value }
 
 pub data Move { from: Keyframe, to: Keyframe } where from.frame < to.frame
 
@@ -29,4 +29,55 @@ fn Move.travel(self) -> Int {
   end = @to.value.units
   :bezier(first, second) = @from.ease else return (end - start).abs()
   (first.units - start).abs() + (second.units - first.units).abs() + (end - second.units).abs()
+}
+
+// Whether the value stays put for the whole move, so that it has no speed to keep.
+pub fn Move.is_still(self) -> Bool { @from.ease is :hold or @travel() == 0 }
+
+// Returns keyframes that draw the same curve, one where the move starts and one at each of `cuts`.
+// Each value is rounded to a thousandth, so the curve is off by at most half of one.
+pub fn Move.cut_at(self, cuts: [Frame]) -> List<Keyframe> {
+  require not @is_still()
+
+  starts = [@from.frame] + cuts
+  ends = cuts + [@to.frame]
+  List.filled_by(starts.size, index => {
+    (start, end) = (starts[index], ends[index])
+    curve = Ease.bezier(@blossom([start, start, end]), @blossom([start, end, end]))
+    ease: Ease = if @from.ease is :linear { :linear } else { curve }
+    Keyframe { frame: start, value: @blossom([start, start, start]), ease }
+  })
+}
+
+// De Casteljau's construction, with its own frame for each of the three rounds. One frame three
+// times gives the curve's value there, and two frames give a control value of the piece between
+// them.
+fn Move.blossom(self, frames: [Frame; 3]) -> Value {
+  var points = @tripled_controls(), scale = i128(3)
+  for round, frame in frames {
+    for at in 0..3 - round {
+      points[at] = points[at] * (@to.frame - frame) + points[at + 1] * (frame - @from.frame)
+    }
+
+    scale *= @frames()
+  }
+
+  half = if points[0] < 0 { -scale } else { scale }
+  Value.units(Int((2 * points[0] + half) / (2 * scale)))
+}
+
+// Every ease but a hold is a cubic Bézier curve. Its four values are tripled to keep them whole.
+fn Move.tripled_controls(self) -> [i128; 4] {
+  start = i128(@from.value.units)
+  end = i128(@to.value.units)
+  (first, second) = match @from.ease {
+    :linear => (2 * start + end, start + 2 * end)
+    :ease_in => (3 * start, 2 * start + end)
+    :ease_out => (start + 2 * end, 3 * end)
+    :ease_in_out => (3 * start, 3 * end)
+    :bezier(one, other) => (3 * i128(one.units), 3 * i128(other.units))
+    :hold => panic("a hold is never cut")
+  }
+
+  [3 * start, first, second, 3 * end]
 }

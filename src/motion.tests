@@ -1,4 +1,4 @@
-import ./document { Ease, Frame }
+import ./samples { value_at }
 
 fn move(from: Value, ease: Ease, to: Value, frames: Frame) -> Move {
   Move { from: Keyframe { frame: 0, value: from, ease }, to: Keyframe { frame: frames, value: to } }
@@ -22,4 +22,35 @@ test "a hold is busy only as a step of a flip-book" {
   expect move(0, :hold, 100, 6).is_busy(:opacity, 24)
   expect not move(0, :hold, 100, 7).is_busy(:opacity, 24)
   expect not move(0, :hold, 0, 1).is_busy(:opacity, 24)
+}
+
+test "a line is cut into lines" {
+  expect move(0, :linear, -1, 3).cut_at([1, 2]) == [
+    Keyframe { frame: 0, value: 0 },
+    Keyframe { frame: 1, value: -0.333 },
+    Keyframe { frame: 2, value: -0.667 },
+  ]
+}
+
+test "the longest and widest curve can be cut" {
+  (low, high) = (Value.units(-(1 << 31)), Value.units((1 << 31) - 1))
+  expect move(low, :bezier(high, low), high, 65_535).cut_at([1, 65_534]).size == 3
+}
+
+type Gap = Int where 1 <= it <= 20
+
+test "a cut curve is within half a thousandth of the whole one" (
+  from: Value,
+  ease: Ease,
+  to: Value,
+  gaps: [Gap; 3],
+) {
+  whole = move(from, ease, to, gaps[0] + gaps[1] + gaps[2])
+  if whole.is_still() { return }
+
+  pieces = whole.cut_at([gaps[0], gaps[0] + gaps[1]]) + [whole.to]
+  expect pieces[0].value == from
+  for frame in 0..=whole.frames() {
+    expect (value_at(pieces, frame) - value_at([whole.from, whole.to], frame)).abs() <= 0.50001
+  }
 }

@@ -81,3 +81,29 @@ test "the last look rejects a wrong length and keyframes that collide" {
   collided = Timeline { ..card, tracks: [slide([(3, 0), (3, 1)])] }
   expect not is_deliverable(Document { fps: 30, timelines: [collided] }, 20)
 }
+
+const drifting = Timeline {
+  name: "ad",
+  frames: 90,
+  tracks: [slide([(0, 0), (90, 9)])],
+  protected: [protect("spin", 30, 60)],
+}
+
+test "a drift is cut at a protected passage's edges, and keeps its speed between them" {
+  expect retimed([drifting], 50)[0].tracks == [slide([(0, 0), (10, 3), (40, 6), (50, 9)])]
+}
+
+test "a drift is cut if the protected passage moves within it, though its length is the same" {
+  ad = Timeline { ..drifting, texts: [text("Hi", 0, 30, 40)] }
+  expect retimed([ad], 90)[0].tracks == [slide([(0, 0), (40, 3), (70, 6), (90, 9)])]
+}
+
+test "a move isn't cut if it's undisturbed, held or level" {
+  expect retimed([drifting], 90) == [drifting]
+  ad = Timeline {
+    ..drifting,
+    tracks: [each(slide([(0, 0), (90, 9)], :hold), slide([(0, 9), (90, 9)]))],
+  }
+
+  expect retimed([ad], 50)[0].tracks[0].keyframes.size == 2
+}

@@ -1,6 +1,7 @@
 // Applies a timing to every timeline, and copies a clip if its appearances come out differently.
 import ./animation { Animation }
 import ./document { Caption, Document, Frame, Keyframe, Placement, Protection, Timeline, Track }
+import ./motion { Move }
 import ./timing { Timing }
 
 // One form of a timeline in the result, and the old frames at which its appearances started.
@@ -96,10 +97,27 @@ fn retime_timeline(timeline: Timeline, start: Frame, timing: Timing, names: Clip
 }
 
 fn retime_track(track: Track, start: Frame, timing: Timing) -> Track {
-  keyframes = track.keyframes.map(keyframe => Keyframe {
-    ..keyframe,
-    frame: timing.distance(start, start + keyframe.frame),
-  })
+  var keyframes = List<Keyframe>()
+  for index, from in track.keyframes {
+    if track.keyframes.get(index + 1) is some(to) {
+      keyframes.append(protect_move(Move { from, to }, start, timing))
+    } else {
+      keyframes.push(from)
+    }
+  }
+
+  for edit keyframe in keyframes {
+    keyframe.frame = timing.distance(start, start + keyframe.frame)
+  }
 
   Track { layer: track.layer, property: track.property, keyframes }
+}
+
+// Returns the move's first keyframe, and any more that it needs to keep its speed where it's
+// protected.
+fn protect_move(move: Move, start: Frame, timing: Timing) -> List<Keyframe> {
+  if move.is_still() { return [move.from] }
+
+  cuts = timing.cuts_to_protect(start + move.from.frame, start + move.to.frame)
+  if cuts.is_empty() { [move.from] } else { move.cut_at(cuts.map(cut => Frame(cut - start))) }
 }
