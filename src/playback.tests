@@ -1,0 +1,179 @@
+// Retimes made-up advertisements, and checks the rules in NOTES.md by playing the old and the new.
+// The player here shares no code with the program.
+import random
+import ./document { Document, Ease, Timeline, Track, Value }
+import ./animation { Animation }
+import ./retiming { retime }
+import ./samples { place, protect, slide, text, value_at }
+import ./survey { Survey }
+
+// Three timelines, each of which may place those after it.
+fn made_up(seed: u64) -> Document {
+  var rng = random.new(seed), timelines = List<Timeline>()
+  lengths = [25 + rng.below(16), 8 + rng.below(8), 2 + rng.below(6)]
+  for depth, frames in lengths {
+    var timeline = Timeline { name: "t{depth}", frames }
+    for layer in 0..rng.below(3) { timeline.tracks.push(made_up_track(edit rng, frames, layer)) }
+    for inner in depth + 1..lengths.size {
+      for _ in 0..rng.below(3) {
+        timeline.clips.push(place("t{inner}", rng.below(frames - lengths[inner] + 1)))
+      }
+    }
+
+    for _ in 0..rng.below(3) {
+      start = rng.below(frames)
+      shown = 1 + rng.below(frames - start)
+      timeline.texts.push(text("words", start, start + shown, rng.below(shown + 2)))
+    }
+
+    if rng.below(2) == 0 {
+      start = rng.below(frames)
+      timeline.protected.push(protect("move", start, min(start + 1 + rng.below(6), frames)))
+    }
+
+    timelines.push(timeline)
+  }
+
+  Document { fps: 2, timelines }
+}
+
+// Its values rise, slowly or fast, so a keyframe can be recognized by its value.
+fn made_up_track(edit rng: random.Rng, frames: Int, layer: Int) -> Track {
+  eases: [Ease; 5] = [:linear, :hold, :ease_in, :ease_out, :ease_in_out]
+  var track = slide([], layer: "{layer}"), frame = rng.below(frames), units = 0
+  while frame <= frames {
+    track.keyframes.append(slide([(frame, Value.units(units))], eases[rng.below(5)]).keyframes)
+    frame += 1 + rng.below(frames)
+    units += if rng.below(3) == 0 { 500_000 } else { 2000 }
+  }
+
+  track
+}
+
+data Appearance { start: Int, timeline: Timeline }
+
+fn play(document: Document, timeline: Timeline, start: Int) -> List<Appearance> {
+  var all: List<Appearance> = [Appearance { start, timeline }]
+  for placement in timeline.clips {
+    clip = document.timelines.first_where(each => each.name == placement.clip) else panic("no clip")
+    all.append(play(document, clip, start + placement.start))
+  }
+
+  all
+}
+
+// What's on screen at a frame: for each appearance, its tracks' values, or none if it isn't
+// showing.
+fn picture(appearances: [Appearance], frame: Int) -> List<List<F64>?> {
+  appearances.map(shown => {
+    if not 0 <= frame - shown.start < shown.timeline.frames { return none }
+    some(shown.timeline.tracks.map(track => value_at(track.keyframes, frame - shown.start)))
+  })
+}
+
+fn expect_same_picture(before: [List<F64>?], after: [List<F64>?]) {
+  for index, values in before {
+    expect (values is none) == (after[index] is none)
+    (some(was), some(now)) = (values, after[index]) else continue
+    for track, value in was { expect (value - now[track]).abs() <= 0.50001 }
+  }
+}
+
+fn expect_protected_frames_match(before: [Appearance], after: [Appearance]) {
+  for index, was in before {
+    now = after[index]
+    for at, passage in was.timeline.protected {
+      moved = now.timeline.protected[at]
+      expect moved.end - moved.start == passage.end - passage.start
+      for step in 0..passage.end - passage.start {
+        expect_same_picture(
+          picture(before, was.start + passage.start + step),
+          picture(after, now.start + moved.start + step),
+        )
+      }
+    }
+  }
+}
+
+fn expect_texts_are_readable(before: [Appearance], after: [Appearance]) {
+  for index, was in before {
+    for at, caption in was.timeline.texts {
+      moved = after[index].timeline.texts[at]
+      expect moved.words == caption.words and moved.minimum == caption.minimum
+      expect moved.end - moved.start >= caption.minimum
+    }
+  }
+}
+
+fn expect_keyframes_keep_their_order(before: [Appearance], after: [Appearance]) {
+  var frames = List<(Int, Int)>()
+  for index, was in before {
+    now = after[index]
+    for at, track in was.timeline.tracks {
+      for key in track.keyframes {
+        [moved] = now.timeline.tracks[at].keyframes.filter(each => each.value == key.value)
+          else panic("a keyframe was lost or doubled")
+        frames.push((was.start + key.frame, now.start + moved.frame))
+      }
+    }
+  }
+
+  for a in frames {
+    for b in frames { expect (a.0 - b.0).sign() == (a.1 - b.1).sign() }
+  }
+}
+
+fn expect_no_needless_copy(document: Document) {
+  forms =
+    document.timelines.map(timeline => Timeline { ..timeline, name: timeline.name.cut('~').0 })
+  expect Set.of(forms).size == forms.size
+}
+
+test "the new advertisement keeps every rule" (seed: u64) {
+  original = made_up(seed)
+  animation = Animation(original)
+  survey = Survey.of(animation)
+  before = play(original, original.timelines[0], 0)
+  for frames in [15, 22, 28, 35, 47, 120] {
+    result = retime(animation, survey, frames).document catch conflict {
+      if conflict is :too_short(shortest) {
+        expect shortest.frames > frames
+        expect retime(animation, survey, shortest.frames).document.timelines[0].frames
+          == shortest.frames
+      }
+
+      continue
+    }
+
+    after = play(result, result.timelines[0], 0)
+    expect result.fps == original.fps and result.timelines[0].frames == frames
+    expect after.size == before.size
+    expect_protected_frames_match(before, after)
+    expect_texts_are_readable(before, after)
+    expect_keyframes_keep_their_order(before, after)
+    expect_no_needless_copy(result)
+  }
+}
+
+test "an advertisement that's asked for at its own length doesn't change" (seed: u64) {
+  var original = made_up(seed)
+  for edit timeline in original.timelines {
+    timeline.texts.retain(caption => caption.minimum <= caption.end - caption.start)
+  }
+
+  animation = Animation(original)
+  expect retime(animation, Survey.of(animation), animation.frames()).document == original
+}
+
+test "the made-up advertisements include ones that need copies and cuts" {
+  var with_copies = 0, with_cuts = 0
+  for seed in 0..100 {
+    animation = Animation(made_up(u64(seed)))
+    result = retime(animation, Survey.of(animation), 47).document catch _ { continue }
+    keyframes = result.timelines.flat_map(each => each.tracks.flat_map(track => track.keyframes))
+    if result.timelines.size > 3 { with_copies += 1 }
+    if keyframes.any(key => key.ease is :bezier(_, _)) { with_cuts += 1 }
+  }
+
+  expect with_copies >= 20 and with_cuts >= 20
+}
