@@ -19,8 +19,9 @@ pub type Conflict =
   | all_is_protected
   | too_short(Shortest)
 
-// The shortest possible length is the sum of the protected frames, the texts' and the spacers'.
-pub data Shortest { frames: Int, protected: Int, texts: List<TextNeed>, spacers: Int }
+// The shortest possible length is the sum of the protected frames, the frames that the texts need,
+// and one frame for each of the other passages, whose positions are in `spacers`.
+pub data Shortest { frames: Int, protected: Int, texts: List<TextNeed>, spacers: List<Size> }
 
 // The frames that a text needs beyond the protected ones that it's up for.
 pub data TextNeed { text: Size, frames: Int }
@@ -124,20 +125,25 @@ fn Rules.explain_shortest(self, earliest: [Int]) -> Shortest {
     if is_tight and end > 0 and free[end - 1] >= reading.first { tight_texts[end] = text }
   }
 
-  var texts = List<TextNeed>(), spacers = 0, end = free.size
+  var texts = List<TextNeed>(), spacers = List<Size>(), end = free.size
   while end > 0 {
     if tight_texts.get(end) is some(text) {
       first = free.partition_point(index => index < @readings[text].first)
       texts.push(TextNeed { text, frames: free_edges[end] - free_edges[first] })
       end = first
     } else {
-      spacers += 1
       end -= 1
+      spacers.push(free[end])
     }
   }
 
   frames = earliest[@passages.size]
-  Shortest { frames, protected: frames - free_edges[free.size], texts: texts.reversed(), spacers }
+  Shortest {
+    frames,
+    protected: frames - free_edges[free.size],
+    texts: texts.reversed(),
+    spacers: spacers.reversed(),
+  }
 }
 
 pub fn edges_of(lengths: [Int]) -> List<Int> {

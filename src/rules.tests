@@ -20,7 +20,7 @@ test "an animation that's all protected has just one length" {
   rules = rules_for([(:protected, 5), (:protected, 5)])
   expect rules.conflict(10) is none and rules.conflict(11) == :all_is_protected
   expect rules.conflict(9)
-    == :too_short(Shortest { frames: 10, protected: 10, texts: [], spacers: 0 })
+    == :too_short(Shortest { frames: 10, protected: 10, texts: [], spacers: [] })
 }
 
 test "a refusal names the texts that are in the way, and no others" {
@@ -30,7 +30,8 @@ test "a refusal names the texts that are in the way, and no others" {
     [(1, 3, 15), (2, 5, 30), (3, 4, 10)],
   )
   texts: List<TextNeed> = [TextNeed { text: 0, frames: 10 }, TextNeed { text: 1, frames: 25 }]
-  expect rules.conflict(40) == :too_short(Shortest { frames: 41, protected: 5, texts, spacers: 1 })
+  expect rules.conflict(40)
+    == :too_short(Shortest { frames: 41, protected: 5, texts, spacers: [0] })
   expect rules.conflict(41) is none
 }
 
@@ -42,7 +43,7 @@ test "a length is refused just when no timing exists, and the reasons add up" (s
     :too_short(shortest) = conflict else continue
 
     expect shortest.frames
-      == shortest.protected + shortest.texts.sum(need => need.frames) + shortest.spacers
+      == shortest.protected + shortest.texts.sum(need => need.frames) + shortest.spacers.size
 
     // The texts that it names are enough to make the length impossible.
     named = Rules { ..rules, readings: shortest.texts.map(need => rules.readings[need.text]) }

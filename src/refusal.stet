@@ -1,0 +1,77 @@
+// Tells the designer why a length is impossible.
+import unicode
+import ./document { FrameCount, FrameRate }
+import ./length
+import ./rules { Conflict, Shortest }
+import ./survey { Mark, Passage, Survey }
+
+pub fn explain(conflict: Conflict, survey: Survey, frames: FrameCount, fps: FrameRate) -> Text {
+  reason = match conflict {
+    :text_is_pinned(text) => explain_pinned(survey.texts[text], survey.protections)
+    :all_is_protected => "every frame is protected.\n{list_protections(survey.protections)}"
+    :too_short(shortest) => explain_shortest(shortest, survey, fps)
+  }
+
+  "can't make {length.describe(frames, fps)}: {reason.trim_end()}"
+}
+
+fn explain_pinned(text: Mark, protections: [Mark]) -> Text {
+  around = protections.filter(passage => passage.start < text.end and text.start < passage.end)
+  "at any length, a text is too short, and all of its frames are protected.\n"
+    + listing([row(text, "text", ", which needs {count(text.minimum)}")])
+    + list_protections(around)
+}
+
+fn explain_shortest(shortest: Shortest, survey: Survey, fps: FrameRate) -> Text {
+  var reason = "the shortest possible is {length.describe(shortest.frames, fps)}.\n"
+  if shortest.protected > 0 {
+    reason += "Protected passages take {count(shortest.protected)}:\n"
+    reason += list_protections(survey.protections)
+  }
+
+  if not shortest.texts.is_empty() {
+    reason += "Reading time takes {count(shortest.texts.sum(need => need.frames))}:\n"
+    reason += listing(shortest.texts.map(need => {
+      text = survey.texts[need.text]
+      protected = text.minimum - need.frames
+      less = if protected > 0 { ", less {protected} protected" } else { "" }
+      row(text, "text", ", which needs {count(text.minimum)}{less}")
+    }))
+  }
+
+  if not shortest.spacers.is_empty() {
+    reason += "Keeping keyframes and other events in order takes {count(shortest.spacers.size)}:\n"
+    reason += list_spacers(shortest.spacers.map(index => survey.passages[index]))
+  }
+
+  reason
+}
+
+fn list_protections(protections: [Mark]) -> Text {
+  listing(protections.map(passage => row(passage, "protected", "")))
+}
+
+// Passages that follow one another share a row.
+fn list_spacers(spacers: [Passage]) -> Text {
+  var rows = List<List<Text>>(), first = 0
+  for last, passage in spacers {
+    if spacers.get(last + 1)?.start == passage.end() { continue }
+    passages = (last + 1 - first).with_noun("passage", "passages")
+    rows.push(["{spacers[first].start}-{passage.end()}", "{passages} of at least one frame"])
+    first = last + 1
+  }
+
+  listing(rows)
+}
+
+fn row(mark: Mark, kind: Str, detail: Str) -> List<Text> {
+  ["{mark.start}-{mark.end}", "{kind} \"{mark.name}\" in {mark.timeline}{detail}"]
+}
+
+// The empty first column indents the rows. A table also makes the file's own words safe to print.
+fn listing(rows: [List<Text>]) -> Text {
+  indent: List<Text> = [""]
+  unicode.format_table(rows.map(cells => indent + cells), [])
+}
+
+fn count(frames: Int) -> Text { frames.with_noun("frame", "frames") }
