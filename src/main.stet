@@ -6,18 +6,25 @@ import system
 import ./animation { Animation }
 import ./binary
 import ./document { Document }
+import ./length
+import ./refusal
+import ./report
+import ./retiming
+import ./survey { Survey }
 
 // Changes the length of a keyframe animation.
 data Options { command: Command }
 
 type Command =
+  // retime to frames (450) or seconds (15s)
+  | fit(animation: cli.File, length: Text, out: cli.File)
   | pack(source: cli.File, out: cli.File)  // make an animation file from JSON
   | unpack(animation: cli.File)            // print an animation file as JSON
 
 Options is cli.Cli { command as "COMMAND" }
 
 // The ways that a run can fail. Each one holds the message for the user.
-type Failure = bad_input(Text) | write_failed(Text)
+type Failure = impossible(Text) | bad_input(Text) | write_failed(Text)
 
 fn bad_file(file: cli.File, problem: Str) -> Failure { :bad_input("{file.text()}: {problem}") }
 
@@ -53,6 +60,19 @@ fn print(text: Str) {
   }
 }
 
+fn fit(file: cli.File, wanted: Str, out: cli.File) {
+  original = check_document(file, read_document(file))
+  fps = original.document.fps
+  frames = length.parse(wanted, fps) catch e { fail Failure.bad_input(e.message) }
+  survey = Survey.of(original)
+  retimed = retiming.retime(original, survey, frames) catch conflict {
+    fail Failure.impossible(refusal.explain(conflict, survey, frames, fps))
+  }
+
+  save(retimed.document, file, out)
+  print(report.describe(original, survey, retimed))
+}
+
 fn pack(source: cli.File, out: cli.File) {
   contents = read_file(source)
   document = json.decode_strict<Document>(contents) catch e { fail bad_file(source, "{e}") }
@@ -64,6 +84,7 @@ fn unpack(file: cli.File) { print(json.pretty(json.encode(read_document(file))) 
 
 fn run(command: Command) {
   match command {
+    :fit(file, wanted, out) => fit(file, wanted, out)
     :pack(source, out) => pack(source, out)
     :unpack(file) => unpack(file)
   }
@@ -77,6 +98,10 @@ fn main() -> u8 {
   options = cli.read<Options>("retime") catch e { return cli.report(e) }
   run(options.command) catch failure {
     return match failure {
+      :impossible(explanation) => {
+        io.print_error("retime: {explanation}")
+        1
+      }
       :bad_input(message) => report_error(2, message)
       :write_failed(message) => report_error(3, message)
     }

@@ -3,6 +3,7 @@ import server/scenarios { CommandResult, check_all_or_nothing, read_file_bytes, 
 import server/scenarios { write_file }
 
 const lemonade: [u8] = embed "../examples/lemonade.json"
+const six_second_report: [u8] = embed "../test/lemonade-6s.txt"
 
 // Runs a test's commands on a machine that has the example as ad.json and ad.anim.
 fn with_example(scene: fn()) {
@@ -57,4 +58,60 @@ test "an output that can't be written is reported" with scenarios {
 
 test "whatever fails, a packed file is whole or missing" with scenarios {
   with_example(() => check_all_or_nothing("pack ad.json out"))
+}
+
+test "the file has the length that was asked for" with scenarios {
+  (wanted, frames) = each(("6s", 180), ("30s", 900), ("157", 157), ("65535", 65_535))
+  with_example(() => {
+    expect run_command("fit ad.anim {wanted} out").exit_code == 0
+    expect binary.decode(read_file_bytes("out") else []).timelines[0].frames == frames
+  })
+}
+
+test "the report shows each adjustment" with scenarios {
+  with_example(() => {
+    result = run_command("fit ad.anim 6s out")
+    expect result.stdout.bytes == six_second_report and result.stderr == ""
+
+    longer = run_command("fit ad.anim 30s out").stdout
+    expect longer.contains("  24-60    24-110   36 -> 86    +50     quiet\n")
+    expect not longer.contains("busy")
+  })
+}
+
+test "the length that it already has changes nothing" with scenarios {
+  with_example(() => {
+    expect run_command("fit ad.anim 15s out").stdout.contains("No passage had to change.")
+    expect read_file_bytes("out") == read_file_bytes("ad.anim")
+  })
+}
+
+test "a refusal names the passages, and leaves the output alone" with scenarios {
+  with_example(() => {
+    write_file("out", "earlier")
+    result = run_command("fit ad.anim 156 out")
+    expect result.exit_code == 1 and result.stdout == ""
+    expect result.stderr.starts_with(
+      "retime: can't make 156 frames (5.2s): the shortest possible is 157 frames (5.23s).\n"
+    )
+    expect result.stderr.contains(`390-414  protected "lemon spin" in logo`)
+    expect result.stderr.contains(`414-450  text "Ask your grocer" in lemonade`)
+    expect read_file_bytes("out") == "earlier".bytes
+  })
+}
+
+test "fit refuses a bad length, a faulty animation and its own input as the output" with scenarios {
+  with_example(() => {
+    expect run_command("fit ad.anim 7.51s out")
+      == stopped(2, "7.51s isn't a whole number of frames at 30 frames a second")
+    expect run_command("fit ad.anim 6s ad.anim")
+      == stopped(2, "ad.anim: the output would overwrite the input")
+
+    write_file("empty.anim", binary.encode(Document { fps: 30, timelines: [] }))
+    expect run_command("fit empty.anim 6s out") == stopped(2, "empty.anim: there are no timelines")
+  })
+}
+
+test "whatever fails, a retimed file is whole or missing" with scenarios {
+  with_example(() => check_all_or_nothing("fit ad.anim 6s out"))
 }
