@@ -32,5 +32,10 @@ fn thousandths_of_frames(text: Str, fps: FrameRate) -> i128? {
 
 pub fn describe(frames: Int, fps: FrameRate) -> Text {
   seconds = Hundredths.from_ratio(frames, fps, :half_even) else panic("a length's seconds fit")
-  "{frames.with_noun("frame", "frames")} ({seconds.text().without_trailing_zeros()}s)"
+  "{count(frames)} ({seconds.text().without_trailing_zeros()}s)"
+}
+
+// There are no thousands separators, so that the number can be given back as a length.
+pub fn count(frames: Int) -> Text {
+  if frames == 1 { "1 frame" } else { "{frames} frames" }
 }

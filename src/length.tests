@@ -6,6 +6,7 @@ fn problem(text: Str) -> Text {
 expect parse("450", 30) == 450 and parse("1", 30) == 1 and parse("65535", 30) == 65_535
 expect parse("15s", 30) == 450 and parse("7.5s", 24) == 180 and parse("0.04s", 25) == 1
 expect describe(1, 30) == "1 frame (0.03s)" and describe(300, 30) == "300 frames (10s)"
+expect describe(1800, 30) == "1800 frames (60s)"
 
 test "a length is never rounded or guessed at" {
   expect problem("7.5s") == "7.5s isn't a whole number of frames at 25 frames a second"

@@ -1,7 +1,7 @@
 // Tells the designer why a length is impossible.
 import unicode
 import ./document { FrameCount, FrameRate }
-import ./length
+import ./length { count }
 import ./rules { Conflict, Shortest }
 import ./survey { Mark, Passage, Survey }
 
@@ -73,5 +73,3 @@ fn listing(rows: [List<Text>]) -> Text {
   indent: List<Text> = [""]
   unicode.format_table(rows.map(cells => indent + cells), [])
 }
-
-fn count(frames: Int) -> Text { frames.with_noun("frame", "frames") }

@@ -1,0 +1,61 @@
+#!/bin/sh
+# Runs the built program, $PROGRAM, on real files, up to the longest that the format can hold.
+set -e
+
+expect_text() {
+  grep -qF -- "$2" "$1" || { echo "expected '$2' in $1, but got: $(head "$1")"; exit 1; }
+}
+
+expect_exit() {
+  expected=$1
+  shift
+  code=0
+  "$PROGRAM" "$@" > out 2> err || code=$?
+  [ "$code" = "$expected" ] || { echo "$*: expected $expected, but got $code: $(head err)"; exit 1; }
+}
+
+# 65,535 frames: 1,000 appearances of a clip, under 1,000 overlapping texts and 100 drifting layers
+# with 1,000 keyframes each.
+awk 'BEGIN {
+  printf "{\"fps\": 30, \"timelines\": [{\"name\": \"ad\", \"frames\": 65535, \"tracks\": ["
+  for (layer = 0; layer < 100; layer++) {
+    printf "%s{\"layer\": \"%d\", \"property\": \"x\", \"keyframes\": [", layer ? "," : "", layer
+    for (i = 0; i < 1000; i++)
+      printf "%s{\"frame\": %d, \"value\": %d, \"ease\": \"ease_in\"}", i ? "," : "", i * 65 + 30 + layer % 5, i
+    printf "]}"
+  }
+  printf "], \"clips\": ["
+  for (i = 0; i < 1000; i++)
+    printf "%s{\"layer\": \"%d\", \"clip\": \"logo\", \"start\": %d}", i ? "," : "", i, i * 65
+  printf "], \"texts\": ["
+  for (i = 0; i < 1000; i++)
+    printf "%s{\"layer\": \"t\", \"words\": \"line %d\", \"start\": %d, \"end\": %d, \"minimum\": %d}",
+      i ? "," : "", i, i * 65 + 10, i * 65 + 110, 30 + i % 20
+  printf "]}, {\"name\": \"logo\", \"frames\": 60,"
+  printf "\"protected\": [{\"name\": \"spin\", \"start\": 0, \"end\": 8}], \"tracks\": [{\"layer\": \"l\","
+  printf "\"property\": \"scale\", \"keyframes\": [{\"frame\": 0, \"value\": 0}, {\"frame\": 16, \"value\": 100}]}]}]}"
+}' > long.json
+expect_exit 0 pack long.json long.anim
+
+expect_exit 1 fit long.anim 6s short.anim
+expect_text err 'protected "spin" in logo'
+[ ! -e short.anim ]
+
+# The shortest length that the refusal names is possible, and one frame less isn't.
+shortest=$(sed -n '1s/.*the shortest possible is \([0-9]*\) frames.*/\1/p' err)
+expect_exit 1 fit long.anim $((shortest - 1)) short.anim
+for frames in "$shortest" 30000 60000; do
+  expect_exit 0 fit long.anim "$frames" short.anim
+  expect_exit 0 unpack short.anim
+  expect_text out "\"frames\": $frames,"
+done
+
+# A result can be retimed in its turn.
+expect_exit 0 fit short.anim 65535 again.anim
+
+# A link to the input is the input.
+cp long.anim copy.anim
+ln -s long.anim link.anim
+expect_exit 2 fit long.anim 60000 link.anim
+expect_text err 'would overwrite the input'
+cmp long.anim copy.anim
