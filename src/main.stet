@@ -12,6 +12,10 @@ import ./report
 import ./retiming
 import ./survey { Survey }
 
+// A file is only written once it's known not to be the input.
+claim before io.save(out, _) { last io.is_same_file(_, out) returned false }
+claim never uses files except [files.read, io.save]
+
 // Changes the length of a keyframe animation.
 data Options { command: Command }
 
@@ -61,6 +65,11 @@ fn print(text: Str) {
 }
 
 fn fit(file: cli.File, wanted: Str, out: cli.File) {
+  // What's saved has the length that was asked for, so a refusal saves nothing.
+  claim before save(saved, _, _) {
+    last length.parse(wanted, _) returned asked and saved.timelines[0].frames == asked
+  }
+
   original = check_document(file, read_document(file))
   fps = original.document.fps
   frames = length.parse(wanted, fps) catch e { fail Failure.bad_input(e.message) }

@@ -12,20 +12,25 @@ pub data Retiming { document: Document, timing: Timing, versions: List<List<Vers
 
 // `survey` is the animation's own.
 pub fn retime(animation: Animation, survey: Survey, frames: FrameCount) -> Retiming fails Conflict {
-  claim if succeeds { is_deliverable(result.document, frames) }
+  claim if succeeds { is_deliverable(result.document, survey, frames) }
 
   timing = Timing(survey.passages, schedule.plan(Rules.of(survey), frames))
   versions = rewrite.versions_of(animation, survey.appearances, timing)
   document = rewrite.assemble(animation, versions)
-  if not is_deliverable(document, frames) {
-    panic("the new animation is sound, and has the length")
-  }
+  if not is_deliverable(document, survey, frames) { panic("the new animation keeps every rule") }
 
   Retiming { document, timing, versions }
 }
 
-// A last look at the result, which relies on nothing that the survey or the timing said.
-pub fn is_deliverable(document: Document, frames: FrameCount) -> Bool {
+// A last look at the finished document, which relies on nothing that the timing said.
+pub fn is_deliverable(document: Document, before: Survey, frames: FrameCount) -> Bool {
+  claim if result { document.timelines[0].frames == frames }
+
   animation = Animation(document) catch _ { return false }
+  after = Survey.of(animation)
   animation.frames() == frames
+    and after.texts.size == before.texts.size
+    and after.texts.all(text => text.frames() >= text.minimum)
+    and after.protections.map(mark => mark.frames())
+      == before.protections.map(mark => mark.frames())
 }

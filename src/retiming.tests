@@ -75,11 +75,18 @@ test "an unused timeline is left as it is, with the clips that it needs" {
     == ["ad 60 card~2@0 card~2@30", "card 20", "card~2 30", "spare 20 card@0"]
 }
 
-test "the last look rejects a wrong length and keyframes that collide" {
-  expect is_deliverable(Document { fps: 30, timelines: [card] }, 20)
-  expect not is_deliverable(Document { fps: 30, timelines: [card] }, 21)
-  collided = Timeline { ..card, tracks: [slide([(3, 0), (3, 1)])] }
-  expect not is_deliverable(Document { fps: 30, timelines: [collided] }, 20)
+test "the last look rejects a result that breaks any rule" {
+  good = Timeline { ..card, texts: [text("Hi", 0, 9, 9)], protected: [protect("spin", 10, 15)] }
+  before = Survey.of(animate([good]))
+  bad = each(
+    Timeline { ..good, frames: 21 },
+    Timeline { ..good, tracks: [slide([(3, 0), (3, 1)])] },
+    Timeline { ..good, texts: [text("Hi", 0, 8, 9)] },
+    Timeline { ..good, texts: [] },
+    Timeline { ..good, protected: [protect("spin", 10, 16)] },
+  )
+  expect is_deliverable(Document { fps: 30, timelines: [good] }, before, 20)
+  expect not is_deliverable(Document { fps: 30, timelines: [bad] }, before, 20)
 }
 
 const drifting = Timeline {
