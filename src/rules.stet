@@ -37,8 +37,33 @@ pub fn Rules.of(survey: Survey) -> Rules {
   Rules { passages: survey.passages, readings }
 }
 
+// The rules that a timing has to keep, as the claims use them.
+pub spec fn Rules.are_kept(self, edges: [Int], frames: Int) -> Bool {
+  edges.size == @passages.size + 1
+    and edges[0] == 0
+    and edges[@passages.size] == frames
+    and (every index in 0..@passages.size { edges[index] < edges[index + 1] })
+    and (every index, passage in @passages {
+      if passage.pace is :protected { edges[index + 1] - edges[index] == passage.frames }
+    })
+    and @can_be_read(edges)
+}
+
+spec fn Rules.can_be_read(self, edges: [Int]) -> Bool {
+  edges.size == @passages.size + 1
+    and every text in @readings { edges[text.end] - edges[text.first] >= text.minimum }
+}
+
+spec fn Limits.contain(self, edges: [Int]) -> Bool {
+  edges.size == @least.size + 1 and edges[0] == 0 and every index in 0..@least.size {
+    @least[index] <= edges[index + 1] - edges[index] <= @most[index]
+  }
+}
+
 // Whether these edges are a timing of `frames` frames that keeps every rule.
 pub fn Rules.allow(self, edges: [Int], frames: FrameCount) -> Bool {
+  claim result == @are_kept(edges, frames)
+
   if edges.size != @passages.size + 1 or edges[0] != 0 or edges[@passages.size] != frames {
     return false
   }
@@ -54,23 +79,33 @@ pub fn Rules.allow(self, edges: [Int], frames: FrameCount) -> Bool {
 // The limits that no timing may break.
 pub fn Rules.widest_limits(self) -> Limits {
   Limits {
-    least: @passages.map(passage => if passage.pace is :protected {
-      Int(passage.frames)
-    } else {
-      1
-    }),
-    most: @passages.map(passage => if passage.pace is :protected {
-      Int(passage.frames)
-    } else {
-      max_frames
-    }),
+    least: @passages.map(passage => protected_length(passage) else 1),
+    most: @passages.map(passage => protected_length(passage) else max_frames),
   }
+}
+
+fn protected_length(passage: Passage) -> Int? {
+  if passage.pace is :protected { passage.frames } else { none }
 }
 
 // Returns what makes a length impossible, or none if it's possible.
 pub fn Rules.conflict(self, frames: FrameCount) -> Conflict? {
+  // A length is only refused if no timing at all could keep the rules.
+  claim every edges: List<Int> {
+    if @are_kept(edges, frames) { result is none }
+  }
+
   limits = @widest_limits()
   latest = edges_of(limits.most)
+  prove every edges: List<Int> {
+    if @are_kept(edges, frames) { limits.contain(edges) and is_nowhere_longer(edges, latest) }
+  } by {
+    if @are_kept(edges, frames) {
+      every_timing_is_within(self, limits, edges, frames)
+      spans_are_within(limits, latest, edges)
+    }
+  }
+
   for text, reading in @readings {
     if latest[reading.end] - latest[reading.first] < reading.minimum {
       return :text_is_pinned(text)
@@ -83,16 +118,40 @@ pub fn Rules.conflict(self, frames: FrameCount) -> Conflict? {
   if earliest[@passages.size] > frames { :too_short(@explain_shortest(earliest)) } else { none }
 }
 
+spec fn is_nowhere_longer(edges: [Int], other: [Int]) -> Bool {
+  edges.size == other.size and every end in 0..edges.size {
+    every first in 0..=end { edges[end] - edges[first] <= other[end] - other[first] }
+  }
+}
+
+proof fn every_timing_is_within(rules: Rules, limits: Limits, edges: [Int], frames: FrameCount) {
+  require limits == rules.widest_limits() and rules.are_kept(edges, frames)
+  claim limits.contain(edges)
+  prove every at in 0..edges.size { 0 <= edges[at] <= frames }
+}
+
+proof fn spans_are_within(limits: Limits, latest: [Int], edges: [Int]) {
+  require limits.contain(edges) and latest.size == edges.size
+  require every index, most in limits.most { latest[index + 1] - latest[index] == most }
+  claim is_nowhere_longer(edges, latest)
+}
+
 // Returns the timing within `limits` that has every edge as early as it can be, and so is the
 // shortest. Each text has to be able to reach its minimum within them.
 pub fn Rules.earliest_edges(self, limits: Limits) -> List<Int> {
   require limits.least.size == @passages.size
+  claim result.size == @passages.size + 1
+  claim @no_timing_is_earlier(limits, result)
 
   by_end = @readings.sorted_by(reading => reading.end)
   var edges: List<Int> = [0], next = 0
   for index, least in limits.least {
+    invariant edges.size == index + 1 and @no_timing_is_earlier(limits, edges)
+
     var edge = edges[index] + least
     while by_end.get(next) is some(reading) and reading.end == index + 1 {
+      invariant @no_timing_is_earlier(limits, edges + [edge])
+
       edge = max(edge, edges[reading.first] + reading.minimum)
       next += 1
     }
@@ -102,12 +161,23 @@ pub fn Rules.earliest_edges(self, limits: Limits) -> List<Int> {
     // What a passage has no room for goes to the ones before it.
     var full = index
     while edges[full + 1] - edges[full] > limits.most[full] {
+      invariant edges.size == index + 2 and full <= index and @no_timing_is_earlier(limits, edges)
+
       edges[full] = edges[full + 1] - limits.most[full]
       full -= 1
     }
   }
 
   edges
+}
+
+// Whether every timing within `limits` has its first edges at or after these.
+spec fn Rules.no_timing_is_earlier(self, limits: Limits, edges: [Int]) -> Bool {
+  every other: List<Int> {
+    if limits.contain(other) and @can_be_read(other) {
+      every at, edge in edges { at < other.size and edge <= other[at] }
+    }
+  }
 }
 
 // Finds the chain of texts that holds the earliest timing open. A text's extra frames are all in
@@ -147,6 +217,9 @@ fn Rules.explain_shortest(self, earliest: [Int]) -> Shortest {
 }
 
 pub fn edges_of(lengths: [Int]) -> List<Int> {
+  claim result.size == lengths.size + 1 and result[0] == 0
+  claim every index, length in lengths { result[index + 1] - result[index] == length }
+
   var edges: List<Int> = [0]
   for index, length in lengths { edges.push(edges[index] + length) }
   edges
