@@ -89,10 +89,35 @@ fn meet_minimums(rules: Rules, limits: Limits) -> List<Int> {
 fn blend(short: [Int], long: [Int], frames: FrameCount) -> List<Int> {
   require short.size == long.size and short.size > 0
   require short[short.size - 1] <= frames < long[short.size - 1]
+  claim result.size == short.size and result[short.size - 1] == frames
+  claim every a in 0..short.size {
+    every b in 0..short.size {
+      result[b] - result[a] >= min(short[b] - short[a], long[b] - long[a])
+    }
+  }
 
   part = frames - short[short.size - 1]
   whole = long[short.size - 1] - short[short.size - 1]
+  prove every a in 0..short.size {
+    every b in 0..short.size {
+      min(0, long[b] - short[b] - (long[a] - short[a]))
+        <= share(long[b] - short[b], part, whole) - share(long[a] - short[a], part, whole)
+    }
+  } by {
+    shares_keep_distance(long[a] - short[a], long[b] - short[b], part, whole)
+  }
+
   List.filled_by(short.size, at => short[at] + ((long[at] - short[at]) * part).floor_div(whole))
+}
+
+spec fn share(amount: Int, part: Int, whole: Int) -> Int {
+  if whole > 0 { (amount * part).floor_div(whole) } else { 0 }
+}
+
+proof fn shares_keep_distance(a: Int, b: Int, part: Int, whole: Int) {
+  require 0 <= part < whole
+  claim min(0, b - a) <= share(b, part, whole) - share(a, part, whole)
+  prove b * part - a * part >= min(0, b - a) * whole
 }
 
 // Keeps the edges at which a text starts or ends, and shares the frames between them afresh.

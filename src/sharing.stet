@@ -13,6 +13,8 @@ data Bid { index: Size, rank: Rank, length: Frame, frames: FrameCount }
 // its entry in `most`, and there has to be room for them all.
 pub fn hand_out(edit lengths: [Int], passages: [Passage], most: [Int], count: Size) {
   require lengths.size == passages.size and lengths.size == most.size
+  claim lengths.sum() == (old lengths).sum() + count
+  claim every index, length in lengths { length >= (old lengths)[index] }
 
   var bids = Heap<Bid>(), left = count
   for index, length in lengths {
