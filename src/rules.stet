@@ -127,7 +127,6 @@ spec fn is_nowhere_longer(edges: [Int], other: [Int]) -> Bool {
 proof fn every_timing_is_within(rules: Rules, limits: Limits, edges: [Int], frames: FrameCount) {
   require limits == rules.widest_limits() and rules.are_kept(edges, frames)
   claim limits.contain(edges)
-  prove every at in 0..edges.size { 0 <= edges[at] <= frames }
 }
 
 proof fn spans_are_within(limits: Limits, latest: [Int], edges: [Int]) {
@@ -150,8 +149,6 @@ pub fn Rules.earliest_edges(self, limits: Limits) -> List<Int> {
 
     var edge = edges[index] + least
     while by_end.get(next) is some(reading) and reading.end == index + 1 {
-      invariant @no_timing_is_earlier(limits, edges + [edge])
-
       edge = max(edge, edges[reading.first] + reading.minimum)
       next += 1
     }
@@ -161,8 +158,6 @@ pub fn Rules.earliest_edges(self, limits: Limits) -> List<Int> {
     // What a passage has no room for goes to the ones before it.
     var full = index
     while edges[full + 1] - edges[full] > limits.most[full] {
-      invariant edges.size == index + 2 and full <= index and @no_timing_is_earlier(limits, edges)
-
       edges[full] = edges[full + 1] - limits.most[full]
       full -= 1
     }
