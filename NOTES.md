@@ -1,7 +1,8 @@
 # Notes
 
 ## Open questions about the spec
-- **What is the format?** The spec gives no layout, so this project defines one.
+- **What is the format?** The spec gives no layout, so FORMAT.md defines one. It has no loops or
+  trimmed clips, a whole number of frames a second, and at most 65,535 frames.
 - **May a busy passage change?** The spec shares time among quiet passages, but they seldom hold the
   24 seconds that lie between a 30 and a 6. So busy, unprotected passages change too, but only when
   the quiet ones can't do the job alone. The report says when that happened.
@@ -21,3 +22,25 @@
 5. Retiming one appearance of a clip never spoils another, and those that are timed alike share a clip.
 6. A length is refused only if it's impossible, and then I'm told which passages are in the way.
 7. My original is never overwritten, and a refusal writes nothing.
+
+## Other rules
+- A passage runs from one event to the next. An event is a keyframe, or either end of a clip, a text
+  or a protected span, at any depth. Every passage keeps at least one frame.
+- A passage is busy if any move in it averages more, in a second, than 5% of the picture in x or y,
+  10% of scale or opacity, or 10 degrees. Otherwise it's quiet, unless it's protected.
+- A hold is quiet, unless it lasts a quarter of a second or less before such a jump, as in a flip-book.
+- Quiet passages change in proportion to their lengths. What a text can't give is shared by the rest.
+- When shortening, busy passages speed up only if the quiet ones can't give enough. When lengthening,
+  they slow down only if nothing is quiet.
+- As a last resort, shortening may lengthen a passage in which two texts are up together.
+- A text that's already short of its minimum is lengthened, even if the total length stays the same.
+- Passages of the same length and pace are rounded alike if the odd frames can go elsewhere, to save a
+  copy. Appearances that other events divide differently may still differ by a frame, and get one.
+- A move with no protected part keeps its ease, and is spread over its new length.
+- Copies of `logo` are named `logo~2`, `logo~3` and so on, skipping names that are taken. A version
+  that didn't change keeps the name, and otherwise the earliest to appear does.
+- A timeline that never appears is kept as it is, along with the original of each clip in it.
+- A length in seconds has at most three decimal places, and has to be a whole number of frames.
+- An existing output file is replaced. It's saved before the report is printed.
+- `pack` refuses a name that it doesn't know. `unpack` also prints an animation whose parts don't fit
+  together, so that it can be mended.
