@@ -34,6 +34,7 @@
   they slow down only if nothing is quiet.
 - As a last resort, shortening may lengthen a passage in which two texts are up together.
 - A text that's already short of its minimum is lengthened, even if the total length stays the same.
+  If none of its passages is quiet, its busy ones slow down.
 - Passages of the same length and pace are rounded alike if the odd frames can go elsewhere, to save a
   copy. Appearances that other events divide differently may still differ by a frame, and get one.
 - A move with no protected part keeps its ease, and is spread over its new length.
