@@ -12,8 +12,13 @@ import ./report
 import ./retiming
 import ./survey { Survey }
 
-// A file is only written once it's known not to be the input.
-claim before io.save(out, _) { last io.is_same_file(_, out) returned false }
+// A file is only written once it's known not to be the input, which is the one file that was read.
+claim before io.save(out, _) {
+  io.read.calls.size == 1
+    and last io.read(input) returned _
+    and last io.is_same_file(input, out) returned false
+}
+
 claim never uses files except [files.read, io.save]
 
 // Changes the length of a keyframe animation.

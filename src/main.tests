@@ -104,8 +104,10 @@ test "fit refuses a bad length, a faulty animation and its own input as the outp
   with_example(() => {
     expect run_command("fit ad.anim 7.51s out")
       == stopped(2, "7.51s isn't a whole number of frames at 30 frames a second")
+    original = read_file_bytes("ad.anim")
     expect run_command("fit ad.anim 6s ad.anim")
       == stopped(2, "ad.anim: the output would overwrite the input")
+    expect read_file_bytes("ad.anim") == original
 
     write_file("empty.anim", binary.encode(Document { fps: 30, timelines: [] }))
     expect run_command("fit empty.anim 6s out") == stopped(2, "empty.anim: there are no timelines")

@@ -56,6 +56,9 @@ expect_exit 0 fit short.anim 65535 again.anim
 # A link to the input is the input.
 cp long.anim copy.anim
 ln -s long.anim link.anim
-expect_exit 2 fit long.anim 60000 link.anim
-expect_text err 'would overwrite the input'
-cmp long.anim copy.anim
+ln long.anim hard.anim
+for pair in "long.anim link.anim" "link.anim long.anim" "long.anim hard.anim"; do
+  expect_exit 2 fit "${pair% *}" 60000 "${pair#* }"
+  expect_text err 'would overwrite the input'
+  cmp long.anim copy.anim
+done
