@@ -6,8 +6,19 @@ type Hundredths = Decimal(2)
 
 pub data BadLength { message: Text }
 
+// Whether `text` asks for exactly this many frames.
+pub spec fn means(text: Str, fps: Int, frames: Int) -> Bool {
+  number = text.strip_suffix("s") else return text.to_int() == frames
+  Seconds.read(number) is some(seconds) and seconds.units * fps == frames * 1000
+}
+
 // Reads a number of frames, such as 450, or of seconds, such as 15s or 7.5s. It's never rounded.
 pub fn parse(text: Str, fps: FrameRate) -> FrameCount {
+  claim if succeeds { means(text, fps, result) }
+  claim every frames: FrameCount {
+    if means(text, fps, frames) { succeeds }
+  }
+
   thousandths = thousandths_of_frames(text, fps) else fail BadLength {
     message: "\"{text}\" isn't a length: write frames, as in 450, or seconds, as in 15s",
   }

@@ -70,9 +70,11 @@ fn print(text: Str) {
 }
 
 fn fit(file: cli.File, wanted: Str, out: cli.File) {
-  // What's saved has the length that was asked for, so a refusal saves nothing.
+  // What's saved has the input's frame rate, and the length that was asked for at that rate.
   claim before save(saved, _, _) {
-    last length.parse(wanted, _) returned asked and saved.timelines[0].frames == asked
+    last read_document(file) returned input
+      and saved.fps == input.fps
+      and length.means(wanted, input.fps, saved.timelines[0].frames)
   }
 
   original = check_document(file, read_document(file))

@@ -13,6 +13,7 @@ pub data Retiming { document: Document, timing: Timing, versions: List<List<Vers
 // `survey` is the animation's own.
 pub fn retime(animation: Animation, survey: Survey, frames: FrameCount) -> Retiming fails Conflict {
   claim if succeeds { is_deliverable(result.document, survey, frames) }
+  claim if succeeds { result.document.fps == animation.document.fps }
   claim every edges: List<Int> {
     if Rules.of(survey).are_kept(edges, frames) { succeeds }
   }
