@@ -1,8 +1,11 @@
 // Reads and writes the bytes that FORMAT.md describes.
+//
+// Each part of the format has a spec function that gives its bytes. Its writer claims to append
+// those, and its reader claims to return the same value if they come next.
 import crc
 import cursor { Cursor }
 import ./document { Caption, Document, Ease, FrameCount, FrameRate, Keyframe, Placement, Property }
-import ./document { Protection, Timeline, Track, Value }
+import ./document { Frame, Protection, Timeline, Track, Value }
 
 const magic = "ANIM"
 const version: u8 = 1
@@ -21,81 +24,46 @@ pub table Unreadable | message: Str {
   unknown_ease       | "a keyframe has an unknown ease"
 }
 
+// All of a file but its checksum.
+spec fn contents(document: Document) -> List<u8> {
+  magic.bytes + [version, u8(document.fps)] + list_bytes(document.timelines)
+}
+
+// Whether `file` is this document's file.
+pub spec fn holds(file: [u8], document: Document) -> Bool {
+  opaque
+  end = file.size - checksum_size
+  end >= 0
+    and fits(document.timelines)
+    and file[..end] == contents(document)
+    and file.le32(end) == crc.crc32_of(0, file[..end])
+}
+
 pub fn encode(document: Document) -> List<u8> {
+  claim holds(result, document)
+
   var out = copy magic.bytes
   out.push(version)
   out.push(u8(document.fps))
-  put_list(edit out, document.timelines, put_timeline)
+  put_list(edit out, document.timelines)
   out.put_le32(crc.crc32(0, out))
   out
 }
 
-fn put_timeline(edit out: List<u8>, timeline: Timeline) {
-  put_string(edit out, timeline.name)
-  out.put_le16(u16(timeline.frames))
-  put_list(edit out, timeline.tracks, put_track)
-  put_list(edit out, timeline.clips, put_placement)
-  put_list(edit out, timeline.texts, put_caption)
-  put_list(edit out, timeline.protected, put_protection)
-}
-
-fn put_track(edit out: List<u8>, track: Track) {
-  put_string(edit out, track.layer)
-  out.push(u8(Int(track.property)))
-  put_list(edit out, track.keyframes, put_keyframe)
-}
-
-fn put_keyframe(edit out: List<u8>, keyframe: Keyframe) {
-  out.put_le16(u16(keyframe.frame))
-  put_value(edit out, keyframe.value)
-  match keyframe.ease {
-    :linear => out.push(0)
-    :hold => out.push(1)
-    :ease_in => out.push(2)
-    :ease_out => out.push(3)
-    :ease_in_out => out.push(4)
-    :bezier(first, second) => {
-      out.push(5)
-      put_value(edit out, first)
-      put_value(edit out, second)
-    }
-  }
-}
-
-fn put_placement(edit out: List<u8>, placement: Placement) {
-  put_string(edit out, placement.layer)
-  put_string(edit out, placement.clip)
-  out.put_le16(u16(placement.start))
-}
-
-fn put_caption(edit out: List<u8>, text: Caption) {
-  put_string(edit out, text.layer)
-  put_string(edit out, text.words)
-  for frame in [text.start, text.end, text.minimum] { out.put_le16(u16(frame)) }
-}
-
-fn put_protection(edit out: List<u8>, passage: Protection) {
-  put_string(edit out, passage.name)
-  for frame in [passage.start, passage.end] { out.put_le16(u16(frame)) }
-}
-
-fn put_value(edit out: List<u8>, value: Value) { out.put_le32(u32.wrap(value.units)) }
-
-fn put_string(edit out: List<u8>, text: Str) {
-  out.put_le32(u32(text.size))
-  out.extend(text)
-}
-
-fn put_list<T>(edit out: List<u8>, items: [T], put_item: fn(edit List<u8>, T)) {
-  out.put_le32(u32(items.size))
-  for item in items { put_item(edit out, item) }
-}
-
 pub fn decode(file: [u8]) -> Document fails Unreadable {
+  claim every document: Document {
+    if holds(file, document) { succeeds and result == document }
+  }
+
   var input = cursor.new(checked_body(file))
   document = read_document(edit input) catch cursor.Error(_) { fail Unreadable.truncated }
   if not input.is_at_end() { fail Unreadable.trailing_bytes }
   document
+}
+
+// Any file that's written reads back as the same document.
+pub proof fn reads_back(document: Document) {
+  claim if encode(document) returns file { decode(file) == document }
 }
 
 // Returns the bytes between the version and the checksum.
@@ -113,30 +81,242 @@ fn checked_body(file: [u8]) -> [u8] {
 
 fn read_document(edit input: Cursor) -> Document {
   fps = FrameRate.of(input.u8()) else fail Unreadable.no_frame_rate
-  Document { fps, timelines: read_list(edit input, read_timeline) }
+  Document { fps, timelines: read_list<Timeline>(edit input) }
 }
 
-fn read_timeline(edit input: Cursor) -> Timeline {
-  name = read_string(edit input)
-  frames = FrameCount.of(input.le16()) else fail Unreadable.no_frames
-  tracks = read_list(edit input, read_track)
-  clips = read_list(edit input, read_placement)
-  texts = read_list(edit input, read_caption)
-  protected = read_list(edit input, read_protection)
-  Timeline { name, frames, tracks, clips, texts, protected }
+// Something that the format keeps in lists.
+trait Part {
+  spec bytes(self) -> List<u8>
+
+  // Whether each of its counts fits in 32 bits.
+  spec fits(self) -> Bool
+
+  put(self, edit out: List<u8>)
+    claim @fits() and out == old out + @bytes()
+
+  read(edit input: Cursor) -> Self fails Unreadable | cursor.Error
+    claim every part: Self {
+      if part.fits() and (old input.rest).starts_with(part.bytes()) {
+        succeeds and result == part and old input.rest == part.bytes() + input.rest
+      }
+    }
 }
 
-fn read_track(edit input: Cursor) -> Track {
-  layer = read_string(edit input)
-  property = Property.all.get(input.u8()) else fail Unreadable.unknown_property
-  Track { layer, property, keyframes: read_list(edit input, read_keyframe) }
+Timeline is Part {
+  spec fn bytes(self) -> List<u8> {
+    string_bytes(@name)
+      + u16_bytes(@frames)
+      + list_bytes(@tracks)
+      + list_bytes(@clips)
+      + list_bytes(@texts)
+      + list_bytes(@protected)
+  }
+
+  spec fn fits(self) -> Bool {
+    is_count(@name.size) and fits(@tracks) and fits(@clips) and fits(@texts) and fits(@protected)
+  }
+
+  fn put(self, edit out: List<u8>) {
+    put_string(edit out, @name)
+    put_frame(edit out, @frames)
+    put_list(edit out, @tracks)
+    put_list(edit out, @clips)
+    put_list(edit out, @texts)
+    put_list(edit out, @protected)
+  }
+
+  fn read(edit input: Cursor) -> Timeline {
+    name = read_string(edit input)
+    frames = FrameCount.of(read_frame(edit input)) else fail Unreadable.no_frames
+    tracks = read_list<Track>(edit input)
+    clips = read_list<Placement>(edit input)
+    texts = read_list<Caption>(edit input)
+    protected = read_list<Protection>(edit input)
+    Timeline { name, frames, tracks, clips, texts, protected }
+  }
 }
 
-fn read_keyframe(edit input: Cursor) -> Keyframe {
-  Keyframe { frame: input.le16(), value: read_value(edit input), ease: read_ease(edit input) }
+Track is Part {
+  spec fn bytes(self) -> List<u8> {
+    string_bytes(@layer) + [u8(Int(@property))] + list_bytes(@keyframes)
+  }
+
+  spec fn fits(self) -> Bool { is_count(@layer.size) and fits(@keyframes) }
+
+  fn put(self, edit out: List<u8>) {
+    put_string(edit out, @layer)
+    out.push(u8(Int(@property)))
+    put_list(edit out, @keyframes)
+  }
+
+  fn read(edit input: Cursor) -> Track {
+    layer = read_string(edit input)
+    property = Property.all.get(input.u8()) else fail Unreadable.unknown_property
+    Track { layer, property, keyframes: read_list<Keyframe>(edit input) }
+  }
+}
+
+Keyframe is Part {
+  spec fn bytes(self) -> List<u8> { u16_bytes(@frame) + value_bytes(@value) + ease_bytes(@ease) }
+
+  spec fn fits(self) -> Bool { true }
+
+  fn put(self, edit out: List<u8>) {
+    put_frame(edit out, @frame)
+    put_value(edit out, @value)
+    put_ease(edit out, @ease)
+  }
+
+  fn read(edit input: Cursor) -> Keyframe {
+    frame = read_frame(edit input)
+    Keyframe { frame, value: read_value(edit input), ease: read_ease(edit input) }
+  }
+}
+
+Placement is Part {
+  spec fn bytes(self) -> List<u8> {
+    string_bytes(@layer) + string_bytes(@clip) + u16_bytes(@start)
+  }
+
+  spec fn fits(self) -> Bool { is_count(@layer.size) and is_count(@clip.size) }
+
+  fn put(self, edit out: List<u8>) {
+    put_string(edit out, @layer)
+    put_string(edit out, @clip)
+    put_frame(edit out, @start)
+  }
+
+  fn read(edit input: Cursor) -> Placement {
+    layer = read_string(edit input)
+    Placement { layer, clip: read_string(edit input), start: read_frame(edit input) }
+  }
+}
+
+Caption is Part {
+  spec fn bytes(self) -> List<u8> {
+    string_bytes(@layer)
+      + string_bytes(@words)
+      + u16_bytes(@start)
+      + u16_bytes(@end)
+      + u16_bytes(@minimum)
+  }
+
+  spec fn fits(self) -> Bool { is_count(@layer.size) and is_count(@words.size) }
+
+  fn put(self, edit out: List<u8>) {
+    put_string(edit out, @layer)
+    put_string(edit out, @words)
+    put_frame(edit out, @start)
+    put_frame(edit out, @end)
+    put_frame(edit out, @minimum)
+  }
+
+  fn read(edit input: Cursor) -> Caption {
+    layer = read_string(edit input)
+    words = read_string(edit input)
+    start = read_frame(edit input)
+    Caption { layer, words, start, end: read_frame(edit input), minimum: read_frame(edit input) }
+  }
+}
+
+Protection is Part {
+  spec fn bytes(self) -> List<u8> { string_bytes(@name) + u16_bytes(@start) + u16_bytes(@end) }
+
+  spec fn fits(self) -> Bool { is_count(@name.size) }
+
+  fn put(self, edit out: List<u8>) {
+    put_string(edit out, @name)
+    put_frame(edit out, @start)
+    put_frame(edit out, @end)
+  }
+
+  fn read(edit input: Cursor) -> Protection {
+    name = read_string(edit input)
+    Protection { name, start: read_frame(edit input), end: read_frame(edit input) }
+  }
+}
+
+spec fn list_bytes<T: Part>(items: [T]) -> List<u8> {
+  u32_bytes(items.size) + items.flat_map(item => item.bytes())
+}
+
+spec fn fits<T: Part>(items: [T]) -> Bool {
+  is_count(items.size) and every item in items { item.fits() }
+}
+
+fn put_list<T: Part>(edit out: List<u8>, items: [T]) {
+  claim fits(items) and out == old out + list_bytes(items)
+
+  put_u32(edit out, u32(items.size))
+  for done, item in items {
+    invariant out == old out + u32_bytes(items.size) + items[..done].flat_map(each => each.bytes())
+    invariant every at in 0..done { items[at].fits() }
+
+    item.put(edit out)
+  }
+}
+
+// The list grows only as items are read, so a false count can't claim memory.
+fn read_list<T: Part + Equal>(edit input: Cursor) -> List<T> {
+  claim every items: List<T> {
+    if fits(items) and (old input.rest).starts_with(list_bytes(items)) {
+      succeeds and result == items and old input.rest == list_bytes(items) + input.rest
+    }
+  }
+
+  count = Int(read_u32(edit input))
+  var found = List<T>()
+  for done in 0..count {
+    invariant every items: List<T> {
+      if fits(items) and (old input.rest).starts_with(list_bytes(items)) {
+        count == items.size
+          and found == items[..done]
+          and old input.rest
+            == u32_bytes(count) + items[..done].flat_map(item => item.bytes()) + input.rest
+      }
+    }
+
+    found.push(T.read(edit input))
+  }
+
+  found
+}
+
+spec fn ease_bytes(ease: Ease) -> List<u8> {
+  match ease {
+    :linear => [0]
+    :hold => [1]
+    :ease_in => [2]
+    :ease_out => [3]
+    :ease_in_out => [4]
+    :bezier(first, second) => [5] + value_bytes(first) + value_bytes(second)
+  }
+}
+
+fn put_ease(edit out: List<u8>, ease: Ease) {
+  claim out == old out + ease_bytes(ease)
+
+  match ease {
+    :linear => out.push(0)
+    :hold => out.push(1)
+    :ease_in => out.push(2)
+    :ease_out => out.push(3)
+    :ease_in_out => out.push(4)
+    :bezier(first, second) => {
+      out.push(5)
+      put_value(edit out, first)
+      put_value(edit out, second)
+    }
+  }
 }
 
 fn read_ease(edit input: Cursor) -> Ease {
+  claim every ease: Ease {
+    if (old input.rest).starts_with(ease_bytes(ease)) {
+      succeeds and result == ease and old input.rest == ease_bytes(ease) + input.rest
+    }
+  }
+
   match input.u8() {
     0 => :linear
     1 => :hold
@@ -148,30 +328,80 @@ fn read_ease(edit input: Cursor) -> Ease {
   }
 }
 
-fn read_placement(edit input: Cursor) -> Placement {
-  Placement { layer: read_string(edit input), clip: read_string(edit input), start: input.le16() }
-}
+spec fn string_bytes(text: Str) -> List<u8> { u32_bytes(text.size) + text.bytes }
 
-fn read_caption(edit input: Cursor) -> Caption {
-  layer = read_string(edit input)
-  words = read_string(edit input)
-  Caption { layer, words, start: input.le16(), end: input.le16(), minimum: input.le16() }
-}
+fn put_string(edit out: List<u8>, text: Str) {
+  claim is_count(text.size) and out == old out + string_bytes(text)
 
-fn read_protection(edit input: Cursor) -> Protection {
-  Protection { name: read_string(edit input), start: input.le16(), end: input.le16() }
+  put_u32(edit out, u32(text.size))
+  out.extend(text)
 }
-
-fn read_value(edit input: Cursor) -> Value { Value.units(i32.wrap(input.le32())) }
 
 fn read_string(edit input: Cursor) -> Text {
-  size = input.le32()
+  claim every text: Text {
+    if is_count(text.size) and (old input.rest).starts_with(string_bytes(text)) {
+      succeeds and result == text and old input.rest == string_bytes(text) + input.rest
+    }
+  }
+
+  size = read_u32(edit input)
   input.bytes(size).utf8() else fail Unreadable.not_utf8
 }
 
-// The list grows only as items are read, so a false count can't claim memory.
-fn read_list<T, E>(edit input: Cursor, read_item: fn(edit Cursor) -> T fails E) -> List<T> {
-  var items = List<T>()
-  for _ in 0..input.le32() { items.push(read_item(edit input)) }
-  items
+spec fn value_bytes(value: Value) -> List<u8> { u32_bytes(u32.wrap(value.units)) }
+
+fn put_value(edit out: List<u8>, value: Value) {
+  claim out == old out + value_bytes(value)
+
+  put_u32(edit out, u32.wrap(value.units))
+}
+
+fn read_value(edit input: Cursor) -> Value {
+  claim every value: Value {
+    if (old input.rest).starts_with(value_bytes(value)) {
+      succeeds and result == value and old input.rest == value_bytes(value) + input.rest
+    }
+  }
+
+  Value.units(i32.wrap(read_u32(edit input)))
+}
+
+spec fn u16_bytes(number: Int) -> List<u8> { [u8.wrap(number), u8.wrap(number >> 8)] }
+
+fn put_frame(edit out: List<u8>, frame: Frame) {
+  claim out == old out + u16_bytes(frame)
+
+  out.put_le16(u16(frame))
+}
+
+fn read_frame(edit input: Cursor) -> Frame {
+  claim every frame: Frame {
+    if (old input.rest).starts_with(u16_bytes(frame)) {
+      succeeds and result == frame and old input.rest == u16_bytes(frame) + input.rest
+    }
+  }
+
+  input.le16()
+}
+
+spec fn is_count(size: Int) -> Bool { 0 <= size < 1 << 32 }
+
+spec fn u32_bytes(number: Int) -> List<u8> {
+  [u8.wrap(number), u8.wrap(number >> 8), u8.wrap(number >> 16), u8.wrap(number >> 24)]
+}
+
+fn put_u32(edit out: List<u8>, number: u32) {
+  claim out == old out + u32_bytes(number)
+
+  out.put_le32(number)
+}
+
+fn read_u32(edit input: Cursor) -> u32 {
+  claim every number: u32 {
+    if (old input.rest).starts_with(u32_bytes(number)) {
+      succeeds and result == number and old input.rest == u32_bytes(number) + input.rest
+    }
+  }
+
+  input.le32()
 }

@@ -70,12 +70,18 @@ fn print(text: Str) {
 }
 
 fn fit(file: cli.File, wanted: Str, out: cli.File) {
-  // What's saved has the input's frame rate, and the length that was asked for at that rate.
-  claim before save(saved, _, _) {
-    last read_document(file) returned input
+  // The bytes that are saved have the input's frame rate, and the length that was asked for at that
+  // rate.
+  claim before io.save(path, bytes) {
+    path == out.path()
+      and last io.read(file.path()) returned contents
+      and binary.decode(contents) returns input
+      and binary.decode(bytes) returns saved
       and saved.fps == input.fps
       and length.means(wanted, input.fps, saved.timelines[0].frames)
   }
+
+  claim if succeeds { io.save returned _ }
 
   original = check_document(file, read_document(file))
   fps = original.document.fps
