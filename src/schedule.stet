@@ -6,6 +6,7 @@ import ./sharing { hand_out }
 // Returns the edges of a timing that's `frames` long, or fails if there's no such timing.
 pub fn plan(rules: Rules, frames: FrameCount) -> List<Int> fails Conflict {
   claim if succeeds { rules.are_kept(result, frames) }
+  claim if fails conflict { rules.bear_out(conflict, frames) }
   claim every edges: List<Int> {
     if rules.are_kept(edges, frames) { succeeds }
   }
