@@ -209,7 +209,6 @@ pub fn Rules.earliest_edges(self, limits: Limits) -> List<Int> {
     }
 
     var edge = edges[index] + least
-    spec earlier = edges
     spec var cause = -1
     while by_end.get(next) is some(reading) and reading.end == index + 1 {
       invariant every at, text in by_end {
@@ -248,14 +247,6 @@ pub fn Rules.earliest_edges(self, limits: Limits) -> List<Int> {
 
     prove if has_room and edge > before[index] + least {
       every at in full..=index { holds_open(by_end[cause], at, limits, edges) }
-    }
-
-    prove if has_room {
-      every at in 0..full {
-        every text in @readings {
-          if holds_open(text, at, limits, earlier) { holds_open(text, at, limits, edges) }
-        }
-      }
     }
   }
 
@@ -303,9 +294,6 @@ fn Rules.explain_shortest(self, earliest: [Int]) -> Shortest {
       + spacers.size
 
     invariant earliest[@passages.size] - earliest[end] == taken
-    invariant every need in texts {
-      @readings.get(need.text) is some(text) and 0 < need.frames == @unprotected_need(text)
-    }
 
     invariant every edges: List<Int> {
       if @keep_named(edges, texts) { edges[@passages.size] - edges[end] >= taken }
