@@ -42,3 +42,54 @@ pub spec fn places(document: Document, outer: Int, clip: Int) -> Bool {
   document.timelines.get(outer) is some(timeline)
     and any placement in timeline.clips { find_timeline(document, placement.clip) == clip }
 }
+
+// The way from the main timeline to one appearance of a clip, by its position in each list of
+// clips.
+pub spec type Route = main | into(outer: Route, placement: Int)
+
+// A timeline, by its position, and the frame of the main timeline at which it starts.
+pub spec data Appearance { position: Int, start: Int }
+
+// Where a route leads, if it leads anywhere.
+pub spec fn follow(document: Document, route: Route) -> Appearance? {
+  claim if result is some(shown) { 0 <= shown.position < document.timelines.size }
+
+  :into(outer, index) = route else {
+    return if document.timelines.is_empty() { none } else { Appearance { position: 0, start: 0 } }
+  }
+
+  around = try follow(document, outer)
+  placement = try document.timelines[around.position].clips.get(index)
+  position = try find_timeline(document, placement.clip)
+  Appearance { position, start: around.start + placement.start }
+}
+
+pub spec fn appears(document: Document, position: Int, start: Int) -> Bool {
+  any route: Route { follow(document, route) == Appearance { position, start } }
+}
+
+pub proof fn main_appears(document: Document) {
+  require document.timelines.size > 0
+  claim appears(document, 0, 0)
+
+  prove follow(document, :main) == Appearance { position: 0, start: 0 }
+}
+
+pub proof fn clip_appears(document: Document, outer: Int, start: Int, index: Int) {
+  require appears(document, outer, start) and 0 <= outer < document.timelines.size
+  require 0 <= index < document.timelines[outer].clips.size
+
+  spec placement = document.timelines[outer].clips[index]
+  claim if find_timeline(document, placement.clip) is some(clip) {
+    appears(document, clip, start + placement.start)
+  }
+
+  if find_timeline(document, placement.clip) is some(clip) {
+    prove every route: Route {
+      if follow(document, route) == (Appearance { position: outer, start }) {
+        follow(document, :into(route, index))
+          == Appearance { position: clip, start: start + placement.start }
+      }
+    }
+  }
+}

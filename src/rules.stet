@@ -293,8 +293,15 @@ fn Rules.explain_shortest(self, earliest: [Int]) -> Shortest {
       + texts.sum(need => need.frames)
       + spacers.size
 
+    // From `end` on, the earliest timing has just the frames that have been accounted for.
     invariant earliest[@passages.size] - earliest[end] == taken
 
+    // Each text is charged only for what the protected frames don't give it.
+    invariant every need in texts {
+      @readings.get(need.text) is some(text) and 0 < need.frames == @unprotected_need(text)
+    }
+
+    // No timing that suits the texts named so far can do with fewer.
     invariant every edges: List<Int> {
       if @keep_named(edges, texts) { edges[@passages.size] - edges[end] >= taken }
     }

@@ -1,7 +1,11 @@
 // Lays every appearance of every clip out on the main timeline, and divides that into passages.
+part proofs/survey
+
 import ./animation { Animation }
-import ./document { Frame, FrameCount, FrameRate, Timeline }
+import ./document { Document, Frame, FrameCount, FrameRate, Placement, Timeline }
 import ./motion { Move }
+import ./player { Appearance, Route, appears, find_timeline, follow, places }
+import ./player { clip_appears, is_well_formed, main_appears }
 
 pub type Pace = quiet | busy | protected
 
@@ -24,6 +28,19 @@ pub data Survey {
 pub fn Passage.end(self) -> Int { @start + @frames }
 
 pub fn Mark.frames(self) -> Int { @end - @start }
+
+// Whether these are just the frames at which each timeline appears.
+pub spec fn are_appearances_in(document: Document, starts: [List<Frame>]) -> Bool {
+  starts.size == document.timelines.size
+    and (every position, frames in starts {
+      every start in frames { appears(document, position, start) }
+    })
+    and every route: Route {
+      if follow(document, route) is some(shown) {
+        any start in starts[shown.position] { start == shown.start }
+      }
+    }
+}
 
 pub fn Survey.of(animation: Animation) -> Survey {
   appearances = find_appearances(animation)
@@ -51,18 +68,56 @@ pub fn Survey.of(animation: Animation) -> Survey {
 // Appearances that start together always get the same timing, so they count as one. That keeps
 // clips which each place the next one twice from multiplying without limit.
 fn find_appearances(animation: Animation) -> List<List<Frame>> {
+  claim are_appearances_in(animation.document, result)
+
+  spec document = animation.document
   timelines = animation.document.timelines
   var starts = List.filled(timelines.size, Set<Frame>())
   starts[0].add(0)
-  for _, position in reverse animation.clips_first {
+  proof main_appears(document)
+  for turn, position in reverse animation.clips_first {
+    invariant starts.size == timelines.size and starts[0].has(0) and all_appear(document, starts)
+    invariant every done in turn..animation.clips_first.size {
+      has_inner_starts(document, starts, animation.clips_first[done])
+    }
+
+    spec before = starts
     own_starts = starts[position].keys()
-    for placement in timelines[position].clips {
+    for index, placement in timelines[position].clips {
+      invariant only_clips_grew(document, position, before, starts) and all_appear(document, starts)
+      invariant every done in 0..index {
+        every start in own_starts {
+          has_start(document, starts, timelines[position].clips[done], start)
+        }
+      }
+
       clip = animation.position_of(placement.clip)
-      for start in own_starts { starts[clip].add(start + placement.start) }
+      prove every start in own_starts { appears(document, clip, start + placement.start) } by {
+        clip_appears(document, position, start, index)
+      }
+
+      add_starts(edit starts[clip], own_starts, placement.start)
     }
   }
 
+  prove every position in 0..timelines.size { has_inner_starts(document, starts, position) }
+  prove every route: Route {
+    if follow(document, route) is some(shown) { holds(starts[shown.position], shown.start) }
+  } by {
+    none_is_missed(document, starts, route)
+  }
+
   starts.map(frames => frames.keys().sorted())
+}
+
+fn add_starts(edit starts: Set<Frame>, outer_starts: [Frame], offset: Frame) {
+  claim every start in old starts { starts.has(start) }
+  claim every outer in outer_starts { holds(starts, outer + offset) }
+  claim every start in starts {
+    (old starts).has(start) or any outer in outer_starts { start == outer + offset }
+  }
+
+  for start in outer_starts { starts.add(start + offset) }
 }
 
 fn events_in(timeline: Timeline) -> List<Frame> {
