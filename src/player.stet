@@ -93,3 +93,44 @@ pub proof fn clip_appears(document: Document, outer: Int, start: Int, index: Int
     }
   }
 }
+
+// Whether a timeline, a text or a protected span starts or ends at this frame of the main timeline,
+// or a keyframe is there.
+pub spec fn is_event(document: Document, frame: Int) -> Bool {
+  opaque
+  any route: Route {
+    follow(document, route) is some(shown)
+      and has_event(document.timelines[shown.position], frame - shown.start)
+  }
+}
+
+pub spec fn has_event(timeline: Timeline, frame: Int) -> Bool {
+  frame == 0
+    or frame == timeline.frames
+    or (any track in timeline.tracks {
+      any key in track.keyframes { key.frame == frame }
+    })
+    or (any text in timeline.texts { text.start == frame or text.end == frame })
+    or any span in timeline.protected { span.start == frame or span.end == frame }
+}
+
+// Whether this frame of the main timeline is in a protected span, at any depth.
+pub spec fn is_protected(document: Document, frame: Int) -> Bool {
+  opaque
+  any route: Route {
+    follow(document, route) is some(shown)
+      and any span in document.timelines[shown.position].protected {
+        span.start <= frame - shown.start < span.end
+      }
+  }
+}
+
+pub proof fn is_event_where_it_appears(document: Document, position: Int, start: Int, frame: Int) {
+  require appears(document, position, start) and 0 <= position < document.timelines.size
+  claim if has_event(document.timelines[position], frame) { is_event(document, start + frame) }
+}
+
+pub proof fn protection_changes_at_events(document: Document, frame: Int) {
+  require not is_event(document, frame)
+  claim is_protected(document, frame) == is_protected(document, frame - 1)
+}

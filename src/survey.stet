@@ -2,10 +2,13 @@
 part proofs/survey
 
 import ./animation { Animation }
-import ./document { Document, Frame, FrameCount, FrameRate, Placement, Timeline }
+import ./document {
+  Caption, Document, Frame, FrameCount, FrameRate, Placement, Protection, Timeline,
+}
 import ./motion { Move }
 import ./player { Appearance, Route, appears, find_timeline, follow, places }
-import ./player { clip_appears, is_well_formed, main_appears }
+import ./player { clip_appears, has_event, is_event, is_event_where_it_appears, is_protected }
+import ./player { main_appears, protection_changes_at_events }
 
 pub type Pace = quiet | busy | protected
 
@@ -29,6 +32,14 @@ pub fn Passage.end(self) -> Int { @start + @frames }
 
 pub fn Mark.frames(self) -> Int { @end - @start }
 
+// Whether this is the document's own survey. It doesn't say which passages are busy.
+pub spec fn Survey.describes(self, document: Document) -> Bool {
+  are_appearances_in(document, @appearances)
+    and are_passages_of(document, @passages)
+    and are_texts_of(document, @texts)
+    and are_protections_of(document, @protections)
+}
+
 // Whether these are just the frames at which each timeline appears.
 pub spec fn are_appearances_in(document: Document, starts: [List<Frame>]) -> Bool {
   starts.size == document.timelines.size
@@ -42,27 +53,112 @@ pub spec fn are_appearances_in(document: Document, starts: [List<Frame>]) -> Boo
     }
 }
 
-pub fn Survey.of(animation: Animation) -> Survey {
-  appearances = find_appearances(animation)
-  var is_event = List.filled(animation.frames() + 1, false)
-  var busy = Coverage(animation.frames()), protected = Coverage(animation.frames())
-  var texts = List<Mark>(), protections = List<Mark>()
+// Whether the passages run from each event to the next, and are protected just where a span is.
+pub spec fn are_passages_of(document: Document, passages: [Passage]) -> Bool {
+  document.timelines.size > 0
+    and run_until(passages, document.timelines[0].frames)
+    and every passage in passages { is_passage_of(document, passage) }
+}
 
-  for position, timeline in animation.document.timelines {
-    events = events_in(timeline)
-    busy_moves = busy_moves_in(timeline, animation.document.fps)
-    for start in appearances[position] {
-      for frame in events { is_event[start + frame] = true }
-      for move in busy_moves { busy.add(start + move.from.frame, start + move.to.frame) }
-      texts.append(texts_at(timeline, start))
-      protections.append(protections_at(timeline, start))
+pub spec fn is_passage_of(document: Document, passage: Passage) -> Bool {
+  every frame in passage.start..passage.start + passage.frames {
+    is_event(document, frame) == (frame == passage.start)
+      and is_protected(document, frame) == (passage.pace is :protected)
+  }
+}
+
+// Whether the passages follow one another from the first frame until `end`.
+pub spec fn run_until(passages: [Passage], end: Int) -> Bool {
+  start_of(passages, 0) == 0
+    and start_of(passages, passages.size) == end
+    and every index, passage in passages {
+      start_of(passages, index + 1) == passage.start + passage.frames
+    }
+}
+
+// Where a passage starts, counting the end as one more.
+pub spec fn start_of(passages: [Passage], index: Int) -> Int {
+  if passages.get(index) is some(passage) { return passage.start }
+  last = passages.last() else return 0
+  last.start + last.frames
+}
+
+// Whether there's a mark for each appearance of each text, and no others.
+pub spec fn are_texts_of(document: Document, marks: [Mark]) -> Bool {
+  (every mark in marks { mark.is_a_text_of(document) }) and every route: Route {
+    if follow(document, route) is some(shown) {
+      has_texts(marks, document.timelines[shown.position], shown.start)
     }
   }
+}
 
-  for mark in protections { protected.add(mark.start, mark.end) }
-  texts.sort_by(mark => (mark.start, mark.end))
-  protections.sort_by(mark => (mark.start, mark.end))
-  Survey { appearances, passages: divide(is_event, busy, protected), texts, protections }
+pub spec fn Mark.is_a_text_of(self, document: Document) -> Bool {
+  any route: Route {
+    follow(document, route) is some(shown)
+      and any text in document.timelines[shown.position].texts {
+        @is_text(text, document.timelines[shown.position], shown.start)
+      }
+  }
+}
+
+spec fn has_texts(marks: [Mark], timeline: Timeline, start: Int) -> Bool {
+  every text in timeline.texts {
+    any mark in marks { mark.is_text(text, timeline, start) }
+  }
+}
+
+spec fn Mark.is_text(self, text: Caption, timeline: Timeline, start: Int) -> Bool {
+  @name == text.words
+    and @timeline == timeline.name
+    and @start == start + text.start
+    and @end == start + text.end
+    and @minimum == text.minimum
+}
+
+// Whether there's a mark for each appearance of each protected span, and no others.
+spec fn are_protections_of(document: Document, marks: [Mark]) -> Bool {
+  (every mark in marks { mark.is_a_protection_of(document) }) and every route: Route {
+    if follow(document, route) is some(shown) {
+      has_protections(marks, document.timelines[shown.position], shown.start)
+    }
+  }
+}
+
+spec fn Mark.is_a_protection_of(self, document: Document) -> Bool {
+  any route: Route {
+    follow(document, route) is some(shown)
+      and any span in document.timelines[shown.position].protected {
+        @is_protection(span, document.timelines[shown.position], shown.start)
+      }
+  }
+}
+
+spec fn has_protections(marks: [Mark], timeline: Timeline, start: Int) -> Bool {
+  every span in timeline.protected {
+    any mark in marks { mark.is_protection(span, timeline, start) }
+  }
+}
+
+spec fn Mark.is_protection(self, span: Protection, timeline: Timeline, start: Int) -> Bool {
+  @name == span.name
+    and @timeline == timeline.name
+    and @start == start + span.start
+    and @end == start + span.end
+}
+
+pub fn Survey.of(animation: Animation) -> Survey {
+  claim result.describes(animation.document)
+
+  appearances = find_appearances(animation)
+  protections = find_protections(animation.document, appearances)
+  passages = divide(
+    proof_only(animation.document),
+    find_events(animation, appearances),
+    find_busy_frames(animation, appearances),
+    find_protected_frames(animation, protections),
+  )
+
+  Survey { appearances, passages, texts: find_texts(animation.document, appearances), protections }
 }
 
 // Appearances that start together always get the same timing, so they count as one. That keeps
@@ -120,7 +216,51 @@ fn add_starts(edit starts: Set<Frame>, outer_starts: [Frame], offset: Frame) {
   for start in outer_starts { starts.add(start + offset) }
 }
 
+// Says of each frame, and then of the end, whether it's an event.
+fn find_events(animation: Animation, appearances: [List<Frame>]) -> List<Bool> {
+  proved require are_appearances_in(animation.document, appearances)
+  claim result.size == animation.frames() + 1 and result[0] and result[animation.frames()]
+  claim every frame, found in result { found == is_event(animation.document, frame) }
+
+  spec document = animation.document
+  var found = List.filled(animation.frames() + 1, false)
+  for position, timeline in animation.document.timelines {
+    events = events_in(timeline)
+    for start in appearances[position] {
+      invariant found.size == animation.frames() + 1 and has_only_events(document, found)
+      invariant every done in 0..position {
+        every other in appearances[done] { has_events(found, document.timelines[done], other) }
+      }
+
+      set_each(edit found, start, events)
+    }
+  }
+
+  prove follow(document, :main) == Appearance { position: 0, start: 0 }
+  prove every frame in 0..found.size {
+    if is_event(document, frame) { found[frame] }
+  }
+
+  found
+}
+
+fn set_each(edit found: [Bool], start: Frame, frames: [Frame]) {
+  claim every frame in frames { found.get(start + frame) == true }
+  claim every at, is_set in found {
+    is_set == ((old found)[at] or any frame in frames { at == start + frame })
+  }
+
+  for frame in frames { found[start + frame] = true }
+}
+
 fn events_in(timeline: Timeline) -> List<Frame> {
+  claim every frame in result { has_event(timeline, frame) }
+  claim every frame: Int {
+    if has_event(timeline, frame) {
+      any event in result { event == frame }
+    }
+  }
+
   var events = Set<Frame>()
   events.extend([0, timeline.frames])
   for track in timeline.tracks {
@@ -130,6 +270,18 @@ fn events_in(timeline: Timeline) -> List<Frame> {
   for text in timeline.texts { events.extend([text.start, text.end]) }
   for passage in timeline.protected { events.extend([passage.start, passage.end]) }
   events.keys()
+}
+
+fn find_busy_frames(animation: Animation, appearances: [List<Frame>]) -> List<Bool> {
+  var busy = Coverage(animation.frames())
+  for position, timeline in animation.document.timelines {
+    moves = busy_moves_in(timeline, animation.document.fps)
+    for start in appearances[position] {
+      for move in moves { busy.add(start + move.from.frame, start + move.to.frame) }
+    }
+  }
+
+  busy.by_frame()
 }
 
 fn busy_moves_in(timeline: Timeline, fps: FrameRate) -> List<Move> {
@@ -144,7 +296,28 @@ fn busy_moves_in(timeline: Timeline, fps: FrameRate) -> List<Move> {
   moves
 }
 
+fn find_texts(document: Document, appearances: [List<Frame>]) -> List<Mark> {
+  proved require are_appearances_in(document, appearances)
+  claim are_texts_of(document, result)
+
+  var marks = List<Mark>()
+  for position, timeline in document.timelines {
+    invariant every mark in marks { mark.is_a_text_of(document) }
+    invariant every done in 0..position {
+      every start in appearances[done] { has_texts(marks, document.timelines[done], start) }
+    }
+
+    for start in appearances[position] { marks.append(texts_at(timeline, start)) }
+  }
+
+  marks.sort_by(mark => (mark.start, mark.end))
+  marks
+}
+
 fn texts_at(timeline: Timeline, start: Frame) -> List<Mark> {
+  claim result.size == timeline.texts.size
+  claim every at, text in timeline.texts { result[at].is_text(text, timeline, start) }
+
   timeline.texts.map(text => Mark {
     name: text.words,
     timeline: timeline.name,
@@ -154,7 +327,28 @@ fn texts_at(timeline: Timeline, start: Frame) -> List<Mark> {
   })
 }
 
+fn find_protections(document: Document, appearances: [List<Frame>]) -> List<Mark> {
+  proved require are_appearances_in(document, appearances)
+  claim are_protections_of(document, result)
+
+  var marks = List<Mark>()
+  for position, timeline in document.timelines {
+    invariant every mark in marks { mark.is_a_protection_of(document) }
+    invariant every done in 0..position {
+      every start in appearances[done] { has_protections(marks, document.timelines[done], start) }
+    }
+
+    for start in appearances[position] { marks.append(protections_at(timeline, start)) }
+  }
+
+  marks.sort_by(mark => (mark.start, mark.end))
+  marks
+}
+
 fn protections_at(timeline: Timeline, start: Frame) -> List<Mark> {
+  claim result.size == timeline.protected.size
+  claim every at, span in timeline.protected { result[at].is_protection(span, timeline, start) }
+
   timeline.protected.map(passage => Mark {
     name: passage.name,
     timeline: timeline.name,
@@ -164,19 +358,49 @@ fn protections_at(timeline: Timeline, start: Frame) -> List<Mark> {
   })
 }
 
-fn divide(is_event: [Bool], busy: Coverage, protected: Coverage) -> List<Passage> {
-  is_busy = busy.by_frame()
-  is_protected = protected.by_frame()
-  var passages = List<Passage>(), start = 0
-  for end in 1..is_event.size {
-    if not is_event[end] { continue }
-    pace: Pace = if is_protected[start] {
-      :protected
-    } else if is_busy[start] {
-      :busy
-    } else {
-      :quiet
+fn find_protected_frames(animation: Animation, protections: [Mark]) -> List<Bool> {
+  proved require are_protections_of(animation.document, protections)
+  claim every frame, found in result { found == is_protected(animation.document, frame) }
+
+  var protected = Coverage(animation.frames())
+  for index, mark in protections {
+    invariant every frame: Int {
+      protected.covers(frame)
+        == any done in 0..index { protections[done].start <= frame < protections[done].end }
     }
+
+    protected.add(mark.start, mark.end)
+  }
+
+  protected.by_frame()
+}
+
+fn divide(
+  document: ProofOnly<Document>,
+  events: [Bool],
+  busy: [Bool],
+  protected: [Bool],
+) -> List<Passage> {
+  proved require events.size > 0 and events[0] and events[events.size - 1]
+  proved require every frame, found in events { found == is_event(document, frame) }
+  proved require every frame, found in protected { found == is_protected(document, frame) }
+  claim run_until(result, events.size - 1)
+  claim every passage in result { is_passage_of(document, passage) }
+
+  var passages = List<Passage>(), start = 0
+  for end in 1..events.size {
+    invariant 0 <= start < end and run_until(passages, start)
+    invariant every frame in start..end {
+      events[frame] == (frame == start)
+        and is_protected(document, frame) == is_protected(document, start)
+    }
+
+    if not events[end] {
+      proof protection_changes_at_events(document, end)
+      continue
+    }
+
+    pace: Pace = if protected[start] { :protected } else if busy[start] { :busy } else { :quiet }
 
     passages.push(Passage { start, frames: end - start, pace })
     start = end
@@ -189,13 +413,32 @@ fn divide(is_event: [Bool], busy: Coverage, protected: Coverage) -> List<Passage
 // there, so adding a long span costs no more than adding a short one.
 type Coverage { ends: List<Int> }
 
-fn Coverage.new(frames: FrameCount) -> Coverage { Coverage { ends: List.filled(frames, 0) } }
+spec fn Coverage.covers(self, frame: Int) -> Bool {
+  any start, end in @ends { start <= frame < end }
+}
 
-fn Coverage.add(edit self, start: Int, end: Int) { @ends[start] = max(@ends[start], end) }
+fn Coverage.new(frames: FrameCount) -> Coverage {
+  claim every frame: Int { not result.covers(frame) }
+
+  Coverage { ends: List.filled(frames, 0) }
+}
+
+fn Coverage.add(edit self, start: Int, end: Int) {
+  claim every frame: Int {
+    @covers(frame) == ((old self).covers(frame) or start <= frame < end)
+  }
+
+  @ends[start] = max(@ends[start], end)
+}
 
 fn Coverage.by_frame(self) -> List<Bool> {
+  claim every frame, is_covered in result { is_covered == @covers(frame) }
+
   var is_covered = List<Bool>(), covered_until = 0
   for frame, end in @ends {
+    invariant every done in 0..frame { @ends[done] <= covered_until }
+    invariant covered_until == 0 or any done in 0..frame { @ends[done] == covered_until }
+
     covered_until = max(covered_until, end)
     is_covered.push(frame < covered_until)
   }

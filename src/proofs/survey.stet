@@ -47,3 +47,15 @@ proof fn none_is_missed(document: Document, starts: [Set<Frame>], route: Route) 
 
   if route is :into(outer, _) { none_is_missed(document, starts, outer) }
 }
+
+spec fn has_only_events(document: Document, found: [Bool]) -> Bool {
+  every frame, is_found in found {
+    if is_found { is_event(document, frame) }
+  }
+}
+
+spec fn has_events(found: [Bool], timeline: Timeline, start: Int) -> Bool {
+  every frame: Int {
+    if has_event(timeline, frame) { found.get(start + frame) == true }
+  }
+}
