@@ -134,3 +134,31 @@ pub proof fn protection_changes_at_events(document: Document, frame: Int) {
   require not is_event(document, frame)
   claim is_protected(document, frame) == is_protected(document, frame - 1)
 }
+
+pub proof fn stays_inside(document: Document, route: Route) {
+  require is_well_formed(document)
+  claim if follow(document, route) is some(shown) {
+    0 <= shown.start
+      and shown.start + document.timelines[shown.position].frames <= document.timelines[0].frames
+  }
+
+  if route is :into(outer, _) { stays_inside(document, outer) }
+}
+
+pub proof fn events_are_inside(document: Document, frame: Int) {
+  require is_well_formed(document)
+  claim if is_event(document, frame) { 0 <= frame <= document.timelines[0].frames }
+  claim if is_protected(document, frame) { 0 <= frame < document.timelines[0].frames }
+  claim is_event(document, 0) and is_event(document, document.timelines[0].frames)
+
+  prove every route: Route {
+    if follow(document, route) is some(shown) {
+      0 <= shown.start
+        and shown.start + document.timelines[shown.position].frames <= document.timelines[0].frames
+    }
+  } by {
+    stays_inside(document, route)
+  }
+
+  main_appears(document)
+}

@@ -1,29 +1,95 @@
 // The whole job, from an animation and a length to a new animation.
+part proofs/retiming
+
 import ./animation { Animation }
 import ./document { Document, FrameCount }
+import ./pacing { Pacing, is_possible }
+import ./player { events_are_inside, is_event, is_protected, is_well_formed }
+import ./proofs/passages { agree, edges_are_events, has_its_frame, index_at, pacing_follows_edges }
+import ./proofs/passages {
+  pacing_of, protected_run_keeps_length, starts_rise, text_ends_are_events,
+}
 import ./rewrite { Version }
-import ./rules { Conflict, Rules }
+import ./rules { Conflict, Rules, TextNeed, has_texts_on_edges }
 import ./schedule
-import ./survey { Survey }
+import ./survey { Passage, Survey, start_of }
 import ./timing { Timing }
 
 // The new animation, and how it came from the old one.
 pub data Retiming { document: Document, timing: Timing, versions: List<List<Version>> }
 
-// `survey` is the animation's own.
 pub fn retime(animation: Animation, survey: Survey, frames: FrameCount) -> Retiming fails Conflict {
+  proved require survey.describes(animation.document)
   claim if succeeds { is_deliverable(result.document, survey, frames) }
   claim if succeeds { result.document.fps == animation.document.fps }
-  claim every edges: List<Int> {
-    if Rules.of(survey).are_kept(edges, frames) { succeeds }
-  }
 
-  timing = Timing(survey.passages, schedule.plan(Rules.of(survey), frames))
+  // A length is refused just when it's impossible, and for a reason that's true.
+  claim succeeds == is_possible(animation.document, frames)
+  claim if fails conflict { is_true_of(animation.document, survey, conflict, frames) }
+
+  timing = choose_timing(animation, survey, frames)
   versions = rewrite.versions_of(animation, survey.appearances, timing)
   document = rewrite.assemble(animation, versions)
   if not is_deliverable(document, survey, frames) { panic("the new animation keeps every rule") }
 
   Retiming { document, timing, versions }
+}
+
+// Whether what a refusal says is true of the document itself.
+pub spec fn is_true_of(
+  document: Document,
+  survey: Survey,
+  conflict: Conflict,
+  frames: Int,
+) -> Bool {
+  match conflict {
+    :text_is_pinned(index) => survey.texts.get(index) is some(text)
+      and text.end - text.start < text.minimum
+      and every frame in text.start..text.end { is_protected(document, frame) }
+    :all_is_protected => document.timelines.first() is some(main)
+      and main.frames < frames
+      and every frame in 0..main.frames { is_protected(document, frame) }
+    :too_short(shortest) => frames < shortest.frames
+      and is_possible(document, shortest.frames)
+      and (every need in shortest.texts { need.text < survey.texts.size })
+      and every pacing: Pacing {
+        if suits_named(pacing, document, survey, shortest.texts) {
+          pacing.length(document) >= shortest.frames
+        }
+      }
+  }
+}
+
+// Whether a pacing keeps the rules, leaving out each text that isn't in `named`.
+spec fn suits_named(pacing: Pacing, document: Document, survey: Survey, named: [TextNeed]) -> Bool {
+  pacing.keeps_order(document) and pacing.keeps_speed(document) and every need in named {
+    survey.texts.get(need.text) is some(text)
+      and pacing.distance(text.start, text.end) >= text.minimum
+  }
+}
+
+fn choose_timing(animation: Animation, survey: Survey, frames: FrameCount) -> Timing
+    fails Conflict {
+  proved require survey.describes(animation.document)
+  claim succeeds == is_possible(animation.document, frames)
+  claim if fails conflict { is_true_of(animation.document, survey, conflict, frames) }
+
+  spec document = animation.document
+  proof texts_are_on_edges(document, survey)
+  rules = Rules.of(survey)
+  edges = schedule.plan(rules, frames) catch conflict {
+    proof conflict_is_true(document, survey, rules, conflict, frames)
+    prove every pacing: Pacing {
+      if pacing.keeps_rules(document) { pacing.length(document) != frames }
+    } by {
+      pacing_gives_timing(document, survey, rules, pacing)
+    }
+
+    fail conflict
+  }
+
+  proof timing_gives_pacing(document, survey, rules, edges, frames)
+  Timing(survey.passages, edges)
 }
 
 // A last look at the finished document, which relies on nothing that the timing said.

@@ -4,7 +4,8 @@
 part proofs/rules
 
 import ./document { Frame, FrameCount, max_frames }
-import ./survey { Passage, Survey }
+import ./proofs/passages { index_at, starts_rise }
+import ./survey { Passage, Survey, run_until, start_of }
 
 // A text that's up for the passages from `first` until just before `end`.
 pub data Reading { first: Size, end: Size, minimum: Frame } where first < end
@@ -28,8 +29,32 @@ pub data Shortest { frames: Int, protected: Int, texts: List<TextNeed>, spacers:
 // The frames that a text needs beyond the protected ones that it's up for.
 pub data TextNeed { text: Size, frames: Int }
 
-// The readings are in the same order as the survey's texts.
+pub spec fn has_texts_on_edges(survey: Survey) -> Bool {
+  passages = survey.passages
+  run_until(passages, start_of(passages, passages.size)) and every text in survey.texts {
+    start_of(passages, index_at(passages, text.start)) == text.start
+      and start_of(passages, index_at(passages, text.end)) == text.end
+  }
+}
+
+// Whether these rules have the survey's passages, and a reading for each of its texts in turn.
+pub spec fn Rules.are_for(self, survey: Survey) -> Bool {
+  @passages == survey.passages
+    and @readings.size == survey.texts.size
+    and every at, text in survey.texts {
+      start_of(@passages, @readings[at].first) == text.start
+        and start_of(@passages, @readings[at].end) == text.end
+        and @readings[at].minimum == text.minimum
+    }
+}
+
 pub fn Rules.of(survey: Survey) -> Rules {
+  claim if has_texts_on_edges(survey) { result.are_for(survey) }
+
+  proof if has_texts_on_edges(survey) {
+    starts_rise(survey.passages, start_of(survey.passages, survey.passages.size))
+  }
+
   readings = survey.texts.map(text => Reading {
     first: survey.passages.partition_point(passage => passage.start < text.start),
     end: survey.passages.partition_point(passage => passage.start < text.end),
@@ -45,7 +70,7 @@ pub spec fn Rules.are_kept(self, edges: [Int], frames: Int) -> Bool {
 }
 
 // Whether every passage has a frame, and each protected one is as long as it was.
-spec fn Rules.keep_their_pace(self, edges: [Int]) -> Bool {
+pub spec fn Rules.keep_their_pace(self, edges: [Int]) -> Bool {
   edges.size == @passages.size + 1
     and edges[0] == 0
     and (every index in 0..@passages.size { edges[index] < edges[index + 1] })
@@ -107,14 +132,14 @@ pub spec fn Rules.bear_out(self, conflict: Conflict, frames: Int) -> Bool {
   }
 }
 
-spec fn Rules.all_protected(self, first: Int, end: Int) -> Bool {
+pub spec fn Rules.all_protected(self, first: Int, end: Int) -> Bool {
   every index, passage in @passages {
     if first <= index < end { passage.pace is :protected }
   }
 }
 
 // The number of protected frames in the first `end` passages.
-spec fn Rules.protected_before(self, end: Int) -> Int {
+pub spec fn Rules.protected_before(self, end: Int) -> Int {
   decreases end
 
   passage = @passages.get(end - 1) else return 0
@@ -143,7 +168,7 @@ spec fn Rules.are_accounted_for(self, shortest: Shortest) -> Bool {
 }
 
 // Whether a timing keeps the rules, leaving out each text that isn't in `named`.
-spec fn Rules.keep_named(self, edges: [Int], named: [TextNeed]) -> Bool {
+pub spec fn Rules.keep_named(self, edges: [Int], named: [TextNeed]) -> Bool {
   @keep_their_pace(edges) and every need in named {
     @readings.get(need.text) is some(text) and edges[text.end] - edges[text.first] >= text.minimum
   }

@@ -237,9 +237,6 @@ fn find_events(animation: Animation, appearances: [List<Frame>]) -> List<Bool> {
   }
 
   prove follow(document, :main) == Appearance { position: 0, start: 0 }
-  prove every frame in 0..found.size {
-    if is_event(document, frame) { found[frame] }
-  }
 
   found
 }
