@@ -1,4 +1,7 @@
 // What happens to a value between one keyframe and the next.
+part proofs/motion
+
+import ./curves { Ratio, are_close, cube_is_positive, cubic, eased, value_between }
 import ./document { Ease, Frame, FrameRate, Keyframe, Property, Value }
 
 pub data Move { from: Keyframe, to: Keyframe } where from.frame < to.frame
@@ -38,21 +41,43 @@ pub fn Move.is_still(self) -> Bool { @from.ease is :hold or @travel() == 0 }
 // Each value is rounded to a thousandth, so the curve is off by at most half of one.
 pub fn Move.cut_at(self, cuts: [Frame]) -> List<Keyframe> {
   require not @is_still()
+  claim result.size == cuts.size + 1 and result[0].frame == @from.frame
+  claim result[0].value == @from.value
+    and every index, cut in cuts { result[index + 1].frame == cut }
+  claim every index, key in result { @is_drawn_by(key, result.get(index + 1) else @to) }
 
   starts = [@from.frame] + cuts
   ends = cuts + [@to.frame]
-  List.filled_by(starts.size, index => {
-    (start, end) = (starts[index], ends[index])
-    curve = Ease.bezier(@blossom([start, start, end]), @blossom([start, end, end]))
-    ease: Ease = if @from.ease is :linear { :linear } else { curve }
-    Keyframe { frame: start, value: @blossom([start, start, start]), ease }
-  })
+  pieces = List.filled_by(starts.size, index => @piece(starts[index], ends[index]))
+  proof ends_are_exact(self)
+  prove every index, key in pieces { @is_drawn_by(key, pieces.get(index + 1) else @to) } by {
+    pieces_draw_the_move(self, key, pieces.get(index + 1) else @to)
+  }
+
+  pieces
+}
+
+// Whether two keyframes give this move's value at each frame between them.
+pub spec fn Move.is_drawn_by(self, key: Keyframe, next: Keyframe) -> Bool {
+  every frame in key.frame..next.frame {
+    are_close(value_between(key, next, frame), value_between(@from, @to, frame))
+  }
+}
+
+fn Move.piece(self, start: Frame, end: Frame) -> Keyframe {
+  claim result.frame == start and @has_piece(result, end)
+
+  curve = Ease.bezier(@blossom([start, start, end]), @blossom([start, end, end]))
+  ease: Ease = if @from.ease is :linear { :linear } else { curve }
+  Keyframe { frame: start, value: @blossom([start, start, start]), ease }
 }
 
 // De Casteljau's construction, with its own frame for each of the three rounds. One frame three
 // times gives the curve's value there, and two frames give a control value of the piece between
 // them.
 fn Move.blossom(self, frames: [Frame; 3]) -> Value {
+  claim @rounds_to(frames[0], frames[1], frames[2], result)
+
   var points = @tripled_controls(), scale = i128(3)
   for round, frame in frames {
     for at in 0..3 - round {
@@ -62,12 +87,27 @@ fn Move.blossom(self, frames: [Frame; 3]) -> Value {
     scale *= @frames()
   }
 
-  half = if points[0] < 0 { -scale } else { scale }
-  Value.units(Int((2 * points[0] + half) / (2 * scale)))
+  prove scale == @scale() and scale > 0
+  prove points[0] == @exact_blossom(frames[0], frames[1], frames[2])
+
+  Value.units(Int(divide_to_nearest(points[0], scale)))
+}
+
+fn divide_to_nearest(top: i128, bottom: i128) -> i128 {
+  claim if bottom > 0 { is_rounded(result, top, bottom) }
+
+  half = if top < 0 { -bottom } else { bottom }
+  (2 * top + half) / (2 * bottom)
 }
 
 // Every ease but a hold is a cubic Bézier curve. Its four values are tripled to keep them whole.
 fn Move.tripled_controls(self) -> [i128; 4] {
+  spec a = @from.value.units
+  spec b = @to.value.units
+  claim result[0] == 3 * a and result[3] == 3 * b
+  claim result[1] == tripled_middle(a, @from.ease, b).0
+    and result[2] == tripled_middle(a, @from.ease, b).1
+
   start = i128(@from.value.units)
   end = i128(@to.value.units)
   (first, second) = match @from.ease {

@@ -1,0 +1,46 @@
+// A track's value at each frame, by the formulas in FORMAT.md. Like the player, this is only for
+// claims.
+import ./document { Ease, Keyframe, Value }
+
+// An exact number of thousandths.
+pub spec data Ratio { top: Int, bottom: Int }
+
+// Whether two values are at most half a thousandth apart.
+pub spec fn are_close(a: Ratio, b: Ratio) -> Bool {
+  opaque
+  a.bottom > 0
+    and b.bottom > 0
+    and 2 * (a.top * b.bottom - b.top * a.bottom).abs() <= a.bottom * b.bottom
+}
+
+// The value `k` frames into a move of `n`. Each formula has k / n for t, and is multiplied by n³.
+pub spec fn eased(from: Value, ease: Ease, to: Value, k: Int, n: Int) -> Ratio {
+  opaque
+  (a, b, cube) = (from.units, to.units, n * n * n)
+  top = match ease {
+    :linear => a * cube + (b - a) * k * n * n
+    :hold => a * cube
+    :ease_in => a * cube + (b - a) * k * k * n
+    :ease_out => a * cube + (b - a) * (2 * k * n * n - k * k * n)
+    :ease_in_out => a * cube + (b - a) * (3 * k * k * n - 2 * k * k * k)
+    :bezier(first, second) => cubic(a, first.units, second.units, b, k, n - k)
+  }
+
+  Ratio { top, bottom: cube }
+}
+
+pub spec fn cubic(a: Int, first: Int, second: Int, b: Int, done: Int, left: Int) -> Int {
+  a * left * left * left
+    + 3 * first * left * left * done
+    + 3 * second * left * done * done
+    + b * done * done * done
+}
+
+pub spec fn value_between(from: Keyframe, to: Keyframe, frame: Int) -> Ratio {
+  eased(from.value, from.ease, to.value, frame - from.frame, to.frame - from.frame)
+}
+
+pub proof fn cube_is_positive(n: Int) {
+  require n > 0
+  claim n * n * n > 0
+}
