@@ -53,3 +53,12 @@ pub spec fn is_possible(document: Document, frames: Int) -> Bool {
     pacing.keeps_rules(document) and pacing.length(document) == frames
   }
 }
+
+// Whether a move from `start` to `end` is as far along as it was at each of its protected frames.
+pub spec fn Pacing.spares(self, document: Document, start: Int, end: Int) -> Bool {
+  every frame in start..end {
+    if is_protected(document, frame) {
+      @distance(start, frame) == frame - start and @distance(start, end) == end - start
+    }
+  }
+}

@@ -162,3 +162,8 @@ pub proof fn events_are_inside(document: Document, frame: Int) {
 
   main_appears(document)
 }
+
+// Whether protection starts or stops at this frame.
+pub spec fn is_protected_edge(document: Document, frame: Int) -> Bool {
+  is_protected(document, frame) != is_protected(document, frame - 1)
+}

@@ -71,6 +71,10 @@ spec fn suits_named(pacing: Pacing, document: Document, survey: Survey, named: [
 fn choose_timing(animation: Animation, survey: Survey, frames: FrameCount) -> Timing
     fails Conflict {
   proved require survey.describes(animation.document)
+  claim if succeeds {
+    result.document == animation.document and result.pacing.length(animation.document) == frames
+  }
+
   claim succeeds == is_possible(animation.document, frames)
   claim if fails conflict { is_true_of(animation.document, survey, conflict, frames) }
 
@@ -89,7 +93,8 @@ fn choose_timing(animation: Animation, survey: Survey, frames: FrameCount) -> Ti
   }
 
   proof timing_gives_pacing(document, survey, rules, edges, frames)
-  Timing(survey.passages, edges)
+  spec pacing = pacing_of(survey.passages, edges)
+  Timing(survey.passages, edges, proof_only(document), proof_only(pacing))
 }
 
 // A last look at the finished document, which relies on nothing that the timing said.
