@@ -44,3 +44,39 @@ pub proof fn cube_is_positive(n: Int) {
   require n > 0
   claim n * n * n > 0
 }
+
+// A track holds still before its first keyframe, and after its last.
+pub spec fn value_at(keys: [Keyframe], frame: Int) -> Ratio {
+  opaque
+  next = keys.find_where(key => key.frame > frame) else keys.size
+  if 0 < next < keys.size { return value_between(keys[next - 1], keys[next], frame) }
+  Ratio { top: keys.get(max(next - 1, 0))?.value.units else 0, bottom: 1 }
+}
+
+pub proof fn is_close_to_itself(from: Value, ease: Ease, to: Value, k: Int, n: Int) {
+  require n > 0
+  claim are_close(eased(from, ease, to, k, n), eased(from, ease, to, k, n))
+}
+
+pub spec fn stays_put(from: Value, ease: Ease, to: Value) -> Bool {
+  match ease {
+    :hold => true
+    :bezier(first, second) => first == from and second == from and to == from
+    else => to == from
+  }
+}
+
+pub proof fn still_values_are_close(
+  from: Value,
+  ease: Ease,
+  to: Value,
+  j: Int,
+  m: Int,
+  k: Int,
+  n: Int,
+) {
+  require stays_put(from, ease, to) and m > 0 and n > 0
+  claim are_close(eased(from, ease, to, j, m), eased(from, ease, to, k, n))
+
+  prove eased(from, ease, to, j, m).top == from.units * (m * m * m)
+}

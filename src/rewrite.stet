@@ -1,7 +1,15 @@
 // Applies a timing to every timeline, and copies a clip if its appearances come out differently.
+part proofs/rewrite
+
 import ./animation { Animation }
+import ./curves { Ratio, are_close, eased, is_close_to_itself, stays_put, still_values_are_close }
+import ./curves { value_at, value_between }
 import ./document { Caption, Document, Frame, Keyframe, Placement, Protection, Timeline, Track }
+import ./document { Value }
 import ./motion { Move }
+import ./pacing { Pacing }
+import ./player { are_rising, is_event, is_protected, protection_changes_at_events }
+import ./promises { Scene }
 import ./timing { Timing }
 
 // One form of a timeline in the result, and the old frames at which its appearances started.
@@ -97,27 +105,75 @@ fn retime_timeline(timeline: Timeline, start: Frame, timing: Timing, names: Clip
 }
 
 fn retime_track(track: Track, start: Frame, timing: Timing) -> Track {
-  var keyframes = List<Keyframe>()
-  for index, from in track.keyframes {
-    if track.keyframes.get(index + 1) is some(to) {
-      keyframes.append(protect_move(Move { from, to }, start, timing))
-    } else {
-      keyframes.push(from)
+  claim if are_rising(track.keyframes) { scene_at(timing, start).has_track(track, result) }
+
+  cut = protect_moves(track.keyframes, start, timing)
+  keyframes = cut.map(key => Keyframe { ..key, frame: timing.distance(start, start + key.frame) })
+  retimed = Track { layer: track.layer, property: track.property, keyframes }
+  proof if are_rising(track.keyframes) {
+    track_is_kept(scene_at(timing, start), track, cut, retimed)
+  }
+
+  retimed
+}
+
+// Returns the keyframes at their old frames, with any more that their moves need.
+fn protect_moves(keys: [Keyframe], start: Frame, timing: Timing) -> List<Keyframe> {
+  spec scene = scene_at(timing, start)
+  claim if are_rising(keys) { is_cut_from(scene, result, keys) }
+
+  var cut = List<Keyframe>()
+  for index in 0..keys.size - 1 {
+    invariant (cut.size == 0) == (index == 0)
+    invariant if are_rising(keys) { are_pieces(scene, cut, keys[index], keys) }
+    invariant if are_rising(keys) and index > 0 { stands_for(scene, cut[0], keys, 0) }
+    invariant if are_rising(keys) {
+      every done in 0..index {
+        any piece in cut { stands_for(scene, piece, keys, done) }
+      }
+    }
+
+    pieces = protect_move(keys, index, start, timing)
+
+    cut.append(pieces)
+  }
+
+  cut.push(keys[keys.size - 1])
+  cut
+}
+
+// Returns the keyframe at `index`, and any more that its move needs to keep its speed where it's
+// protected.
+fn protect_move(keys: [Keyframe], index: Size, start: Frame, timing: Timing) -> List<Keyframe> {
+  require index < keys.size - 1
+  spec scene = scene_at(timing, start)
+  claim result.size > 0 and stands_for(scene, result[0], keys, index)
+  claim if are_rising(keys) { are_pieces(scene, result, keys[index + 1], keys) }
+  claim if are_rising(keys) {
+    every piece in result { scene.may_have_keyframe(keys, piece.frame) }
+  }
+
+  move = Move { from: keys[index], to: keys[index + 1] }
+  if move.is_still() {
+    proof if are_rising(keys) { still_move_will_play(scene, keys, index) }
+    return [move.from]
+  }
+
+  cuts = timing.cuts_to_protect(start + move.from.frame, start + move.to.frame)
+  if cuts.is_empty() {
+    proof if are_rising(keys) { spared_move_will_play(scene, keys, index) }
+    return [move.from]
+  }
+
+  pieces = move.cut_at(cuts.map(cut => Frame(cut - start)))
+  prove every at, key in pieces {
+    next = pieces.get(at + 1) else move.to
+    if are_rising(keys) { will_play(scene, key, next.frame, next.value, keys) }
+  } by {
+    if are_rising(keys) {
+      spared_piece_will_play(scene, keys, index, key, pieces.get(at + 1) else move.to)
     }
   }
 
-  for edit keyframe in keyframes {
-    keyframe.frame = timing.distance(start, start + keyframe.frame)
-  }
-
-  Track { layer: track.layer, property: track.property, keyframes }
-}
-
-// Returns the move's first keyframe, and any more that it needs to keep its speed where it's
-// protected.
-fn protect_move(move: Move, start: Frame, timing: Timing) -> List<Keyframe> {
-  if move.is_still() { return [move.from] }
-
-  cuts = timing.cuts_to_protect(start + move.from.frame, start + move.to.frame)
-  if cuts.is_empty() { [move.from] } else { move.cut_at(cuts.map(cut => Frame(cut - start))) }
+  pieces
 }

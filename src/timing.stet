@@ -98,7 +98,7 @@ pub fn Timing.distance(self, from: Int, to: Int) -> Frame {
 // Returns the old frames at which to cut one that runs from `start` to `end`, if it needs that.
 pub fn Timing.cuts_to_protect(self, start: Int, end: Int) -> [Frame] {
   claim every index, cut in result {
-    is_protected_edge(@document, cut) and start < cut < (result.get(index + 1) else end)
+    is_protected_edge(@document, cut) and start < cut < (result.get(index + 1) else end) <= end
   }
 
   // Each of the pieces can be stretched as a whole.

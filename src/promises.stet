@@ -1,0 +1,65 @@
+// What a retimed document has to be, in terms of the original. Like the player, this is only for
+// claims.
+import ./curves { are_close, value_at }
+import ./document { Document, Frame, Keyframe, Track }
+import ./pacing { Pacing }
+import ./player { are_rising, is_protected, is_protected_edge }
+
+// One appearance of a timeline: the old frame at which it starts, and the retiming that it's in.
+pub spec data Scene { document: Document, pacing: Pacing, start: Int }
+
+// Where a frame of the old timeline lands on the new one.
+pub spec fn Scene.new_frame(self, frame: Int) -> Int { @pacing.distance(@start, @start + frame) }
+
+pub spec fn Scene.has_track(self, was: Track, now: Track) -> Bool {
+  opaque
+  now.layer == was.layer
+    and now.property == was.property
+    and are_rising(now.keyframes)
+    and @keeps_keyframes(was.keyframes, now.keyframes)
+    and @adds_only_edges(was.keyframes, now.keyframes)
+    and @keeps_protected_values(was.keyframes, now.keyframes)
+}
+
+// Whether each keyframe is at its new frame with its value, and with its ease too, unless its move
+// is partly protected.
+pub spec fn Scene.keeps_keyframes(self, was: [Keyframe], now: [Keyframe]) -> Bool {
+  every index, key in was {
+    any moved in now {
+      moved.frame == @new_frame(key.frame)
+        and moved.value == key.value
+        and (moved.ease == key.ease or @is_partly_protected(was, index))
+    }
+  }
+}
+
+pub spec fn Scene.is_partly_protected(self, keys: [Keyframe], index: Int) -> Bool {
+  0 <= index < keys.size - 1 and any frame in keys[index].frame + 1..keys[index + 1].frame {
+    is_protected_edge(@document, @start + frame)
+  }
+}
+
+// Whether any other keyframe is at the edge of a protected passage, between two of the old ones.
+pub spec fn Scene.adds_only_edges(self, was: [Keyframe], now: [Keyframe]) -> Bool {
+  every moved in now {
+    any frame: Frame {
+      moved.frame == @new_frame(frame) and @may_have_keyframe(was, frame)
+    }
+  }
+}
+
+pub spec fn Scene.may_have_keyframe(self, was: [Keyframe], frame: Int) -> Bool {
+  (any key in was { key.frame == frame })
+    or (was.size > 0
+      and was[0].frame < frame < was[was.size - 1].frame
+      and is_protected_edge(@document, @start + frame))
+}
+
+// Whether each protected frame shows the value that it did, to half a thousandth.
+pub spec fn Scene.keeps_protected_values(self, was: [Keyframe], now: [Keyframe]) -> Bool {
+  every frame: Frame {
+    if is_protected(@document, @start + frame) {
+      are_close(value_at(now, @new_frame(frame)), value_at(was, frame))
+    }
+  }
+}
