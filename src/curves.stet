@@ -77,6 +77,4 @@ pub proof fn still_values_are_close(
 ) {
   require stays_put(from, ease, to) and m > 0 and n > 0
   claim are_close(eased(from, ease, to, j, m), eased(from, ease, to, k, n))
-
-  prove eased(from, ease, to, j, m).top == from.units * (m * m * m)
 }

@@ -7,6 +7,8 @@ import ./animation { Animation }
 import ./binary
 import ./document { Document }
 import ./length
+import ./pacing { Pacing, is_possible }
+import ./promises { is_retiming }
 import ./refusal
 import ./report
 import ./retiming
@@ -70,18 +72,30 @@ fn print(text: Str) {
 }
 
 fn fit(file: cli.File, wanted: Str, out: cli.File) {
-  // The bytes that are saved have the input's frame rate, and the length that was asked for at that
-  // rate.
+  // The bytes that are saved are a retiming of the bytes that were read, to the length that was
+  // asked for at their frame rate.
   claim before io.save(path, bytes) {
     path == out.path()
       and last io.read(file.path()) returned contents
       and binary.decode(contents) returns input
       and binary.decode(bytes) returns saved
-      and saved.fps == input.fps
       and length.means(wanted, input.fps, saved.timelines[0].frames)
+      and any pacing: Pacing { is_retiming(input, saved, pacing) }
   }
 
   claim if succeeds { io.save returned _ }
+
+  // A refusal saves nothing, and what it's made from is true of the bytes that were read.
+  claim if fails Failure.impossible(_) { refusal.explain called and io.save never called }
+  claim before refusal.explain(conflict, survey, frames, fps) {
+    last io.read(file.path()) returned contents
+      and binary.decode(contents) returns input
+      and fps == input.fps
+      and length.means(wanted, fps, frames)
+      and not is_possible(input, frames)
+      and survey.describes(input)
+      and retiming.is_true_of(input, survey, conflict, frames)
+  }
 
   original = check_document(file, read_document(file))
   fps = original.document.fps

@@ -1,15 +1,71 @@
 // What a retimed document has to be, in terms of the original. Like the player, this is only for
 // claims.
 import ./curves { are_close, value_at }
-import ./document { Document, Frame, Keyframe, Track }
+import ./document { Caption, Document, Frame, Keyframe, Placement, Protection, Timeline, Track }
 import ./pacing { Pacing }
-import ./player { are_rising, is_protected, is_protected_edge }
+import ./player { Route, are_rising, follow, is_protected, is_protected_edge, is_well_formed }
+
+// Whether `after` plays just what `before` does, at the frames that `pacing` gives. Each appearance
+// of a clip is judged by itself, so it doesn't matter which of them share a timeline.
+pub spec fn is_retiming(before: Document, after: Document, pacing: Pacing) -> Bool {
+  is_well_formed(before)
+    and is_well_formed(after)
+    and after.fps == before.fps
+    and pacing.keeps_rules(before)
+    and every route: Route {
+      match (follow(before, route), follow(after, route)) {
+        (some(was), some(now)) => now.start == pacing.at(was.start)
+          and Scene { document: before, pacing, start: was.start }.has_timeline(
+            before.timelines[was.position],
+            after.timelines[now.position],
+          )
+        (none, none) => true
+        else => false
+      }
+    }
+}
 
 // One appearance of a timeline: the old frame at which it starts, and the retiming that it's in.
 pub spec data Scene { document: Document, pacing: Pacing, start: Int }
 
 // Where a frame of the old timeline lands on the new one.
 pub spec fn Scene.new_frame(self, frame: Int) -> Int { @pacing.distance(@start, @start + frame) }
+
+pub spec fn Scene.has_timeline(self, was: Timeline, now: Timeline) -> Bool {
+  now.frames == @new_frame(was.frames)
+    and @has_tracks(was.tracks, now.tracks)
+    and @has_clips(was.clips, now.clips)
+    and @has_texts(was.texts, now.texts)
+    and @has_protections(was.protected, now.protected)
+}
+
+spec fn Scene.has_tracks(self, was: [Track], now: [Track]) -> Bool {
+  now.size == was.size and every at, track in was { @has_track(track, now[at]) }
+}
+
+spec fn Scene.has_clips(self, was: [Placement], now: [Placement]) -> Bool {
+  now.size == was.size and every at, placement in was {
+    now[at].layer == placement.layer and now[at].start == @new_frame(placement.start)
+  }
+}
+
+spec fn Scene.has_texts(self, was: [Caption], now: [Caption]) -> Bool {
+  now.size == was.size and every at, text in was {
+    now[at].layer == text.layer
+      and now[at].words == text.words
+      and now[at].minimum == text.minimum
+      and now[at].start == @new_frame(text.start)
+      and now[at].end == @new_frame(text.end)
+  }
+}
+
+spec fn Scene.has_protections(self, was: [Protection], now: [Protection]) -> Bool {
+  now.size == was.size and every at, span in was {
+    now[at].name == span.name
+      and now[at].start == @new_frame(span.start)
+      and now[at].end == @new_frame(span.end)
+  }
+}
 
 pub spec fn Scene.has_track(self, was: Track, now: Track) -> Bool {
   opaque

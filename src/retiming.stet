@@ -5,6 +5,7 @@ import ./animation { Animation }
 import ./document { Document, FrameCount }
 import ./pacing { Pacing, is_possible }
 import ./player { events_are_inside, is_event, is_protected, is_well_formed }
+import ./promises { is_retiming }
 import ./proofs/passages { agree, edges_are_events, has_its_frame, index_at, pacing_follows_edges }
 import ./proofs/passages {
   pacing_of, protected_run_keeps_length, starts_rise, text_ends_are_events,
@@ -21,7 +22,10 @@ pub data Retiming { document: Document, timing: Timing, versions: List<List<Vers
 pub fn retime(animation: Animation, survey: Survey, frames: FrameCount) -> Retiming fails Conflict {
   proved require survey.describes(animation.document)
   claim if succeeds { is_deliverable(result.document, survey, frames) }
-  claim if succeeds { result.document.fps == animation.document.fps }
+  claim if succeeds {
+    is_retiming(animation.document, result.document, result.timing.pacing)
+      and result.document.timelines[0].frames == frames
+  }
 
   // A length is refused just when it's impossible, and for a reason that's true.
   claim succeeds == is_possible(animation.document, frames)
@@ -32,6 +36,7 @@ pub fn retime(animation: Animation, survey: Survey, frames: FrameCount) -> Retim
   document = rewrite.assemble(animation, versions)
   if not is_deliverable(document, survey, frames) { panic("the new animation keeps every rule") }
 
+  proof rewrite.versions_make_a_retiming(document, versions, timing)
   Retiming { document, timing, versions }
 }
 
@@ -99,7 +104,9 @@ fn choose_timing(animation: Animation, survey: Survey, frames: FrameCount) -> Ti
 
 // A last look at the finished document, which relies on nothing that the timing said.
 pub fn is_deliverable(document: Document, before: Survey, frames: FrameCount) -> Bool {
-  claim if result { document.timelines[0].frames == frames }
+  claim if result {
+    is_well_formed(document) and document.timelines[0].frames == frames
+  }
 
   animation = Animation(document) catch _ { return false }
   after = Survey.of(animation)

@@ -9,7 +9,9 @@ import ./document { Value }
 import ./motion { Move }
 import ./pacing { Pacing }
 import ./player { are_rising, is_event, is_protected, protection_changes_at_events }
-import ./promises { Scene }
+import ./player { Appearance, Route, find_timeline, follow, is_well_formed }
+import ./promises { Scene, is_retiming }
+import ./survey { are_appearances_in }
 import ./timing { Timing }
 
 // One form of a timeline in the result, and the old frames at which its appearances started.
@@ -21,35 +23,95 @@ pub fn versions_of(
   appearances: [List<Frame>],
   timing: Timing,
 ) -> List<List<Version>> {
+  proved require timing.document == animation.document
+  proved require are_appearances_in(animation.document, appearances)
+  claim suit_their_appearances(result, timing) and start_with_main(result)
+
   timelines = animation.document.timelines
   is_needed_as_is = find_needed_as_is(animation, appearances)
+  proof main_appears_once(animation.document, appearances)
   var versions = List.filled(timelines.size, List<Version>()), names = ClipNames()
 
-  for position in animation.clips_first {
+  for turn, position in animation.clips_first {
+    invariant suit_their_appearances(versions, timing)
+    invariant are_names_in(versions, animation.document, names)
+    invariant every later in turn..animation.clips_first.size {
+      versions[animation.clips_first[later]].size == 0
+    }
+
+    invariant if any done in 0..turn { animation.clips_first[done] == 0 } {
+      start_with_main(versions)
+    }
+
     original = timelines[position]
-
-    // The original is entered first, so that if anything still uses it, it keeps its name.
-    var starts_by_form = Map<Timeline, List<Frame>>()
-    starts_by_form[original] = []
-    for start in appearances[position] {
-      starts_by_form.get_or_insert(retime_timeline(original, start, timing, names), []).push(start)
-    }
-
-    starts_by_form.retain((_, starts) => is_needed_as_is[position] or not starts.is_empty())
-    versions[position] =
-      starts_by_form.map((timeline, starts) => Version { timeline, appearances: starts })
-    name_copies(edit versions[position], animation)
-    for version in versions[position] {
-      for start in version.appearances { names[(original.name, start)] = version.timeline.name }
-    }
+    var forms = forms_of(original, appearances[position], is_needed_as_is[position], timing, names)
+    name_copies(edit forms, animation)
+    proof more_versions_still_suit(versions, position, forms, timing, names)
+    enter_names(edit names, original.name, forms)
+    versions[position] = forms
   }
 
   versions
 }
 
+// Returns the different forms that a timeline takes when it appears at each of `starts`.
+fn forms_of(
+  original: Timeline,
+  starts: [Frame],
+  is_needed_as_is: Bool,
+  timing: Timing,
+  names: ClipNames,
+) -> List<Version> {
+  proved require every track in original.tracks { are_rising(track.keyframes) }
+  claim every version in result {
+    every start in version.appearances {
+      starts.has(start) and is_rewritten(original, version.timeline, start, timing, names)
+    }
+  }
+
+  claim if starts.size > 0 and not is_needed_as_is {
+    result.size > 0 and result[0].appearances.size > 0
+  }
+
+  // The original is entered first, so that if anything still uses it, it keeps its name.
+  var starts_by_form = Map<Timeline, List<Frame>>()
+  starts_by_form[original] = []
+  for index, start in starts {
+    invariant every form, frames in starts_by_form {
+      every frame in frames {
+        starts.has(frame) and is_rewritten(original, form, frame, timing, names)
+      }
+    }
+
+    invariant index == 0 or any _, frames in starts_by_form { frames.size > 0 }
+
+    starts_by_form.get_or_insert(retime_timeline(original, start, timing, names), []).push(start)
+  }
+
+  starts_by_form.retain((_, frames) => is_needed_as_is or not frames.is_empty())
+  starts_by_form.map((timeline, frames) => Version { timeline, appearances: frames })
+}
+
+fn enter_names(edit names: ClipNames, clip: Str, versions: [Version]) {
+  claim every key, name in names {
+    (old names).get(key) == name
+      or (key.0 == clip and any version in versions {
+        version.timeline.name == name and any start in version.appearances { start == key.1 }
+      })
+  }
+
+  for version in versions {
+    for start in version.appearances { names[(clip, start)] = version.timeline.name }
+  }
+}
+
 // Each copy comes straight after the timeline that it was made from.
 pub fn assemble(animation: Animation, versions: [List<Version>]) -> Document {
+  claim result.fps == animation.document.fps
+  claim if start_with_main(versions) { is_assembled(result, versions) }
+
   timelines = versions.flat_map(forms => forms.map(version => version.timeline))
+  prove if versions.size > 0 { versions == [versions[0]] + versions[1..] }
   Document { fps: animation.document.fps, timelines }
 }
 
@@ -58,6 +120,8 @@ type ClipNames = Map<(Text, Int), Text>
 
 // A timeline that never appears is left as it is, and so it needs its clips as they were.
 fn find_needed_as_is(animation: Animation, appearances: [List<Frame>]) -> List<Bool> {
+  claim if appearances.size > 0 { result.get(0) == appearances[0].is_empty() }
+
   var is_needed = appearances.map(starts => starts.is_empty())
   for _, position in reverse animation.clips_first {
     if not is_needed[position] { continue }
@@ -71,6 +135,12 @@ fn find_needed_as_is(animation: Animation, appearances: [List<Frame>]) -> List<B
 
 // Names the copies of logo as logo~2, logo~3 and so on, skipping any name that's taken.
 fn name_copies(edit versions: [Version], animation: Animation) {
+  claim every at, version in versions {
+    was = (old versions)[at]
+    version.appearances == was.appearances
+      and version.timeline == Timeline { ..was.timeline, name: version.timeline.name }
+  }
+
   var number = 2
   for edit version in versions[1..] {
     while animation.has_timeline("{version.timeline.name}~{number}") { number += 1 }
@@ -81,6 +151,9 @@ fn name_copies(edit versions: [Version], animation: Animation) {
 
 // Returns the timeline as it has to be for its appearance at the old frame `start`.
 fn retime_timeline(timeline: Timeline, start: Frame, timing: Timing, names: ClipNames) -> Timeline {
+  proved require every track in timeline.tracks { are_rising(track.keyframes) }
+  claim is_rewritten(timeline, result, start, timing, names)
+
   Timeline {
     name: timeline.name,
     frames: timing.distance(start, start + timeline.frames),
@@ -127,11 +200,6 @@ fn protect_moves(keys: [Keyframe], start: Frame, timing: Timing) -> List<Keyfram
     invariant (cut.size == 0) == (index == 0)
     invariant if are_rising(keys) { are_pieces(scene, cut, keys[index], keys) }
     invariant if are_rising(keys) and index > 0 { stands_for(scene, cut[0], keys, 0) }
-    invariant if are_rising(keys) {
-      every done in 0..index {
-        any piece in cut { stands_for(scene, piece, keys, done) }
-      }
-    }
 
     pieces = protect_move(keys, index, start, timing)
 

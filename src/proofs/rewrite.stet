@@ -218,13 +218,165 @@ proof fn track_is_kept(scene: Scene, was: Track, cut: [Keyframe], now: Track) {
 
   pieces_rise(scene, cut, was.keyframes)
   prove are_rising(now.keyframes)
-  prove scene.keeps_keyframes(was.keyframes, now.keyframes)
-  prove scene.adds_only_edges(was.keyframes, now.keyframes)
   prove every frame: Frame {
     if is_protected(scene.document, scene.start + frame) {
       are_close(value_at(now.keyframes, scene.new_frame(frame)), value_at(was.keyframes, frame))
     }
   } by {
     protected_value_is_kept(scene, was.keyframes, cut, now.keyframes, frame)
+  }
+}
+
+// ## The whole document
+
+// Whether `now` is `was` for its appearance at `start`, placing the clips that `names` gives.
+spec fn is_rewritten(
+  was: Timeline,
+  now: Timeline,
+  start: Frame,
+  timing: Timing,
+  names: ClipNames,
+) -> Bool {
+  scene_at(timing, start).has_timeline(was, now) and every index, placement in was.clips {
+    names.get((placement.clip, start + placement.start)) == now.clips[index].clip
+  }
+}
+
+spec fn has_version(versions: [List<Version>], position: Int, start: Int, name: Str) -> Bool {
+  versions.get(position) is some(forms) and any version in forms {
+    version.timeline.name == name and any frame in version.appearances { frame == start }
+  }
+}
+
+spec fn are_names_in(versions: [List<Version>], document: Document, names: ClipNames) -> Bool {
+  every key, name in names {
+    find_timeline(document, key.0) is some(position)
+      and has_version(versions, position, key.1, name)
+  }
+}
+
+spec fn is_version_of(
+  was: Timeline,
+  now: Timeline,
+  start: Int,
+  timing: Timing,
+  versions: [List<Version>],
+) -> Bool {
+  scene_at(timing, start).has_timeline(was, now) and every index, placement in was.clips {
+    find_timeline(timing.document, placement.clip) is some(clip)
+      and has_version(versions, clip, start + placement.start, now.clips[index].clip)
+  }
+}
+
+// Whether each version suits each of its appearances, and places versions that suit theirs.
+pub spec fn suit_their_appearances(versions: [List<Version>], timing: Timing) -> Bool {
+  versions.size == timing.document.timelines.size and every position, forms in versions {
+    every version in forms {
+      every start in version.appearances {
+        is_version_of(
+          timing.document.timelines[position],
+          version.timeline,
+          start,
+          timing,
+          versions,
+        )
+      }
+    }
+  }
+}
+
+pub spec fn start_with_main(versions: [List<Version>]) -> Bool {
+  versions.size > 0 and versions[0].size > 0 and versions[0][0].appearances.has(0)
+}
+
+pub spec fn is_assembled(document: Document, versions: [List<Version>]) -> Bool {
+  document.timelines.size > 0
+    and start_with_main(versions)
+    and document.timelines[0] == versions[0][0].timeline
+    and every forms in versions {
+      every version in forms { document.timelines.has(version.timeline) }
+    }
+}
+
+proof fn main_appears_once(document: Document, appearances: [List<Frame>]) {
+  require is_well_formed(document) and are_appearances_in(document, appearances)
+  claim appearances[0].size > 0 and every start in appearances[0] { start == 0 }
+
+  prove follow(document, :main) == Appearance { position: 0, start: 0 }
+}
+
+proof fn more_versions_still_suit(
+  versions: [List<Version>],
+  position: Int,
+  forms: List<Version>,
+  timing: Timing,
+  names: ClipNames,
+) {
+  require 0 <= position < versions.size and versions[position].size == 0
+  require suit_their_appearances(versions, timing)
+    and are_names_in(versions, timing.document, names)
+  require every version in forms {
+    every start in version.appearances {
+      is_rewritten(timing.document.timelines[position], version.timeline, start, timing, names)
+    }
+  }
+
+  spec more = versions.with_item_at(position, forms)
+  claim suit_their_appearances(more, timing) and are_names_in(more, timing.document, names)
+
+  prove every clip in 0..versions.size {
+    every start: Int {
+      every name: Text {
+        if has_version(versions, clip, start, name) { has_version(more, clip, start, name) }
+      }
+    }
+  }
+}
+
+// Whether a route leads to a version that suits the appearance that it led to before.
+spec fn leads_to_its_version(
+  route: Route,
+  after: Document,
+  versions: [List<Version>],
+  timing: Timing,
+) -> Bool {
+  was = follow(timing.document, route) else return follow(after, route) is none
+  follow(after, route) is some(now)
+    and now.start == timing.pacing.at(was.start)
+    and is_version_of(
+      timing.document.timelines[was.position],
+      after.timelines[now.position],
+      was.start,
+      timing,
+      versions,
+    )
+}
+
+proof fn each_route_leads_to_its_version(
+  route: Route,
+  after: Document,
+  versions: [List<Version>],
+  timing: Timing,
+) {
+  require suit_their_appearances(versions, timing)
+    and is_assembled(after, versions)
+    and is_well_formed(after)
+  claim leads_to_its_version(route, after, versions, timing)
+
+  if route is :into(outer, _) {
+    each_route_leads_to_its_version(outer, after, versions, timing)
+  }
+}
+
+// Clips are placed by name, so this needs the new document's names to be distinct.
+pub proof fn versions_make_a_retiming(after: Document, versions: [List<Version>], timing: Timing) {
+  require suit_their_appearances(versions, timing)
+    and is_assembled(after, versions)
+    and is_well_formed(after)
+  require after.fps == timing.document.fps
+  claim is_retiming(timing.document, after, timing.pacing)
+
+  prove every route: Route { leads_to_its_version(route, after, versions, timing) } by {
+    each_route_leads_to_its_version(route, after, versions, timing)
   }
 }
