@@ -1,7 +1,7 @@
 // The rules about time, said of a document itself and not of the passages that were found in it.
 // Like the player, this is only for claims.
 import ./document { Document }
-import ./player { Route, follow, is_event, is_protected }
+import ./player { Route, follow, is_event, is_protected, protection_changes_at_events }
 
 // Where each frame of the old main timeline lands on the new one.
 pub spec data Pacing { new_frames: List<Int> }
@@ -61,4 +61,36 @@ pub spec fn Pacing.spares(self, document: Document, start: Int, end: Int) -> Boo
       @distance(start, frame) == frame - start and @distance(start, end) == end - start
     }
   }
+}
+
+// A protected frame lands before each later event, and no sooner than each other one.
+pub proof fn lands_before(document: Document, pacing: Pacing, frame: Int, event: Int) {
+  require pacing.keeps_order(document) and pacing.keeps_speed(document)
+  require is_protected(document, frame)
+    and is_event(document, event)
+    and 0 <= frame < event <= 1 << 20
+  decreases event - frame
+  claim pacing.at(frame) < pacing.at(event)
+
+  if not is_event(document, frame + 1) { lands_before(document, pacing, frame + 1, event) }
+}
+
+pub proof fn lands_after(document: Document, pacing: Pacing, frame: Int, event: Int) {
+  require pacing.keeps_order(document) and pacing.keeps_speed(document)
+  require is_protected(document, frame)
+    and is_event(document, event)
+    and 0 <= event <= frame <= 1 << 20
+  decreases frame - event
+  claim pacing.at(event) <= pacing.at(frame)
+
+  if not is_event(document, frame) { lands_after(document, pacing, frame - 1, event) }
+}
+
+pub proof fn protected_run_keeps_length(document: Document, pacing: Pacing, start: Int, end: Int) {
+  require pacing.keeps_speed(document) and 0 <= start <= end <= 65_535
+  require every frame in start..end { is_protected(document, frame) }
+  decreases end
+  claim pacing.distance(start, end) == end - start
+
+  if start < end { protected_run_keeps_length(document, pacing, start, end - 1) }
 }

@@ -3,13 +3,11 @@ part proofs/retiming
 
 import ./animation { Animation }
 import ./document { Document, FrameCount }
-import ./pacing { Pacing, is_possible }
+import ./pacing { Pacing, is_possible, protected_run_keeps_length }
 import ./player { events_are_inside, is_event, is_protected, is_well_formed }
 import ./promises { is_retiming }
 import ./proofs/passages { agree, edges_are_events, has_its_frame, index_at, pacing_follows_edges }
-import ./proofs/passages {
-  pacing_of, protected_run_keeps_length, starts_rise, text_ends_are_events,
-}
+import ./proofs/passages { pacing_of, starts_rise, text_ends_are_events }
 import ./rewrite { Version }
 import ./rules { Conflict, Rules, TextNeed, has_texts_on_edges }
 import ./schedule

@@ -7,7 +7,7 @@ import ./curves { value_at, value_between }
 import ./document { Caption, Document, Frame, Keyframe, Placement, Protection, Timeline, Track }
 import ./document { Value }
 import ./motion { Move }
-import ./pacing { Pacing }
+import ./pacing { Pacing, lands_after, lands_before }
 import ./player { are_rising, is_event, is_protected, protection_changes_at_events }
 import ./player { Appearance, Route, find_timeline, follow, is_well_formed }
 import ./promises { Scene, is_retiming }

@@ -77,12 +77,3 @@ pub proof fn pacing_follows_edges(passages: [Passage], edges: [Int], end: Int) {
 
   starts_rise(passages, end)
 }
-
-pub proof fn protected_run_keeps_length(document: Document, pacing: Pacing, start: Int, end: Int) {
-  require pacing.keeps_speed(document) and 0 <= start <= end <= 65_535
-  require every frame in start..end { is_protected(document, frame) }
-  decreases end
-  claim pacing.distance(start, end) == end - start
-
-  if start < end { protected_run_keeps_length(document, pacing, start, end - 1) }
-}

@@ -146,29 +146,6 @@ proof fn spared_move_will_play(scene: Scene, keys: [Keyframe], index: Int) {
   }
 }
 
-// A protected frame lands before each later event, and no sooner than each other one.
-proof fn lands_before(document: Document, pacing: Pacing, frame: Int, event: Int) {
-  require pacing.keeps_order(document) and pacing.keeps_speed(document)
-  require is_protected(document, frame)
-    and is_event(document, event)
-    and 0 <= frame < event <= 1 << 20
-  decreases event - frame
-  claim pacing.at(frame) < pacing.at(event)
-
-  if not is_event(document, frame + 1) { lands_before(document, pacing, frame + 1, event) }
-}
-
-proof fn lands_after(document: Document, pacing: Pacing, frame: Int, event: Int) {
-  require pacing.keeps_order(document) and pacing.keeps_speed(document)
-  require is_protected(document, frame)
-    and is_event(document, event)
-    and 0 <= event <= frame <= 1 << 20
-  decreases frame - event
-  claim pacing.at(event) <= pacing.at(frame)
-
-  if not is_event(document, frame) { lands_after(document, pacing, frame - 1, event) }
-}
-
 proof fn pieces_rise(scene: Scene, cut: [Keyframe], keys: [Keyframe]) {
   require is_cut_from(scene, cut, keys)
   claim are_rising(cut)
