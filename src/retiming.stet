@@ -54,7 +54,7 @@ pub spec fn is_true_of(
       and every frame in 0..main.frames { is_protected(document, frame) }
     :too_short(shortest) => frames < shortest.frames
       and is_possible(document, shortest.frames)
-      and (every need in shortest.texts { need.text < survey.texts.size })
+      and (any rules: Rules { rules.are_for(survey) and rules.are_accounted_for(shortest) })
       and every pacing: Pacing {
         if suits_named(pacing, document, survey, shortest.texts) {
           pacing.length(document) >= shortest.frames

@@ -152,7 +152,7 @@ spec fn Rules.unprotected_need(self, text: Reading) -> Int {
 
 // Whether the parts of `shortest` are right and add up, and the texts that it names are enough to
 // rule out any shorter timing.
-spec fn Rules.are_accounted_for(self, shortest: Shortest) -> Bool {
+pub spec fn Rules.are_accounted_for(self, shortest: Shortest) -> Bool {
   shortest.protected == @protected_before(@passages.size)
     and (every need in shortest.texts {
       @readings.get(need.text) is some(text) and 0 < need.frames == @unprotected_need(text)
