@@ -52,3 +52,56 @@ test "a pinned text is named with the passages that pin it" {
       30-60  protected "spin" in logo
     """
 }
+
+test "a pinned text is named with each passage that it overlaps, and none that it only touches" {
+  spans = [protect("a", 0, 10), protect("b", 5, 15), protect("c", 15, 20), protect("d", 20, 30)]
+  texts = [text("Fine", 0, 5, 5), text("Hi", 10, 20, 11)]
+  ad = Timeline { name: "ad", frames: 40, texts: texts.list(), protected: spans.list() }
+  expect refusal([ad], 60) == """
+    can't make 60 frames (2s): at any length, a text is too short, and all of its frames are protected.
+      10-20  text "Hi" in ad, which needs 11 frames
+      5-15   protected "b" in ad
+      15-20  protected "c" in ad
+    """
+}
+
+test "a single frame of each kind is accounted for" {
+  ad = Timeline {
+    name: "ad",
+    frames: 30,
+    texts: [text("One", 0, 10, 6), text("Two", 10, 20, 7)],
+    protected: [protect("flash", 0, 1)],
+  }
+
+  expect refusal([ad], 3) == """
+    can't make 3 frames (0.1s): the shortest possible is 14 frames (0.47s).
+    Protected passages take 1 frame:
+      0-1  protected "flash" in ad
+    Reading time takes 12 frames:
+      0-10   text "One" in ad, which needs 6 frames, less 1 protected
+      10-20  text "Two" in ad, which needs 7 frames
+    Keeping keyframes and other events in order takes 1 frame:
+      20-30  1 passage of at least one frame
+    """
+}
+
+test "every appearance of a protected passage is named, and frames that they share count once" {
+  clips = [place("logo", 0), place("logo", 10), place("logo", 30)]
+  expect refusal([Timeline { name: "ad", frames: 60, clips: clips.list() }, logo], 59) == """
+    can't make 59 frames (1.97s): the shortest possible is 60 frames (2s).
+    Protected passages take 60 frames:
+      0-30   protected "spin" in logo
+      10-40  protected "spin" in logo
+      30-60  protected "spin" in logo
+    """
+}
+
+test "texts that need more frames than a file can hold are named too" {
+  texts = [text("One", 0, 1, 65_535), text("Two", 1, 2, 65_535)]
+  expect refusal([Timeline { name: "ad", frames: 2, texts: texts.list() }], 65_535) == """
+    can't make 65535 frames (2184.5s): the shortest possible is 131070 frames (4369s).
+    Reading time takes 131070 frames:
+      0-1  text "One" in ad, which needs 65535 frames
+      1-2  text "Two" in ad, which needs 65535 frames
+    """
+}
