@@ -3,6 +3,7 @@
 import random
 import ./document { Document, Ease, Timeline, Track, Value }
 import ./animation { Animation }
+import ./report
 import ./retiming { retime }
 import ./samples { place, protect, slide, text, value_at }
 import ./survey { Survey }
@@ -152,6 +153,58 @@ test "the new advertisement keeps every rule" (seed: u64) {
     expect_texts_are_readable(before, after)
     expect_keyframes_keep_their_order(before, after)
     expect_no_needless_copy(result)
+  }
+}
+
+// The words in each row of one of a report's tables.
+fn rows(printed: Str, title: Str) -> List<List<Text>> {
+  table_and_rest = printed.cut_text("\n{title}\n").1 else return []
+  lines = table_and_rest.cut_text("\n\n").0.lines()
+  lines[1..].map(line => line.words().map(word => Text(word)))
+}
+
+fn number(word: Str) -> Int { word.to_int() else panic("not a number") }
+
+// Where a frame lands, going by nothing but the report's adjusted passages.
+fn reported_frame(adjusted: [List<Text>], frame: Int) -> Int {
+  earlier = adjusted.filter(row => number(row[0].cut('-').1 else "") <= frame)
+  frame + earlier.sum(row => number(row[5]))
+}
+
+test "the report tells just what happened to the advertisement" (seed: u64) {
+  original = made_up(seed)
+  animation = Animation(original)
+  survey = Survey.of(animation)
+  before = play(original, original.timelines[0], 0)
+  for frames in [28, 35, 47] {
+    retimed = retime(animation, survey, frames) catch _ { continue }
+    printed = report.describe(animation, survey, retimed)
+    adjusted = rows(printed, "Adjusted passages")
+    after = play(retimed.document, retimed.document.timelines[0], 0)
+    var texts = Set<Text>()
+    for index, was in before {
+      now = after[index]
+      expect reported_frame(adjusted, was.start) == now.start
+      expect reported_frame(adjusted, was.start + was.timeline.frames)
+        == now.start + now.timeline.frames
+      expect rows(printed, "Timelines").any(row => {
+        row[0] == now.timeline.name
+          and number(row[3]) == now.timeline.frames
+          and row[4..].has("{now.start}")
+      })
+
+      for at, caption in was.timeline.texts {
+        moved = now.timeline.texts[at]
+        expect reported_frame(adjusted, was.start + caption.start) == now.start + moved.start
+        expect reported_frame(adjusted, was.start + caption.end) == now.start + moved.end
+        texts.add(
+          "{was.start + caption.start}-{was.start + caption.end} {now.start + moved.start}-{now.start + moved.end}"
+        )
+      }
+    }
+
+    expect Set.of(rows(printed, "Texts").map(row => "{row[0]} {row[1]}")) == texts
+    expect printed.contains("busy ones changed speed") == adjusted.any(row => row[6] == "busy")
   }
 }
 
