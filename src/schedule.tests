@@ -1,4 +1,7 @@
+import random
+import ./document { Frame }
 import ./samples { SmallRules, every_timing, rules_for }
+import ./survey { Pace }
 
 fn planned(rules: Rules, frames: FrameCount) -> List<Int> {
   edges = plan(rules, frames)
@@ -80,5 +83,46 @@ fn goes_one_way(originals: [Int], lengths: [Int]) -> Bool {
 fn spares_busy(rules: Rules, lengths: [Int]) -> Bool {
   every index, passage in rules.passages {
     passage.pace != :busy or lengths[index] == passage.frames
+  }
+}
+
+test "busy passages speed up before any passage is lengthened" {
+  rules = rules_for(
+    [(:busy, 40), (:busy, 20), (:busy, 40), (:busy, 40), (:busy, 2), (:busy, 40)],
+    [(0, 2, 30), (1, 3, 30), (3, 5, 30), (4, 6, 30)],
+  )
+  expect planned(rules, 98) == [10, 20, 10, 28, 2, 28]
+}
+
+test "what an inner text is given counts toward the one around it" {
+  rules = rules_for([(:quiet, 20), (:quiet, 20), (:quiet, 20)], [(0, 2, 12), (0, 1, 10)])
+  expect planned(rules, 20) == [10, 5, 5]
+}
+
+test "one frame can become the longest animation, and the other way round" {
+  pace = each(Pace.quiet, :busy)
+  expect planned(rules_for([(pace, 1)]), 65_535) == [65_535]
+  expect planned(rules_for([(pace, 65_535)]), 1) == [1]
+}
+
+// These are too large to search, so it leans on the proofs that `conflict` and `plan` are right
+// when they return, and looks for a plan that gives up.
+test "a long advertisement with tangled texts gets each length from its shortest up" (seed: u64) {
+  var rng = random.new(seed)
+  var paces = List<(Pace, FrameCount)>()
+  var texts = List<(Size, Size, Frame)>()
+  for _ in 0..6 + rng.below(25) { paces.push((Pace.all[rng.below(3)], 1 + rng.below(40))) }
+  for _ in 0..rng.below(15) {
+    first = rng.below(paces.size)
+    end = min(first + 1 + rng.below(6), paces.size)
+    had = paces[first..end].sum(((_, frames)) => Int(frames))
+    can_grow = paces[first..end].any(((pace, _)) => pace != :protected)
+    texts.push((first, end, rng.below(had + if can_grow { 10 } else { 1 })))
+  }
+
+  rules = rules_for(paces + [(:quiet, 1)], texts)
+  :too_short(shortest) = rules.conflict(1) else panic("one frame is too short")
+  for extra in [0, 1, 2, rng.below(20), rng.below(100), rng.below(1000)] {
+    expect planned(rules, shortest.frames + extra).sum() == shortest.frames + extra
   }
 }

@@ -1,3 +1,4 @@
+import ./document { Property, Track }
 import ./samples { animate, place, protect, slide, text }
 
 fn outline(take timelines: List<Timeline>) -> Text {
@@ -47,4 +48,19 @@ test "clips that each place the next one twice don't multiply" {
   })
 
   expect outline(timelines) == "0-5 quiet"
+}
+
+test "a move is judged by its own property, at the animation's own frame rate" {
+  (property, fps, pace) =
+    each((Property.x, 30, "busy"), (:scale, 30, "quiet"), (:scale, 60, "busy"))
+  track = Track { ..slide([(0, 0), (30, 8)]), property }
+  document = Document { fps, timelines: [Timeline { name: "ad", frames: 30, tracks: [track] }] }
+  expect Survey.of(Animation(document)).passages.map(passage => Text(passage.pace.name)) == [pace]
+}
+
+test "moves that start together are busy until the longer one ends" {
+  (one, other) = each((10, 20), (20, 10))
+  tracks = [slide([(0, 0), (one, 50)]), slide([(0, 0), (other, 50)], layer: "ball")]
+  expect outline([Timeline { name: "ad", frames: 30, tracks: tracks.list() }])
+    == "0-10 busy, 10-20 busy, 20-30 quiet"
 }
