@@ -50,6 +50,13 @@ test "the input isn't overwritten, however it's spelled" with scenarios {
   })
 }
 
+test "a missing operand is a bad argument" with scenarios {
+  with_example(() => {
+    result = run_command("fit ad.anim 6s")
+    expect result.exit_code == 2 and result.stdout == "" and result.stderr != ""
+  })
+}
+
 test "an output that can't be written is reported" with scenarios {
   with_example(() => {
     expect run_command("pack ad.json gone/out") == stopped(3, "gone/out: no such file or folder")

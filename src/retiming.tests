@@ -75,6 +75,25 @@ test "an unused timeline is left as it is, with the clips that it needs" {
     == ["ad 60 card~2@0 card~2@30", "card 20", "card~2 30", "spare 20 card@0"]
 }
 
+test "a copy's name skips several that are taken" {
+  taken = ["card~2", "card~3"].map(name => Timeline { name, frames: 1 })
+  expect outline(retimed([twice, card] + taken, 41))[0] == "ad 41 card~4@0 card@21"
+}
+
+test "an unused timeline keeps the clips inside its clips as they were too" {
+  outer = Timeline { ..card, clips: [place("inner", 0)] }
+  inner = Timeline { name: "inner", frames: 20 }
+  spare = Timeline { name: "spare", frames: 20, clips: [place("card", 0)] }
+  expect outline(retimed([twice, outer, inner, spare], 60)) == [
+    "ad 60 card~2@0 card~2@30",
+    "card 20 inner@0",
+    "card~2 30 inner~2@0",
+    "inner 20",
+    "inner~2 30",
+    "spare 20 card@0",
+  ]
+}
+
 test "the last look rejects a result that breaks any rule" {
   good = Timeline { ..card, texts: [text("Hi", 0, 9, 9)], protected: [protect("spin", 10, 15)] }
   before = Survey.of(animate([good]))

@@ -53,6 +53,15 @@ done
 # A result can be retimed in its turn.
 expect_exit 0 fit short.anim 65535 again.anim
 
+# A report that can't be printed is an error, but the animation has been saved by then.
+if [ -w /dev/full ]; then
+  code=0
+  "$PROGRAM" fit long.anim 60000 saved.anim > /dev/full 2> err || code=$?
+  [ "$code" = 3 ] || { echo "expected 3 for a lost report, but got $code: $(head err)"; exit 1; }
+  expect_text err 'the output is incomplete'
+  cmp saved.anim short.anim
+fi
+
 # A link to the input is the input.
 cp long.anim copy.anim
 ln -s long.anim link.anim
