@@ -1,9 +1,9 @@
 // What must never happen to an advertisement, said of just the old document and the new one. These
 // follow from `is_retiming`, and so they show that it asks for enough.
 import ./curves { Ratio, are_close, value_at }
-import ./document { Document, Frame, Keyframe, Track }
+import ./document { Document }
 import ./pacing { Pacing, lands_after, lands_before, protected_run_keeps_length }
-import ./player { Route, follow, has_event, is_event, is_protected, stays_inside }
+import ./player { Route, follow, is_event, is_protected, stays_inside }
 import ./promises { Scene, is_retiming }
 
 // One appearance of a track, a text or a protected span, by its position among its timeline's.

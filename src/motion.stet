@@ -1,7 +1,7 @@
 // What happens to a value between one keyframe and the next.
 part proofs/motion
 
-import ./curves { Ratio, are_close, cube_is_positive, cubic, eased, value_between }
+import ./curves { are_close, cube_is_positive, cubic, eased, value_between }
 import ./document { Ease, Frame, FrameRate, Keyframe, Property, Value }
 
 pub data Move { from: Keyframe, to: Keyframe } where from.frame < to.frame

@@ -1,7 +1,7 @@
 // The rules about time, said of a document itself and not of the passages that were found in it.
 // Like the player, this is only for claims.
 import ./document { Document }
-import ./player { Route, follow, is_event, is_protected, protection_changes_at_events }
+import ./player { Route, follow, is_event, is_protected }
 
 // Where each frame of the old main timeline lands on the new one.
 pub spec data Pacing { new_frames: List<Int> }

@@ -100,7 +100,8 @@ fn choose_timing(animation: Animation, survey: Survey, frames: FrameCount) -> Ti
   Timing(survey.passages, edges, proof_only(document), proof_only(pacing))
 }
 
-// A last look at the finished document, which relies on nothing that the timing said.
+// A last look at the finished document, which relies on nothing that the timing said. It needn't
+// look at the keyframes, which are proved to follow the timing.
 pub fn is_deliverable(document: Document, before: Survey, frames: FrameCount) -> Bool {
   claim if result {
     is_well_formed(document) and document.timelines[0].frames == frames

@@ -7,8 +7,8 @@ import ./curves { value_at, value_between }
 import ./document { Caption, Document, Frame, Keyframe, Placement, Protection, Timeline, Track }
 import ./document { Value }
 import ./motion { Move }
-import ./pacing { Pacing, lands_after, lands_before }
-import ./player { are_rising, is_event, is_protected, protection_changes_at_events }
+import ./pacing { lands_after, lands_before }
+import ./player { are_rising, is_event, is_protected }
 import ./player { Appearance, Route, find_timeline, follow, is_well_formed }
 import ./promises { Scene, is_retiming }
 import ./survey { are_appearances_in }
@@ -178,33 +178,24 @@ fn retime_timeline(timeline: Timeline, start: Frame, timing: Timing, names: Clip
 }
 
 fn retime_track(track: Track, start: Frame, timing: Timing) -> Track {
-  claim if are_rising(track.keyframes) { scene_at(timing, start).has_track(track, result) }
+  proved require are_rising(track.keyframes)
+  claim scene_at(timing, start).has_track(track, result)
 
   cut = protect_moves(track.keyframes, start, timing)
   keyframes = cut.map(key => Keyframe { ..key, frame: timing.distance(start, start + key.frame) })
   retimed = Track { layer: track.layer, property: track.property, keyframes }
-  proof if are_rising(track.keyframes) {
-    track_is_kept(scene_at(timing, start), track, cut, retimed)
-  }
-
+  proof track_is_kept(scene_at(timing, start), track, cut, retimed)
   retimed
 }
 
 // Returns the keyframes at their old frames, with any more that their moves need.
 fn protect_moves(keys: [Keyframe], start: Frame, timing: Timing) -> List<Keyframe> {
+  proved require are_rising(keys)
   spec scene = scene_at(timing, start)
-  claim if are_rising(keys) { is_cut_from(scene, result, keys) }
+  claim is_cut_from(scene, result, keys)
 
   var cut = List<Keyframe>()
-  for index in 0..keys.size - 1 {
-    invariant (cut.size == 0) == (index == 0)
-    invariant if are_rising(keys) { are_pieces(scene, cut, keys[index], keys) }
-    invariant if are_rising(keys) and index > 0 { stands_for(scene, cut[0], keys, 0) }
-
-    pieces = protect_move(keys, index, start, timing)
-
-    cut.append(pieces)
-  }
+  for index in 0..keys.size - 1 { cut.append(protect_move(keys, index, start, timing)) }
 
   cut.push(keys[keys.size - 1])
   cut
@@ -214,33 +205,30 @@ fn protect_moves(keys: [Keyframe], start: Frame, timing: Timing) -> List<Keyfram
 // protected.
 fn protect_move(keys: [Keyframe], index: Size, start: Frame, timing: Timing) -> List<Keyframe> {
   require index < keys.size - 1
+  proved require are_rising(keys)
   spec scene = scene_at(timing, start)
   claim result.size > 0 and stands_for(scene, result[0], keys, index)
-  claim if are_rising(keys) { are_pieces(scene, result, keys[index + 1], keys) }
-  claim if are_rising(keys) {
-    every piece in result { scene.may_have_keyframe(keys, piece.frame) }
-  }
+  claim are_pieces(scene, result, keys[index + 1], keys)
+  claim every piece in result { scene.may_have_keyframe(keys, piece.frame) }
 
   move = Move { from: keys[index], to: keys[index + 1] }
   if move.is_still() {
-    proof if are_rising(keys) { still_move_will_play(scene, keys, index) }
+    proof still_move_will_play(scene, keys, index)
     return [move.from]
   }
 
   cuts = timing.cuts_to_protect(start + move.from.frame, start + move.to.frame)
   if cuts.is_empty() {
-    proof if are_rising(keys) { spared_move_will_play(scene, keys, index) }
+    proof spared_move_will_play(scene, keys, index)
     return [move.from]
   }
 
   pieces = move.cut_at(cuts.map(cut => Frame(cut - start)))
   prove every at, key in pieces {
     next = pieces.get(at + 1) else move.to
-    if are_rising(keys) { will_play(scene, key, next.frame, next.value, keys) }
+    will_play(scene, key, next.frame, next.value, keys)
   } by {
-    if are_rising(keys) {
-      spared_piece_will_play(scene, keys, index, key, pieces.get(at + 1) else move.to)
-    }
+    spared_piece_will_play(scene, keys, index, key, pieces.get(at + 1) else move.to)
   }
 
   pieces

@@ -5,9 +5,7 @@ part proofs/timing
 import ./document { Document, Frame }
 import ./pacing { Pacing, protected_run_keeps_length }
 import ./player { is_event, is_protected, is_protected_edge, is_well_formed }
-import ./player { protection_changes_at_events }
-import ./proofs/passages { agree, edges_are_events, has_its_frame, index_at }
-import ./proofs/passages { starts_rise }
+import ./proofs/passages { agree, edges_are_events }
 import ./survey { Passage, are_passages_of, start_of }
 
 pub type Timing {

@@ -1,9 +1,9 @@
 // Shows that a timing of a survey's passages and a pacing of its document come to the same thing.
 import ../document { Document }
 import ../pacing { Pacing }
-import ../player { Route, events_are_inside, follow, is_event, is_event_where_it_appears }
-import ../player { appears, is_protected, is_well_formed }
-import ../survey { Mark, Passage, are_passages_of, are_texts_of, run_until, start_of }
+import ../player { events_are_inside, is_event }
+import ../player { is_protected, is_well_formed }
+import ../survey { Mark, Passage, are_passages_of, run_until, start_of }
 
 pub proof fn starts_rise(passages: [Passage], end: Int) {
   require run_until(passages, end)
