@@ -195,7 +195,12 @@ fn protect_moves(keys: [Keyframe], start: Frame, timing: Timing) -> List<Keyfram
   claim is_cut_from(scene, result, keys)
 
   var cut = List<Keyframe>()
-  for index in 0..keys.size - 1 { cut.append(protect_move(keys, index, start, timing)) }
+  for index in 0..keys.size - 1 {
+    // The moves so far will play as they did wherever they're protected.
+    invariant are_pieces(scene, cut, keys[index], keys)
+
+    cut.append(protect_move(keys, index, start, timing))
+  }
 
   cut.push(keys[keys.size - 1])
   cut
