@@ -21,26 +21,48 @@ be written. [FORMAT.md](FORMAT.md) describes the file, whose JSON has the same p
 [NOTES.md](NOTES.md) says what counts as quiet, and how time is shared.
 
 ## How sure it is
-**Proved**
-- Given the passages and texts that were found, a length is refused only if no timing could keep the
-  protected passages' lengths, the texts' minimums and the order of events. Finding them is only tested.
-- `fit` saves only an animation whose main timeline has the requested number of frames, so a refusal
-  saves nothing. That rests on a check below. Reading "15s" as frames is only tested.
-- A file is saved only just after a check has found that it isn't the input.
-- Sharing frames among passages hands out exactly as many as it was given.
+The main claims are on `fit` in src/main.stet, and are about the bytes that it reads and saves. Their
+terms are in player.stet, curves.stet, pacing.stet and promises.stet, which restate FORMAT.md and the
+rules apart from the code. That those say the right thing is for a reader to judge, with the help of
+harms.stet, which proves what they rule out.
 
-**Checked on every run,** which stops without saving if a check fails
+**Checked on every run,** which stops without saving if a check fails. It's proved that neither check
+can be skipped.
 - The new timing has the exact length, keeps every event in order, leaves each protected passage as
   long as it was, and gives each text its minimum.
 - The finished animation is well formed and has that length. In it, each text that appears has its
   minimum, and each protected passage is as long as it was.
 
+**Proved of a saved file,** given that those checks passed
+- It reads back as the animation that was checked. That has the input's frame rate, and the length
+  that was asked for, with seconds read at that rate.
+- Each appearance of each clip, at any depth, follows that one timing, whether or not it got a copy.
+  None is lost or added, and nor is a track, a text or a protected passage.
+- Every keyframe keeps its value. No two in the whole picture change order, meet or part. An ease
+  changes only if its move is partly protected, and keyframes are added only at protected edges.
+- At each protected frame, the same tracks are on screen, with the same values to half a thousandth.
+- Each appearance of a text keeps its words, and has its minimum.
+
+**Proved of a refusal**
+- A length is refused only if no timing of the animation could keep the order of events, the protected
+  frames and the texts' minimums. A refusal saves nothing.
+- The passages, texts and protected spans that it's judged by are the animation's own, and all of them.
+- The shortest length that it gives has a timing, and nothing shorter does, though it may be more than
+  a file can hold. Its parts add up, and the texts that it names are enough to rule out a shorter one.
+- If it says that a text is too short and all protected, or that every frame is protected, that's so.
+- These are about the facts that the message is made from. Putting them into words is only tested.
+
+**Also proved**
+- A file is saved only after a check has found that it isn't the file that was read. That doesn't cover
+  another program swapping the files between the check and the save.
+- Sharing frames among passages hands out exactly as many as it was given.
+
 **Only tested**
-- A possible length always gets a timing, and busy passages change only when they must. Both are
-  compared with a search of every timing of small animations.
-- Each protected frame shows the same picture as before, keyframes keep their values and their order
-  across clips, and no two copies of a clip are the same. A separate player checks these on generated
-  animations.
-- What counts as quiet, how evenly time is shared, which passages a refusal names, the report, and
-  reading and writing the format.
+- That a valid file is accepted, and that a possible length always gets a result. The proofs don't rule
+  out a panic, such as from a failed check. Small animations are compared with a search of every timing.
+- Which timing is chosen: what counts as quiet, how evenly time is shared, and that busy passages change
+  only when they must.
+- That clips which are timed alike share a copy, what copies are named, and that unused ones are kept.
+- The report, which is compared with what a separate player sees in generated animations.
+- That the bytes are laid out as FORMAT.md says, that a damaged file is refused, and `pack` and `unpack`.
 - The output is whole or missing after a crash, a power loss or a failing disk.
