@@ -126,3 +126,19 @@ test "a long advertisement with tangled texts gets each length from its shortest
     expect planned(rules, shortest.frames + extra).sum() == shortest.frames + extra
   }
 }
+
+test "one tight overlap doesn't slow down a move at the other end of the advertisement" {
+  rules = rules_for(
+    [(:quiet, 40), (:quiet, 2), (:quiet, 40), (:quiet, 120), (:busy, 5)],
+    [(0, 2, 30), (1, 3, 30), (3, 5, 60), (4, 5, 1)],
+  )
+  expect planned(rules, 91) == [1, 29, 1, 55, 5]
+}
+
+test "one tight overlap doesn't give all of another text's time to its last passage" {
+  rules = rules_for(
+    [(:quiet, 40), (:quiet, 20), (:quiet, 40), (:quiet, 90), (:quiet, 90)],
+    [(0, 2, 30), (1, 3, 30), (3, 5, 60), (4, 5, 1)],
+  )
+  expect planned(rules, 100) == [10, 20, 10, 30, 30]
+}
