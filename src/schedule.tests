@@ -142,3 +142,59 @@ test "one tight overlap doesn't give all of another text's time to its last pass
   )
   expect planned(rules, 100) == [10, 20, 10, 30, 30]
 }
+
+// A scene whose texts all have their minimums, and often overlap.
+fn made_up_scene(edit rng: random.Rng) -> Rules {
+  var paces = List<(Pace, FrameCount)>(), texts = List<(Size, Size, Frame)>()
+  for _ in 0..6 + rng.below(8) {
+    pace: Pace = if rng.below(6) == 0 { :protected } else { Pace.all[rng.below(2)] }
+    paces.push((pace, 1 + rng.below(if rng.below(2) == 0 { 4 } else { 40 })))
+  }
+
+  for _ in 0..3 + rng.below(5) {
+    first = rng.below(paces.size - 1)
+    end = min(first + 2 + rng.below(3) - rng.below(2), paces.size)
+    had = paces[first..end].sum(((_, frames)) => Int(frames))
+    texts.push((first, end, had - rng.below(if rng.below(3) == 0 { had } else { had / 3 + 1 })))
+  }
+
+  rules_for(paces, texts)
+}
+
+fn shortest_length(rules: Rules) -> FrameCount {
+  :too_short(shortest) = rules.conflict(1) else panic("one frame is too short")
+  shortest.frames
+}
+
+// Whether one text is going and another coming in this passage. Only then does a frame count for
+// more there than it could anywhere else.
+fn is_handover(rules: Rules, passage: Int) -> Bool {
+  rules.readings.any(going => {
+    rules.readings.any(coming => going.first < coming.first <= passage < going.end < coming.end)
+  })
+}
+
+test "shortening lengthens no passage but a handover from one text to another" (seed: u64) {
+  var rng = random.new(seed)
+  rules = made_up_scene(edit rng)
+  for frames in shortest_length(rules)..rules.passages.sum(passage => Int(passage.frames)) {
+    for index, length in planned(rules, frames) {
+      expect length <= rules.passages[index].frames or is_handover(rules, index)
+    }
+  }
+}
+
+test "a scene at its shortest is timed the same, whatever comes before or after it" (seed: u64) {
+  var rng = random.new(seed)
+  one = made_up_scene(edit rng)
+  other = made_up_scene(edit rng)
+  offset = one.passages.size
+  both = rules_for(
+    (one.passages + other.passages).map(passage => (passage.pace, passage.frames)),
+    one.readings.map(text => (text.first, text.end, text.minimum)) + other.readings.map(
+      text => (Size(offset + text.first), Size(offset + text.end), text.minimum)
+    ),
+  )
+  expect planned(both, shortest_length(both))
+    == planned(one, shortest_length(one)) + planned(other, shortest_length(other))
+}
