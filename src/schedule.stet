@@ -39,29 +39,57 @@ fn choose_lengths(rules: Rules, frames: FrameCount) -> List<Int> {
     most: natural,
   }
 
-  busy_shrink_too = Limits { least: widest.least, most: natural }
+  // Each step goes as far as it can, and the next is only taken if that's still too long.
+  var lengths = share_within(rules, only_quiet_shrink, frames)
+  if lengths.sum() > frames {
+    lengths = share_within(rules, Limits { least: widest.least, most: natural }, frames)
+  }
 
   // The widest limits also let a passage grow, which saves time where it's under two texts at once.
-  for limits in [only_quiet_shrink, busy_shrink_too, widest] {
-    if fit_within(rules, limits, frames) is some(lengths) { return lengths }
-  }
-
-  panic("a length without a conflict fits the widest limits")
+  if lengths.sum() > frames { lengths = tighten(rules, widest, lengths, frames) }
+  lengths
 }
 
-// Returns lengths that add up to `frames`, or none if `limits` don't allow so few.
-fn fit_within(rules: Rules, limits: Limits, frames: FrameCount) -> List<Int>? {
-  tightest = rules.earliest_edges(limits)
-  if tightest[rules.passages.size] > frames { return none }
-
+// Returns lengths that add up to `frames`, or if `limits` don't allow so few, the shortest ones.
+fn share_within(rules: Rules, limits: Limits, frames: FrameCount) -> List<Int> {
   var fair = meet_minimums(rules, limits)
-  if fair.sum() > frames {
-    // Texts overlap, and need more of their time in the passages that they have in common.
-    return even_out(rules, limits, blend(tightest, edges_of(fair), frames))
-  }
+  if fair.sum() > frames { return tighten(rules, limits, fair, frames) }
 
   hand_out(edit fair, rules.passages, limits.most, frames - fair.sum())
   fair
+}
+
+// Shortens a timing toward `frames`, as far as `limits` allow, by moving the time of overlapping
+// texts into the passages that they have in common.
+fn tighten(rules: Rules, limits: Limits, lengths: [Int], frames: FrameCount) -> List<Int> {
+  shortest = shortest_like(rules, limits, lengths)
+  is_enough = shortest[lengths.size] <= frames
+  edges = if is_enough { blend(shortest, edges_of(lengths), frames) } else { shortest }
+  even_out(rules, limits, lengths, edges)
+}
+
+// Returns the edges of a timing that's as short as `limits` allow. Many are, and the earliest of
+// them piles each text's time into its last passage. So this works backward from that one's end,
+// and changes a passage from its entry in `lengths` only where it has to.
+fn shortest_like(rules: Rules, limits: Limits, lengths: [Int]) -> List<Int> {
+  var edges = rules.earliest_edges(limits)
+  var by_first = rules.readings.sorted_by(reading => reading.first)
+  for index, length in reverse lengths {
+    edges[index] = max(edges[index], edges[index + 1] - length)
+    while by_first.last() is some(text) and text.first == index {
+      edges[index] = min(edges[index], edges[text.end] - text.minimum)
+      by_first.pop()
+    }
+
+    // What a passage has no room for goes to the ones after it.
+    var full = index
+    while edges[full + 1] - edges[full] > limits.most[full] {
+      edges[full + 1] = edges[full] + limits.most[full]
+      full += 1
+    }
+  }
+
+  edges
 }
 
 // Starts from the least lengths, and shares what each text lacks among its own passages. Inner
@@ -121,16 +149,22 @@ proof fn shares_keep_distance(a: Int, b: Int, part: Int, whole: Int) {
   prove b * part - a * part >= min(0, b - a) * whole
 }
 
-// Keeps the edges at which a text starts or ends, and shares the frames between them afresh.
-fn even_out(rules: Rules, limits: Limits, edges: [Int]) -> List<Int> {
+// Keeps the edges at which a text starts or ends, and shares the frames between them afresh. Where
+// there are more than there were in `before`, no passage shrinks, and elsewhere none grows.
+fn even_out(rules: Rules, limits: Limits, before: [Int], edges: [Int]) -> List<Int> {
   var kept = Set<Int>()
   kept.add(rules.passages.size)
   for text in rules.readings { kept.extend([Int(text.first), Int(text.end)]) }
 
-  var lengths = copy limits.least, first = 0
+  var lengths = List<Int>(), first = 0
   for end in kept.keys().sorted() {
-    spare = edges[end] - edges[first] - lengths[first..end].sum()
-    hand_out(edit lengths[first..end], rules.passages[first..end], limits.most[first..end], spare)
+    frames = edges[end] - edges[first]
+    had = before[first..end]
+    grows = frames > had.sum()
+    var shares = copy if grows { had } else { limits.least[first..end] }
+    most = if grows { limits.most[first..end] } else { had }
+    hand_out(edit shares, rules.passages[first..end], most, frames - shares.sum())
+    lengths.append(shares)
     first = end
   }
 
