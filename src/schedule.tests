@@ -198,3 +198,10 @@ test "a scene at its shortest is timed the same, whatever comes before or after 
   expect planned(both, shortest_length(both))
     == planned(one, shortest_length(one)) + planned(other, shortest_length(other))
 }
+
+test "one frame more than the quiet passages can give costs a move just that frame" {
+  rules =
+    rules_for([(:quiet, 120), (:quiet, 60), (:quiet, 120), (:busy, 30)], [(0, 2, 90), (1, 3, 90)])
+  expect planned(rules, 150) == [30, 60, 30, 30]
+  expect planned(rules, 149) == [30, 60, 30, 29]
+}
