@@ -205,3 +205,23 @@ test "one frame more than the quiet passages can give costs a move just that fra
   expect planned(rules, 150) == [30, 60, 30, 30]
   expect planned(rules, 149) == [30, 60, 30, 29]
 }
+
+// A frame that's taken from a move with no text over it is simply saved. So whatever the quiet
+// passages can't give may come from such moves, frame for frame, and no more need be lost.
+test "busy passages give up only the frames that the quiet ones can't" (seed: u64) {
+  var rng = random.new(seed)
+  scene = made_up_scene(edit rng)
+  rules = Rules { ..scene, passages: scene.passages + rules_for([(:busy, 20)]).passages }
+  var least_unhurried = rules.passages.sum(passage => Int(passage.frames))
+  while spares_busy(rules, planned(rules, least_unhurried - 1)) { least_unhurried -= 1 }
+
+  for lacking in 1..20 {
+    var lost = 0
+    for index, length in planned(rules, least_unhurried - lacking) {
+      passage = rules.passages[index]
+      if passage.pace == :busy { lost += max(passage.frames - length, 0) }
+    }
+
+    expect lost == lacking
+  }
+}
