@@ -39,14 +39,18 @@ fn choose_lengths(rules: Rules, frames: FrameCount) -> List<Int> {
     most: natural,
   }
 
-  // Each step goes as far as it can, and the next is only taken if that's still too long.
+  // Each step starts from the shortest timing of the last, and is only taken if that's too long.
   var lengths = share_within(rules, only_quiet_shrink, frames)
   if lengths.sum() > frames {
-    lengths = share_within(rules, Limits { least: widest.least, most: natural }, frames)
+    lengths = share_within(rules, Limits { least: widest.least, most: lengths }, frames)
   }
 
-  // The widest limits also let a passage grow, which saves time where it's under two texts at once.
-  if lengths.sum() > frames { lengths = tighten(rules, widest, lengths, frames) }
+  // A frame that's under two texts at once saves two elsewhere. Such a passage first gets its own
+  // frames back, and only as a last resort grows beyond them.
+  for limits in [Limits { least: widest.least, most: natural }, widest] {
+    if lengths.sum() > frames { lengths = tighten(rules, limits, lengths, frames) }
+  }
+
   lengths
 }
 
