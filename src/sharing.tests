@@ -49,3 +49,7 @@ test "quiet passages grow in proportion, give or take rounding" (
     }
   }
 }
+
+test "a drift that has a keyframe on every frame slows down all along its length" {
+  expect share(List.filled(9, quiet(1)), 12) == [2, 1, 1, 2, 1, 1, 2, 1, 1]
+}
