@@ -53,3 +53,18 @@ test "quiet passages grow in proportion, give or take rounding" (
 test "a drift that has a keyframe on every frame slows down all along its length" {
   expect share(List.filled(9, quiet(1)), 12) == [2, 1, 1, 2, 1, 1, 2, 1, 1]
 }
+
+test "passages that are alike stay in step, wherever among them you look" (
+  frames: Length,
+  count: Length,
+  others: List<Length>,
+  percent: u8,
+) {
+  passages = List.filled(count, quiet(frames)) + others.map(quiet)
+  total = max(passages.size, passages.sum(passage => Int(passage.frames)) * percent / 100)
+  alike = share(passages, total)[..count]
+  for size in 1..=count {
+    runs = List.filled_by(count - size + 1, first => alike[first..first + size].sum())
+    expect (runs.max() else 0) - (runs.min() else 0) <= 1
+  }
+}
