@@ -72,6 +72,11 @@ fn odd_frame_winners(edit bids: Heap<Bid>, next_in_line: [Bid], count: Size) -> 
     if winners.size + alike.size <= count { winners.append(alike) }
   }
 
-  winners.extend(next_in_line[..count - winners.size])
+  // These are spread through the group, or its first part would play slower than the rest.
+  remaining = count - winners.size
+  for at in 0..remaining {
+    winners.push(next_in_line[at * next_in_line.size / remaining])
+  }
+
   winners
 }
