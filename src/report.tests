@@ -55,3 +55,22 @@ test "time that moves is reported, though the length stays the same" {
 
     """
 }
+
+// The report's table of timelines, for a logo and a sparkle that appears this many times.
+fn sparkles(count: Int) -> List<Text> {
+  clips = [place("logo", 0)] + List.filled_by(count, start => place("sparkle", start))
+  inner = ["logo", "sparkle"].map(name => Timeline { name, frames: 1 })
+  printed = report([Timeline { name: "ad", frames: 1000, clips }] + inner, 1000)
+  table = printed.cut_text("\nTimelines\n").1 else panic("no table of timelines")
+  table.lines().map(line => Text(line))
+}
+
+test "a clip's many appearances run over several rows" {
+  expect sparkles(12) == [
+    "  name     frames        now plays at     what happened",
+    "  ad       1000 -> 1000  0                unchanged",
+    "  logo     1 -> 1        0                unchanged",
+    "  sparkle  1 -> 1        0 1 2 3 4 5 6 7  unchanged",
+    "                         8 9 10 11",
+  ]
+}
