@@ -74,3 +74,15 @@ test "a clip's many appearances run over several rows" {
     "                         8 9 10 11",
   ]
 }
+
+type Appearances = Int where 0 <= it <= 1000
+
+test "however often a clip appears, each time is listed, and the table fits a terminal" (
+  count: Appearances,
+) {
+  lines = sparkles(count)
+  expect lines.all(line => line.size <= 80)
+
+  words = lines[3..].flat_map(line => line.words().map(word => Text(word)))
+  expect words[4..].filter_map(word => word.to_int()) == List.filled_by(count, start => start)
+}
