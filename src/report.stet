@@ -8,6 +8,9 @@ import ./rewrite { Version }
 import ./survey { Mark, Passage, Survey }
 import ./timing { Timing }
 
+// Every row of a table is as wide as its widest, so a clip's appearances run over several.
+const starts_per_row = 8
+
 pub fn describe(original: Animation, survey: Survey, retiming: Retiming) -> Text {
   fps = original.document.fps
   frames = retiming.document.timelines[0].frames
@@ -56,7 +59,10 @@ fn timelines(original: Animation, retiming: Retiming) -> Text {
     for version in retiming.versions[position] {
       now = version.timeline
       starts = version.appearances.map(start => "{retiming.timing.new_frame(start)}")
-      rows.push([now.name, "{was.frames} -> {now.frames}", starts.join(" "), remarks(was, version)])
+      lines = starts.chunks(starts_per_row).map(chunk => chunk.join(" "))
+      lengths = "{was.frames} -> {now.frames}"
+      rows.push([now.name, lengths, lines.first() else "", remarks(was, version)])
+      for index in 1..lines.size { rows.push(["", "", lines[index]]) }
     }
   }
 
