@@ -99,7 +99,7 @@ test "every appearance of a protected passage is named, and frames that they sha
 test "texts that need more frames than a file can hold are named too" {
   texts = [text("One", 0, 1, 65_535), text("Two", 1, 2, 65_535)]
   expect refusal([Timeline { name: "ad", frames: 2, texts: texts.list() }], 65_535) == """
-    can't make 65535 frames (2184.5s): the shortest possible is 131070 frames (4369s).
+    can't make 65535 frames (2184.5s): it needs 131070 frames (4369s), but a file holds at most 65535.
     Reading time takes 131070 frames:
       0-1  text "One" in ad, which needs 65535 frames
       1-2  text "Two" in ad, which needs 65535 frames
