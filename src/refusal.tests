@@ -105,3 +105,18 @@ test "texts that need more frames than a file can hold are named too" {
       1-2  text "Two" in ad, which needs 65535 frames
     """
 }
+
+test "a length that a refusal offers can be had, and one is offered if there is one" (
+  first: u16,
+  second: u16,
+) {
+  at_limit = 65_535 - Int(first)
+  for minimum in [Int(second), at_limit, min(at_limit + 1, 65_535)] {
+    texts = [text("One", 0, 1, first), text("Two", 1, 2, minimum)]
+    ad = Timeline { name: "ad", frames: 2, texts: texts.list() }
+    match refusal([ad], 1).cut_text("the shortest possible is ").1 {
+      some(offer) => expect refusal([ad], length.parse(offer.cut(' ').0, 30)) == "none"
+      none => expect refusal([ad], 65_535) != "none"
+    }
+  }
+}
