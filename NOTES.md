@@ -42,7 +42,7 @@
   that didn't change keeps the name, and otherwise the earliest to appear does.
 - A timeline that never appears is kept as it is, along with the original of each clip in it.
 - A length in seconds has at most three decimal places, and has to be a whole number of frames.
-- A refusal gives the shortest length even if that's more than the 65,535 frames that a file can hold.
+- If an animation needs more than the 65,535 frames that a file can hold, a refusal says so.
 - An existing output file is replaced. It's saved before the report is printed.
 - `pack` refuses a name that it doesn't know. `unpack` also prints an animation whose parts don't fit
   together, so that it can be mended.

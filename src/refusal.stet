@@ -1,6 +1,6 @@
 // Tells the designer why a length is impossible.
 import unicode
-import ./document { FrameCount, FrameRate }
+import ./document { FrameCount, FrameRate, max_frames }
 import ./length { count }
 import ./rules { Conflict, Shortest }
 import ./survey { Mark, Passage, Survey }
@@ -23,7 +23,13 @@ fn explain_pinned(text: Mark, protections: [Mark]) -> Text {
 }
 
 fn explain_shortest(shortest: Shortest, survey: Survey, fps: FrameRate) -> Text {
-  var reason = "the shortest possible is {length.describe(shortest.frames, fps)}.\n"
+  needed = length.describe(shortest.frames, fps)
+  var reason = if shortest.frames <= max_frames {
+    "the shortest possible is {needed}.\n"
+  } else {
+    "it needs {needed}, but a file holds at most {max_frames}.\n"
+  }
+
   if shortest.protected > 0 {
     reason += "Protected passages take {count(shortest.protected)}:\n"
     reason += list_protections(survey.protections)
