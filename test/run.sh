@@ -62,6 +62,13 @@ if [ -w /dev/full ]; then
   cmp saved.anim short.anim
 fi
 
+# An animation that's sent down a pipe arrives without the report mixed into it.
+for name in /dev/stdout /dev/fd/1; do
+  "$PROGRAM" fit long.anim 60000 "$name" 2> err | cat > piped.anim
+  cmp piped.anim short.anim
+  expect_text err 'Adjusted passages'
+done
+
 # A link to the input is the input.
 cp long.anim copy.anim
 ln -s long.anim link.anim
