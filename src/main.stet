@@ -65,6 +65,8 @@ fn save(document: Document, source: cli.File, out: cli.File) {
   }
 }
 
+fn standard_output() -> Path { "/dev/stdout" }
+
 fn print(text: Str) {
   io.with_stdout(add => add(text)) catch e {
     fail Failure.write_failed("the output is incomplete: {e}")
@@ -84,6 +86,11 @@ fn fit(file: cli.File, wanted: Str, out: cli.File) {
   }
 
   claim if succeeds { io.save returned _ }
+
+  // Nothing is printed to where the animation goes.
+  claim before io.with_stdout(_) {
+    last io.is_same_file(out.path(), standard_output()) returned false
+  }
 
   // A refusal saves nothing, and what it's made from is true of the bytes that were read.
   claim if fails Failure.impossible(_) { refusal.explain called and io.save never called }
