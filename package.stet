@@ -2,7 +2,8 @@ stet 55 sha384:26ddffcae810c9e652173bd82c143449b901fbec22662ef3d37be99e9c436ea6b
 
 // All that this program may access. If its code needs more, stet check says what to add.
 // The input is the first operand. The output is the second for pack, and the third for fit.
+// /dev/stdout is only looked at, to tell whether it's the output.
 limits src/main.stet
-  may read $1
+  may read $1, /dev/stdout
   may edit $2, $3
   only src/main may use files

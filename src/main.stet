@@ -65,6 +65,12 @@ fn save(document: Document, source: cli.File, out: cli.File) {
   }
 }
 
+fn is_standard_output(out: cli.File) -> Bool {
+  io.is_same_file(out.path(), standard_output()) catch e {
+    fail Failure.write_failed("{e.unquoted()}")
+  }
+}
+
 fn standard_output() -> Path { "/dev/stdout" }
 
 fn print(text: Str) {
@@ -112,8 +118,10 @@ fn fit(file: cli.File, wanted: Str, out: cli.File) {
     fail Failure.impossible(refusal.explain(conflict, survey, frames, fps))
   }
 
+  is_piped = is_standard_output(out)
   save(retimed.document, file, out)
-  print(report.describe(original, survey, retimed))
+  summary = report.describe(original, survey, retimed)
+  if is_piped { io.print_error(summary.trim_end()) } else { print(summary) }
 }
 
 fn pack(source: cli.File, out: cli.File) {
