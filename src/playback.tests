@@ -156,6 +156,33 @@ test "the new advertisement keeps every rule" (seed: u64) {
   }
 }
 
+// The claims about a saved file leave a cut move free to go anywhere outside its protected frames.
+test "every track, put back on its old frames, takes the path that it did" (seed: u64) {
+  original = made_up(seed)
+  animation = Animation(original)
+  survey = Survey.of(animation)
+  events = [0] + survey.passages.map(passage => passage.end())
+  for frames in [28, 47] {
+    retimed = retime(animation, survey, frames) catch _ { continue }
+    old_frames = Map.of(events, event => (Int(retimed.timing.new_frame(event)), event))
+    after = play(retimed.document, retimed.document.timelines[0], 0)
+    for index, was in play(original, original.timelines[0], 0) {
+      var put_back = copy after[index].timeline.tracks
+      for at, track in was.timeline.tracks {
+        for edit key in put_back[at].keyframes {
+          event = old_frames.get(after[index].start + key.frame) else panic("not at an event")
+          key.frame = event - was.start
+        }
+
+        for frame in 0..=was.timeline.frames {
+          error = value_at(put_back[at].keyframes, frame) - value_at(track.keyframes, frame)
+          expect error.abs() <= 0.50001
+        }
+      }
+    }
+  }
+}
+
 // The words in each row of one of a report's tables.
 fn rows(printed: Str, title: Str) -> List<List<Text>> {
   table_and_rest = printed.cut_text("\n{title}\n").1 else return []

@@ -48,5 +48,12 @@ test "a length is refused just when no timing exists, and the reasons add up" (s
     // The texts that it names are enough to make the length impossible.
     named = Rules { ..rules, readings: shortest.texts.map(need => rules.readings[need.text]) }
     expect every_timing(named, frames).is_empty()
+
+    // Each unprotected passage is named once, for a text or else by itself.
+    for index, passage in rules.passages {
+      mentions = named.readings.count(text => text.first <= index < text.end)
+        + shortest.spacers.count(spacer => spacer == index)
+      expect passage.pace == :protected or mentions == 1
+    }
   }
 }
