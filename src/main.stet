@@ -98,6 +98,8 @@ fn fit(file: cli.File, wanted: Str, out: cli.File) {
     last io.is_same_file(out.path(), standard_output()) returned false
   }
 
+  claim never uses Stdout except [io.with_stdout]
+
   // A refusal saves nothing, and what it's made from is true of the bytes that were read.
   claim if fails Failure.impossible(_) { refusal.explain called and io.save never called }
   claim before refusal.explain(conflict, survey, frames, fps) {
