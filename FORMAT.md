@@ -1,7 +1,8 @@
 # The animation format
 
 An animation is a list of timelines. The first is the advertisement, and the others are clips, which
-any timeline may place any number of times, so long as none ends up inside itself.
+any timeline may place any number of times, so long as none ends up inside itself. No two timelines
+have the same name, and no timeline has two tracks for one property of one layer.
 
 Frames count from 0 within each timeline. A span runs from `start` until just before `end`, has at
 least one frame, and lies inside its timeline.

@@ -13,6 +13,10 @@
   at, so a fade counts as reading time unless the span leaves it out.
 - **What if a move is only partly protected?** Stretching it would change the protected part's speed,
   so it gets new keyframes at the passage's edges. Its path stays the same, to half a thousandth.
+- **Which matters more, even speed or fewer copies?** Each passage is rounded by itself, and like ones
+  alike, which saves copies. Where keyframes are a frame or two apart, the rounding adds up: a drift
+  with 300 frames keyed on twos and 100 on ones gains 100 frames all in the second part. Rounding each
+  event's position instead would be even, but would copy more clips.
 
 ## Rules that must always hold
 1. I get exactly the number of frames that I asked for.
@@ -28,15 +32,19 @@
   or a protected span, at any depth. Every passage keeps at least one frame.
 - A passage is busy if any move in it averages more, in a second, than 5% of the picture in x or y,
   10% of scale or opacity, or 10 degrees. Otherwise it's quiet, unless it's protected.
+- A `bezier` is measured through its control values, so one that swings out and back can be busy.
 - A hold is quiet, unless it lasts a quarter of a second or less before such a jump, as in a flip-book.
 - Quiet passages change in proportion to their lengths. What a text can't give is shared by the rest.
 - When shortening, busy passages speed up only if the quiet ones can't give enough. When lengthening,
   they slow down only if nothing is quiet.
-- As a last resort, shortening may lengthen a passage in which two texts are up together.
+- Busy passages then give just the frames that are lacking. Only if texts stop that does a quiet
+  passage under two of them get frames back, so that those beside it can give more.
+- As a last resort, shortening may lengthen a passage in which one text is going and another coming.
 - A text that's already short of its minimum is lengthened, even if the total length stays the same.
   If none of its passages is quiet, its busy ones slow down.
 - Passages of the same length and pace are rounded alike if the odd frames can go elsewhere, to save a
-  copy. Appearances that other events divide differently may still differ by a frame, and get one.
+  copy. Otherwise the odd frames are spread evenly through them. Appearances that other events divide
+  differently may still be rounded differently, and get a copy.
 - A move with no protected part keeps its ease, and is spread over its new length.
 - Copies of `logo` are named `logo~2`, `logo~3` and so on, skipping names that are taken. A version
   that didn't change keeps the name, and otherwise the earliest to appear does.

@@ -14,11 +14,16 @@ Build it with `stet build -o tmp/retime`, and try it on the 15-second example:
 
 `fit` prints a report of each adjusted passage, protected passage, text and timeline, such as
 [this one](test/lemonade-6s.txt). A span like `24-60` is in the main timeline's frames, and doesn't
-include its end. A refusal gives the shortest possible length, and the passages that take it up.
+include its end. A length that's too short is refused with the shortest possible one, and the passages
+that take it up. If the output is `/dev/stdout`, the report goes to standard error.
 
 The exit code is 1 for an impossible length, 2 for a bad argument or input, and 3 if output couldn't
-be written. [FORMAT.md](FORMAT.md) describes the file, whose JSON has the same parts.
-[NOTES.md](NOTES.md) says what counts as quiet, and how time is shared.
+be written. A closed pipe, as with `| head`, ends it quietly with 141. [FORMAT.md](FORMAT.md) describes
+the file, whose JSON has the same parts. [NOTES.md](NOTES.md) says what counts as quiet, and how time
+is shared.
+
+The time that `fit` takes grows with the number of texts that are up at once. At 65,535 frames, a
+hundred take a fraction of a second, but tens of thousands take minutes.
 
 ## How sure it is
 The main claims are on `fit` in src/main.stet, and are about the bytes that it reads and saves. Their
@@ -55,13 +60,17 @@ can be skipped.
 **Also proved**
 - A file is saved only after a check has found that it isn't the file that was read. That doesn't cover
   another program swapping the files between the check and the save.
+- `fit` prints to standard output only after a check has found that the animation isn't going there.
 - Sharing frames among passages hands out exactly as many as it was given.
 
 **Only tested**
 - That a valid file is accepted, and that a possible length always gets a result. The proofs don't rule
   out a panic, such as from a failed check. Small animations are compared with a search of every timing.
-- Which timing is chosen: what counts as quiet, how evenly time is shared, and that busy passages change
-  only when they must.
+- Which timing is chosen: what counts as quiet, how evenly time is shared, that busy passages change
+  only when they must, and that shortening lengthens a passage only between overlapping texts.
+- That a move which was cut takes its old path outside the protected frames too. The cutting is proved
+  to keep the path, but that isn't carried to the saved file.
+- Which passages a refusal lists as taking one frame each. Only their number is proved.
 - That clips which are timed alike share a copy, what copies are named, and that unused ones are kept.
 - The report, which is compared with what a separate player sees in generated animations.
 - That the bytes are laid out as FORMAT.md says, that a damaged file is refused, and `pack` and `unpack`.
