@@ -1,22 +1,9 @@
 # Notes
 
 ## Open questions about the spec
-- **What is the format?** The spec gives no layout, so FORMAT.md defines one. It has no loops or
-  trimmed clips, a whole number of frames a second, and at most 65,535 frames.
-- **May a busy passage change?** The spec shares time among quiet passages, but they seldom hold the
-  24 seconds that lie between a 30 and a 6. So busy, unprotected passages change too, but only when
-  the quiet ones can't do the job alone. The report says when that happened.
-- **Whose order is kept?** That of all keyframes in the whole picture, and not only within a track.
-  Two that were on different frames never land on the same one. This can refuse a very short length
-  that a looser reading would allow.
-- **When is text visible?** For the span of frames that the file states for it. Opacity isn't looked
-  at, so a fade counts as reading time unless the span leaves it out.
-- **What if a move is only partly protected?** Stretching it would change the protected part's speed,
-  so it gets new keyframes at the passage's edges. Its path stays the same, to half a thousandth.
-- **Which matters more, even speed or fewer copies?** Each passage is rounded by itself, and like ones
-  alike, which saves copies. Where keyframes are a frame or two apart, the rounding adds up: a drift
-  with 300 frames keyed on twos and 100 on ones gains 100 frames all in the second part. Rounding each
-  event's position instead would be even, but would copy more clips.
+- **Is a try judged by its own timing, or by any timing?** By the one that it would be saved with. That
+  speeds up busy passages before it lengthens one under two overlapping texts. So a scene can go where
+  such lengthening would have kept it, with nothing hurried.
 
 ## Rules that must always hold
 1. I get exactly the number of frames that I asked for.
@@ -24,12 +11,20 @@
 3. Every text stays up for at least its stated minimum, each time that it appears.
 4. My keyframes keep their values and their order, and those that were together stay together.
 5. Retiming one appearance of a clip never spoils another, and those that are timed alike share a clip.
-6. A length is refused only if it's impossible, and then I'm told which passages are in the way.
+6. A length is refused only if no try can reach it, and then I'm told which passages are in the way.
 7. My original is never overwritten, and a refusal writes nothing.
+8. No frame of a dropped scene is shown, and nothing outside one is lost. Rules 2 to 5 hold for
+   everything that remains.
+9. Scenes go in my order, and never one that I keep. None goes unasked if the length can be reached
+   without hurrying a busy passage.
 
 ## Other rules
+- Order is kept among all the keyframes in the picture, and not only within a track.
+- A text is visible for the span that the file gives it, whatever its opacity.
+- A move that's partly protected gets new keyframes at the passage's edges, if it would otherwise change
+  speed there. Its path stays the same, to half a thousandth.
 - A passage runs from one event to the next. An event is a keyframe, or either end of a clip, a text
-  or a protected span, at any depth. Every passage keeps at least one frame.
+  or a protected span, at any depth, or of a scene, kept or dropped. Every passage keeps at least one frame.
 - A passage is busy if any move in it averages more, in a second, than 5% of the picture in x or y,
   10% of scale or opacity, or 10 degrees. Otherwise it's quiet, unless it's protected.
 - A `bezier` is measured through its control values, so one that swings out and back can be busy.
@@ -54,3 +49,16 @@
 - An existing output file is replaced. It's saved before the report is printed.
 - `pack` refuses a name that it doesn't know. `unpack` also prints an animation whose parts don't fit
   together, so that it can be mended.
+
+### Dropping scenes
+- Dropped scenes that touch make one cut.
+- A track jumps at a cut if its values at the two ends differ once they're rounded to thousandths.
+- Where it doesn't jump, or plays on one side only, it gets one keyframe at the cut. It gets none if it
+  was standing still and had no keyframe there.
+- What's left of a move is busy or quiet by its own speed, and the frame that's held before a jump is
+  judged like any other hold.
+- A clip that's cut is named and shared like any other version of it. A copy never takes the name of a
+  timeline that was left out.
+- In choosing which try to refuse, one that's all protected can get as short as it is. One with a text
+  that's too short and all protected has no length at all, so it comes last.
+- A report lists texts in the order that they had in the input.
