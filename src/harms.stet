@@ -4,7 +4,7 @@ import ./curves { Ratio, are_close, value_at }
 import ./document { Document }
 import ./pacing { Pacing, lands_after, lands_before, protected_run_keeps_length }
 import ./player { Route, follow, is_event, is_protected, stays_inside }
-import ./promises { Scene, is_retiming }
+import ./promises { View, is_retiming }
 
 // One appearance of a track, a text or a protected span, by its position among its timeline's.
 pub spec data Place { route: Route, index: Int }
@@ -58,8 +58,8 @@ proof fn beats_follow_pacing(before: Document, after: Document, pacing: Pacing, 
     timeline = before.timelines[was.position]
     if timeline.tracks.get(track.index) is some(found) {
       moved = after.timelines[now.position].tracks[track.index]
-      scene = Scene { document: before, pacing, start: was.start }
-      prove scene.has_track(found, moved)
+      view = View { document: before, pacing, start: was.start }
+      prove view.has_track(found, moved)
     }
   }
 }
@@ -162,8 +162,8 @@ proof fn frame_looks_the_same(
 
     if timeline.tracks.get(track.index) is some(found) and was.start <= frame < end {
       moved = after.timelines[now.position].tracks[track.index]
-      scene = Scene { document: before, pacing, start: was.start }
-      prove scene.has_track(found, moved)
+      view = View { document: before, pacing, start: was.start }
+      prove view.has_track(found, moved)
     }
   }
 }

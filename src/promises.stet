@@ -15,7 +15,7 @@ pub spec fn is_retiming(before: Document, after: Document, pacing: Pacing) -> Bo
     and every route: Route {
       match (follow(before, route), follow(after, route)) {
         (some(was), some(now)) => now.start == pacing.at(was.start)
-          and Scene { document: before, pacing, start: was.start }.has_timeline(
+          and View { document: before, pacing, start: was.start }.has_timeline(
             before.timelines[was.position],
             after.timelines[now.position],
           )
@@ -26,12 +26,12 @@ pub spec fn is_retiming(before: Document, after: Document, pacing: Pacing) -> Bo
 }
 
 // One appearance of a timeline: the old frame at which it starts, and the retiming that it's in.
-pub spec data Scene { document: Document, pacing: Pacing, start: Int }
+pub spec data View { document: Document, pacing: Pacing, start: Int }
 
 // Where a frame of the old timeline lands on the new one.
-pub spec fn Scene.new_frame(self, frame: Int) -> Int { @pacing.distance(@start, @start + frame) }
+pub spec fn View.new_frame(self, frame: Int) -> Int { @pacing.distance(@start, @start + frame) }
 
-pub spec fn Scene.has_timeline(self, was: Timeline, now: Timeline) -> Bool {
+pub spec fn View.has_timeline(self, was: Timeline, now: Timeline) -> Bool {
   now.frames == @new_frame(was.frames)
     and @has_tracks(was.tracks, now.tracks)
     and @has_clips(was.clips, now.clips)
@@ -39,17 +39,17 @@ pub spec fn Scene.has_timeline(self, was: Timeline, now: Timeline) -> Bool {
     and @has_protections(was.protected, now.protected)
 }
 
-spec fn Scene.has_tracks(self, was: [Track], now: [Track]) -> Bool {
+spec fn View.has_tracks(self, was: [Track], now: [Track]) -> Bool {
   now.size == was.size and every at, track in was { @has_track(track, now[at]) }
 }
 
-spec fn Scene.has_clips(self, was: [Placement], now: [Placement]) -> Bool {
+spec fn View.has_clips(self, was: [Placement], now: [Placement]) -> Bool {
   now.size == was.size and every at, placement in was {
     now[at].layer == placement.layer and now[at].start == @new_frame(placement.start)
   }
 }
 
-spec fn Scene.has_texts(self, was: [Caption], now: [Caption]) -> Bool {
+spec fn View.has_texts(self, was: [Caption], now: [Caption]) -> Bool {
   now.size == was.size and every at, text in was {
     now[at].layer == text.layer
       and now[at].words == text.words
@@ -59,7 +59,7 @@ spec fn Scene.has_texts(self, was: [Caption], now: [Caption]) -> Bool {
   }
 }
 
-spec fn Scene.has_protections(self, was: [Protection], now: [Protection]) -> Bool {
+spec fn View.has_protections(self, was: [Protection], now: [Protection]) -> Bool {
   now.size == was.size and every at, span in was {
     now[at].name == span.name
       and now[at].start == @new_frame(span.start)
@@ -67,7 +67,7 @@ spec fn Scene.has_protections(self, was: [Protection], now: [Protection]) -> Boo
   }
 }
 
-pub spec fn Scene.has_track(self, was: Track, now: Track) -> Bool {
+pub spec fn View.has_track(self, was: Track, now: Track) -> Bool {
   opaque
   now.layer == was.layer
     and now.property == was.property
@@ -79,7 +79,7 @@ pub spec fn Scene.has_track(self, was: Track, now: Track) -> Bool {
 
 // Whether each keyframe is at its new frame with its value, and with its ease too, unless its move
 // is partly protected.
-pub spec fn Scene.keeps_keyframes(self, was: [Keyframe], now: [Keyframe]) -> Bool {
+pub spec fn View.keeps_keyframes(self, was: [Keyframe], now: [Keyframe]) -> Bool {
   every index, key in was {
     any moved in now {
       moved.frame == @new_frame(key.frame)
@@ -89,14 +89,14 @@ pub spec fn Scene.keeps_keyframes(self, was: [Keyframe], now: [Keyframe]) -> Boo
   }
 }
 
-pub spec fn Scene.is_partly_protected(self, keys: [Keyframe], index: Int) -> Bool {
+pub spec fn View.is_partly_protected(self, keys: [Keyframe], index: Int) -> Bool {
   0 <= index < keys.size - 1 and any frame in keys[index].frame + 1..keys[index + 1].frame {
     is_protected_edge(@document, @start + frame)
   }
 }
 
 // Whether any other keyframe is at the edge of a protected passage, between two of the old ones.
-pub spec fn Scene.adds_only_edges(self, was: [Keyframe], now: [Keyframe]) -> Bool {
+pub spec fn View.adds_only_edges(self, was: [Keyframe], now: [Keyframe]) -> Bool {
   every moved in now {
     any frame: Frame {
       moved.frame == @new_frame(frame) and @may_have_keyframe(was, frame)
@@ -104,7 +104,7 @@ pub spec fn Scene.adds_only_edges(self, was: [Keyframe], now: [Keyframe]) -> Boo
   }
 }
 
-pub spec fn Scene.may_have_keyframe(self, was: [Keyframe], frame: Int) -> Bool {
+pub spec fn View.may_have_keyframe(self, was: [Keyframe], frame: Int) -> Bool {
   (any key in was { key.frame == frame })
     or (was.size > 0
       and was[0].frame < frame < was[was.size - 1].frame
@@ -112,7 +112,7 @@ pub spec fn Scene.may_have_keyframe(self, was: [Keyframe], frame: Int) -> Bool {
 }
 
 // Whether each protected frame shows the value that it did, to half a thousandth.
-pub spec fn Scene.keeps_protected_values(self, was: [Keyframe], now: [Keyframe]) -> Bool {
+pub spec fn View.keeps_protected_values(self, was: [Keyframe], now: [Keyframe]) -> Bool {
   every frame: Frame {
     if is_protected(@document, @start + frame) {
       are_close(value_at(now, @new_frame(frame)), value_at(was, frame))

@@ -10,7 +10,7 @@ import ./motion { Move }
 import ./pacing { lands_after, lands_before }
 import ./player { are_rising, is_event, is_protected }
 import ./player { Appearance, Route, find_timeline, follow, is_well_formed }
-import ./promises { Scene, is_retiming }
+import ./promises { View, is_retiming }
 import ./survey { are_appearances_in }
 import ./timing { Timing }
 
@@ -179,25 +179,25 @@ fn retime_timeline(timeline: Timeline, start: Frame, timing: Timing, names: Clip
 
 fn retime_track(track: Track, start: Frame, timing: Timing) -> Track {
   proved require are_rising(track.keyframes)
-  claim scene_at(timing, start).has_track(track, result)
+  claim view_at(timing, start).has_track(track, result)
 
   cut = protect_moves(track.keyframes, start, timing)
   keyframes = cut.map(key => Keyframe { ..key, frame: timing.distance(start, start + key.frame) })
   retimed = Track { layer: track.layer, property: track.property, keyframes }
-  proof track_is_kept(scene_at(timing, start), track, cut, retimed)
+  proof track_is_kept(view_at(timing, start), track, cut, retimed)
   retimed
 }
 
 // Returns the keyframes at their old frames, with any more that their moves need.
 fn protect_moves(keys: [Keyframe], start: Frame, timing: Timing) -> List<Keyframe> {
   proved require are_rising(keys)
-  spec scene = scene_at(timing, start)
-  claim is_cut_from(scene, result, keys)
+  spec view = view_at(timing, start)
+  claim is_cut_from(view, result, keys)
 
   var cut = List<Keyframe>()
   for index in 0..keys.size - 1 {
     // The moves so far will play as they did wherever they're protected.
-    invariant are_pieces(scene, cut, keys[index], keys)
+    invariant are_pieces(view, cut, keys[index], keys)
 
     cut.append(protect_move(keys, index, start, timing))
   }
@@ -211,29 +211,29 @@ fn protect_moves(keys: [Keyframe], start: Frame, timing: Timing) -> List<Keyfram
 fn protect_move(keys: [Keyframe], index: Size, start: Frame, timing: Timing) -> List<Keyframe> {
   require index < keys.size - 1
   proved require are_rising(keys)
-  spec scene = scene_at(timing, start)
-  claim result.size > 0 and stands_for(scene, result[0], keys, index)
-  claim are_pieces(scene, result, keys[index + 1], keys)
-  claim every piece in result { scene.may_have_keyframe(keys, piece.frame) }
+  spec view = view_at(timing, start)
+  claim result.size > 0 and stands_for(view, result[0], keys, index)
+  claim are_pieces(view, result, keys[index + 1], keys)
+  claim every piece in result { view.may_have_keyframe(keys, piece.frame) }
 
   move = Move { from: keys[index], to: keys[index + 1] }
   if move.is_still() {
-    proof still_move_will_play(scene, keys, index)
+    proof still_move_will_play(view, keys, index)
     return [move.from]
   }
 
   cuts = timing.cuts_to_protect(start + move.from.frame, start + move.to.frame)
   if cuts.is_empty() {
-    proof spared_move_will_play(scene, keys, index)
+    proof spared_move_will_play(view, keys, index)
     return [move.from]
   }
 
   pieces = move.cut_at(cuts.map(cut => Frame(cut - start)))
   prove every at, key in pieces {
     next = pieces.get(at + 1) else move.to
-    will_play(scene, key, next.frame, next.value, keys)
+    will_play(view, key, next.frame, next.value, keys)
   } by {
-    spared_piece_will_play(scene, keys, index, key, pieces.get(at + 1) else move.to)
+    spared_piece_will_play(view, keys, index, key, pieces.get(at + 1) else move.to)
   }
 
   pieces

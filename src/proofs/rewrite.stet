@@ -1,8 +1,8 @@
 // The lemmas and terms that only the proofs in rewrite.stet use.
 part of rewrite
 
-spec fn scene_at(timing: Timing, start: Int) -> Scene {
-  Scene { document: timing.document, pacing: timing.pacing, start }
+spec fn view_at(timing: Timing, start: Int) -> View {
+  View { document: timing.document, pacing: timing.pacing, start }
 }
 
 // ## One track
@@ -10,54 +10,54 @@ spec fn scene_at(timing: Timing, start: Int) -> Scene {
 // Whether the move from `key` to `next` will show what `keys` did at each protected frame, once the
 // two are at their new frames.
 spec fn will_play(
-  scene: Scene,
+  view: View,
   key: Keyframe,
   next_frame: Int,
   next_value: Value,
   keys: [Keyframe],
 ) -> Bool {
   opaque
-  length = scene.new_frame(next_frame) - scene.new_frame(key.frame)
+  length = view.new_frame(next_frame) - view.new_frame(key.frame)
   every frame in key.frame..next_frame {
-    if length > 0 and is_protected(scene.document, scene.start + frame) {
-      done = scene.new_frame(frame) - scene.new_frame(key.frame)
+    if length > 0 and is_protected(view.document, view.start + frame) {
+      done = view.new_frame(frame) - view.new_frame(key.frame)
       are_close(eased(key.value, key.ease, next_value, done, length), value_at(keys, frame))
     }
   }
 }
 
 // Whether these keyframes, and then `end`, are in order and will play as `keys` did.
-spec fn are_pieces(scene: Scene, pieces: [Keyframe], end: Keyframe, keys: [Keyframe]) -> Bool {
+spec fn are_pieces(view: View, pieces: [Keyframe], end: Keyframe, keys: [Keyframe]) -> Bool {
   every index, key in pieces {
     next = pieces.get(index + 1) else end
-    key.frame < next.frame and will_play(scene, key, next.frame, next.value, keys)
+    key.frame < next.frame and will_play(view, key, next.frame, next.value, keys)
   }
 }
 
-spec fn stands_for(scene: Scene, piece: Keyframe, keys: [Keyframe], index: Int) -> Bool {
+spec fn stands_for(view: View, piece: Keyframe, keys: [Keyframe], index: Int) -> Bool {
   keys.get(index) is some(key)
     and piece.frame == key.frame
     and piece.value == key.value
-    and (piece.ease == key.ease or scene.is_partly_protected(keys, index))
+    and (piece.ease == key.ease or view.is_partly_protected(keys, index))
 }
 
 // Whether `cut` is `keys`, with the extra keyframes that it needs, but still at the old frames.
-spec fn is_cut_from(scene: Scene, cut: [Keyframe], keys: [Keyframe]) -> Bool {
+spec fn is_cut_from(view: View, cut: [Keyframe], keys: [Keyframe]) -> Bool {
   cut.size > 0
     and keys.size > 0
-    and stands_for(scene, cut[0], keys, 0)
+    and stands_for(view, cut[0], keys, 0)
     and cut[cut.size - 1] == keys[keys.size - 1]
-    and are_pieces(scene, cut[..cut.size - 1], cut[cut.size - 1], keys)
+    and are_pieces(view, cut[..cut.size - 1], cut[cut.size - 1], keys)
     and (every index in 0..keys.size {
-      any piece in cut { stands_for(scene, piece, keys, index) }
+      any piece in cut { stands_for(view, piece, keys, index) }
     })
-    and every piece in cut { scene.may_have_keyframe(keys, piece.frame) }
+    and every piece in cut { view.may_have_keyframe(keys, piece.frame) }
 }
 
-spec fn is_moved_from(scene: Scene, moved: [Keyframe], cut: [Keyframe]) -> Bool {
+spec fn is_moved_from(view: View, moved: [Keyframe], cut: [Keyframe]) -> Bool {
   moved.size == cut.size and every index, key in cut {
-    is_event(scene.document, scene.start + key.frame)
-      and moved[index].frame == scene.new_frame(key.frame)
+    is_event(view.document, view.start + key.frame)
+      and moved[index].frame == view.new_frame(key.frame)
       and moved[index].value == key.value
       and moved[index].ease == key.ease
   }
@@ -82,7 +82,7 @@ proof fn value_outside_moves(keys: [Keyframe], frame: Int) {
   }
 }
 
-proof fn still_move_will_play(scene: Scene, keys: [Keyframe], index: Int) {
+proof fn still_move_will_play(view: View, keys: [Keyframe], index: Int) {
   require are_rising(keys) and 0 <= index < keys.size - 1
 
   spec from = keys[index]
@@ -90,16 +90,16 @@ proof fn still_move_will_play(scene: Scene, keys: [Keyframe], index: Int) {
 
   require stays_put(from.value, from.ease, to.value)
 
-  claim will_play(scene, from, to.frame, to.value, keys)
+  claim will_play(view, from, to.frame, to.value, keys)
 
-  length = scene.new_frame(to.frame) - scene.new_frame(from.frame)
+  length = view.new_frame(to.frame) - view.new_frame(from.frame)
   prove every frame in from.frame..to.frame {
     if length > 0 {
-      done = scene.new_frame(frame) - scene.new_frame(from.frame)
+      done = view.new_frame(frame) - view.new_frame(from.frame)
       are_close(eased(from.value, from.ease, to.value, done, length), value_at(keys, frame))
     }
   } by {
-    done = scene.new_frame(frame) - scene.new_frame(from.frame)
+    done = view.new_frame(frame) - view.new_frame(from.frame)
     still_values_are_close(
       from.value,
       from.ease,
@@ -113,7 +113,7 @@ proof fn still_move_will_play(scene: Scene, keys: [Keyframe], index: Int) {
 }
 
 proof fn spared_piece_will_play(
-  scene: Scene,
+  view: View,
   keys: [Keyframe],
   index: Int,
   key: Keyframe,
@@ -125,19 +125,19 @@ proof fn spared_piece_will_play(
     are_close(value_between(key, next, frame), value_between(keys[index], keys[index + 1], frame))
   }
 
-  require scene.pacing.spares(scene.document, scene.start + key.frame, scene.start + next.frame)
-  claim will_play(scene, key, next.frame, next.value, keys)
+  require view.pacing.spares(view.document, view.start + key.frame, view.start + next.frame)
+  claim will_play(view, key, next.frame, next.value, keys)
 }
 
-proof fn spared_move_will_play(scene: Scene, keys: [Keyframe], index: Int) {
+proof fn spared_move_will_play(view: View, keys: [Keyframe], index: Int) {
   require are_rising(keys) and 0 <= index < keys.size - 1
 
   spec from = keys[index]
   spec to = keys[index + 1]
 
-  require scene.pacing.spares(scene.document, scene.start + from.frame, scene.start + to.frame)
+  require view.pacing.spares(view.document, view.start + from.frame, view.start + to.frame)
 
-  claim will_play(scene, from, to.frame, to.value, keys)
+  claim will_play(view, from, to.frame, to.value, keys)
 
   prove every frame in from.frame..to.frame {
     are_close(value_between(from, to, frame), value_between(from, to, frame))
@@ -146,61 +146,56 @@ proof fn spared_move_will_play(scene: Scene, keys: [Keyframe], index: Int) {
   }
 }
 
-proof fn pieces_rise(scene: Scene, cut: [Keyframe], keys: [Keyframe]) {
-  require is_cut_from(scene, cut, keys)
+proof fn pieces_rise(view: View, cut: [Keyframe], keys: [Keyframe]) {
+  require is_cut_from(view, cut, keys)
   claim are_rising(cut)
 }
 
 proof fn protected_value_is_kept(
-  scene: Scene,
+  view: View,
   keys: [Keyframe],
   cut: [Keyframe],
   moved: [Keyframe],
   frame: Frame,
 ) {
-  require scene.pacing.keeps_rules(scene.document) and 0 <= scene.start <= 65_535
+  require view.pacing.keeps_rules(view.document) and 0 <= view.start <= 65_535
   require are_rising(keys) and are_rising(cut) and are_rising(moved)
-  require is_cut_from(scene, cut, keys) and is_moved_from(scene, moved, cut)
-  require is_protected(scene.document, scene.start + frame)
-  claim are_close(value_at(moved, scene.new_frame(frame)), value_at(keys, frame))
+  require is_cut_from(view, cut, keys) and is_moved_from(view, moved, cut)
+  require is_protected(view.document, view.start + frame)
+  claim are_close(value_at(moved, view.new_frame(frame)), value_at(keys, frame))
 
   next = cut.find_where(key => key.frame > frame) else cut.size
   if next < cut.size {
-    lands_before(scene.document, scene.pacing, scene.start + frame, scene.start + cut[next].frame)
+    lands_before(view.document, view.pacing, view.start + frame, view.start + cut[next].frame)
   }
 
   if next > 0 {
-    lands_after(
-      scene.document,
-      scene.pacing,
-      scene.start + frame,
-      scene.start + cut[next - 1].frame,
-    )
+    lands_after(view.document, view.pacing, view.start + frame, view.start + cut[next - 1].frame)
   }
 
   if 0 < next < cut.size {
-    value_in_move(moved, next - 1, scene.new_frame(frame))
-    prove will_play(scene, cut[next - 1], cut[next].frame, cut[next].value, keys)
+    value_in_move(moved, next - 1, view.new_frame(frame))
+    prove will_play(view, cut[next - 1], cut[next].frame, cut[next].value, keys)
   } else {
     value_outside_moves(keys, frame)
-    value_outside_moves(moved, scene.new_frame(frame))
+    value_outside_moves(moved, view.new_frame(frame))
   }
 }
 
-proof fn track_is_kept(scene: Scene, was: Track, cut: [Keyframe], now: Track) {
-  require scene.pacing.keeps_rules(scene.document) and 0 <= scene.start <= 65_535
+proof fn track_is_kept(view: View, was: Track, cut: [Keyframe], now: Track) {
+  require view.pacing.keeps_rules(view.document) and 0 <= view.start <= 65_535
   require are_rising(was.keyframes) and now.layer == was.layer and now.property == was.property
-  require is_cut_from(scene, cut, was.keyframes) and is_moved_from(scene, now.keyframes, cut)
-  claim scene.has_track(was, now)
+  require is_cut_from(view, cut, was.keyframes) and is_moved_from(view, now.keyframes, cut)
+  claim view.has_track(was, now)
 
-  pieces_rise(scene, cut, was.keyframes)
+  pieces_rise(view, cut, was.keyframes)
   prove are_rising(now.keyframes)
   prove every frame: Frame {
-    if is_protected(scene.document, scene.start + frame) {
-      are_close(value_at(now.keyframes, scene.new_frame(frame)), value_at(was.keyframes, frame))
+    if is_protected(view.document, view.start + frame) {
+      are_close(value_at(now.keyframes, view.new_frame(frame)), value_at(was.keyframes, frame))
     }
   } by {
-    protected_value_is_kept(scene, was.keyframes, cut, now.keyframes, frame)
+    protected_value_is_kept(view, was.keyframes, cut, now.keyframes, frame)
   }
 }
 
@@ -214,7 +209,7 @@ spec fn is_rewritten(
   timing: Timing,
   names: ClipNames,
 ) -> Bool {
-  scene_at(timing, start).has_timeline(was, now) and every index, placement in was.clips {
+  view_at(timing, start).has_timeline(was, now) and every index, placement in was.clips {
     names.get((placement.clip, start + placement.start)) == now.clips[index].clip
   }
 }
@@ -239,7 +234,7 @@ spec fn is_version_of(
   timing: Timing,
   versions: [List<Version>],
 ) -> Bool {
-  scene_at(timing, start).has_timeline(was, now) and every index, placement in was.clips {
+  view_at(timing, start).has_timeline(was, now) and every index, placement in was.clips {
     find_timeline(timing.document, placement.clip) is some(clip)
       and has_version(versions, clip, start + placement.start, now.clips[index].clip)
   }
