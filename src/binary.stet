@@ -5,10 +5,13 @@
 import crc
 import cursor { Cursor }
 import ./document { Caption, Document, Ease, FrameCount, FrameRate, Keyframe, Placement, Property }
-import ./document { Frame, Protection, Timeline, Track, Value }
+import ./document { Frame, Protection, Scene, Timeline, Track, Value }
 
 const magic = "ANIM"
-const version: u8 = 1
+const plain_version: u8 = 1
+
+// This adds the optional scenes, and is only for files that have some.
+const scenes_version: u8 = 2
 const checksum_size = 4
 
 pub table Unreadable | message: Str {
@@ -22,11 +25,22 @@ pub table Unreadable | message: Str {
   no_frames          | "a timeline has no frames"
   unknown_property   | "a track has an unknown property"
   unknown_ease       | "a keyframe has an unknown ease"
+  no_scenes          | "the file's version has optional scenes, but it lists none"
+  bad_scenes         | "the list of optional scenes doesn't end where the file does"
 }
 
 // All of a file but its checksum.
 spec fn contents(document: Document) -> List<u8> {
-  magic.bytes + [version, u8(document.fps)] + list_bytes(document.timelines)
+  magic.bytes + [version_of(document)] + body(document)
+}
+
+spec fn body(document: Document) -> List<u8> {
+  plain = [u8(document.fps)] + list_bytes(document.timelines)
+  if document.optional.is_empty() { plain } else { plain + list_bytes(document.optional) }
+}
+
+fn version_of(document: Document) -> u8 {
+  if document.optional.is_empty() { plain_version } else { scenes_version }
 }
 
 // Whether `file` is this document's file.
@@ -35,6 +49,7 @@ pub spec fn holds(file: [u8], document: Document) -> Bool {
   end = file.size - checksum_size
   end >= 0
     and fits(document.timelines)
+    and fits(document.optional)
     and file[..end] == contents(document)
     and file.le32(end) == crc.crc32_of(0, file[..end])
 }
@@ -43,9 +58,10 @@ pub fn encode(document: Document) -> List<u8> {
   claim holds(result, document)
 
   var out = copy magic.bytes
-  out.push(version)
+  out.push(version_of(document))
   out.push(u8(document.fps))
   put_list(edit out, document.timelines)
+  if not document.optional.is_empty() { put_list(edit out, document.optional) }
   out.put_le32(crc.crc32(0, out))
   out
 }
@@ -56,7 +72,8 @@ pub fn decode(file: [u8]) -> Document fails Unreadable {
   }
 
   var input = cursor.new(checked_body(file))
-  document = read_document(edit input) catch cursor.Error(_) { fail Unreadable.truncated }
+  var document = read_document(edit input) catch cursor.Error(_) { fail Unreadable.truncated }
+  if file[magic.size] == scenes_version { document.optional = read_scenes(edit input) }
   if not input.is_at_end() { fail Unreadable.trailing_bytes }
   document
 }
@@ -73,7 +90,8 @@ fn checked_body(file: [u8]) -> [u8] {
   body_start = magic.size + 1
   body_end = file.size - checksum_size
   if body_end < body_start { fail Unreadable.bad_checksum }
-  if file[magic.size] != version { fail Unreadable.unknown_version }
+  version = file[magic.size]
+  if version != plain_version and version != scenes_version { fail Unreadable.unknown_version }
   if file.le32(body_end) != crc.crc32(0, file[..body_end]) { fail Unreadable.bad_checksum }
 
   file[body_start..body_end]
@@ -82,6 +100,13 @@ fn checked_body(file: [u8]) -> [u8] {
 fn read_document(edit input: Cursor) -> Document {
   fps = FrameRate.of(input.u8()) else fail Unreadable.no_frame_rate
   Document { fps, timelines: read_list<Timeline>(edit input) }
+}
+
+fn read_scenes(edit input: Cursor) -> List<Scene> {
+  scenes = read_list<Scene>(edit input) catch cursor.Error(_) { fail Unreadable.bad_scenes }
+  if scenes.is_empty() { fail Unreadable.no_scenes }
+  if not input.is_at_end() { fail Unreadable.bad_scenes }
+  scenes
 }
 
 // Something that the format keeps in lists.
@@ -233,6 +258,23 @@ Protection is Part {
   fn read(edit input: Cursor) -> Protection {
     name = read_string(edit input)
     Protection { name, start: read_frame(edit input), end: read_frame(edit input) }
+  }
+}
+
+Scene is Part {
+  spec fn bytes(self) -> List<u8> { string_bytes(@name) + u16_bytes(@start) + u16_bytes(@end) }
+
+  spec fn fits(self) -> Bool { is_count(@name.size) }
+
+  fn put(self, edit out: List<u8>) {
+    put_string(edit out, @name)
+    put_frame(edit out, @start)
+    put_frame(edit out, @end)
+  }
+
+  fn read(edit input: Cursor) -> Scene {
+    name = read_string(edit input)
+    Scene { name, start: read_frame(edit input), end: read_frame(edit input) }
   }
 }
 

@@ -1,5 +1,5 @@
 import codec
-import ./samples { place, protect, slide, text }
+import ./samples { place, protect, scene, slide, text }
 
 const sample = Document {
   fps: 25,
@@ -15,9 +15,11 @@ const sample = Document {
   ],
 }
 
-// Returns the sample's file after a change, with a checksum that matches it.
-fn altered(change: fn(edit List<u8>)) -> List<u8> {
-  var file = encode(sample)
+const with_scenes = Document { ..sample, optional: [scene("s", 9, 258), scene("t", 0, 1)] }
+
+// Returns a document's file after a change, with a checksum that matches it.
+fn altered(change: fn(edit List<u8>), document: Document = sample) -> List<u8> {
+  var file = encode(document)
   file.truncate(file.size - 4)
   change(edit file)
   file.put_le32(crc.crc32(0, file))
@@ -37,6 +39,24 @@ test "the bytes are laid out as FORMAT.md says" {
   expect codec.hex(encode(sample)) == expected.join("").replace(" ", "")
 }
 
+test "scenes come after the timelines, in version 2" {
+  scenes = "02000000 01000000 73 0900 0201 01000000 74 0000 0100".replace(" ", "")
+  expect encode(with_scenes) == altered(file => {
+    file[4] = 2
+    file.append(codec.from_hex(scenes) else panic("not hex"))
+  })
+}
+
+test "a file in version 2 has to end with its scenes" {
+  expect decode(altered(file => file[4] = 2)) fails Unreadable.bad_scenes
+  expect decode(altered(file => file.push(0), with_scenes)) fails Unreadable.bad_scenes
+  expect decode(altered(file => file[4] = 1, with_scenes)) fails Unreadable.trailing_bytes
+  expect decode(altered(file => {
+    file[4] = 2
+    file.put_le32(0)
+  })) fails Unreadable.no_scenes
+}
+
 test "any document reads back as it was written" (document: Document) {
   expect decode(encode(document)) == document
 }
@@ -51,7 +71,7 @@ test "a changed bit or a missing end is noticed" {
 
 test "each mistake in a file has its own reason" {
   expect decode(each("", "GIF89a")) fails Unreadable.not_an_animation
-  expect decode(altered(file => file[4] = 2)) fails Unreadable.unknown_version
+  expect decode(altered(file => file[4] = 3)) fails Unreadable.unknown_version
   expect decode(altered(file => file[5] = 0)) fails Unreadable.no_frame_rate
   expect decode(altered(file => file[9] = 255)) fails Unreadable.truncated
   expect decode(altered(file => file[14] = 255)) fails Unreadable.not_utf8
@@ -66,7 +86,7 @@ test "each mistake in a file has its own reason" {
 }
 
 test "a file that's accepted is written back the same" (position: u16, byte: u8) {
-  file = altered(body => body[Int(position) % body.size] = byte)
+  file = altered(body => body[Int(position) % body.size] = byte, each(sample, with_scenes))
   document = decode(file) catch _ { return }
   expect encode(document) == file
 }

@@ -46,7 +46,11 @@ pub data Timeline {
   protected: List<Protection> = [],
 }
 
-// The first timeline is the advertisement, and the others are its clips.
-pub data Document { fps: FrameRate, timelines: List<Timeline> }
+// Frames of the main timeline that a cut-down may drop, from `start` until just before `end`.
+pub data Scene { name: Text, start: Frame, end: Frame }
+
+// The first timeline is the advertisement, and the others are its clips. The optional scenes are in
+// the order in which they should go.
+pub data Document { fps: FrameRate, timelines: List<Timeline>, optional: List<Scene> = [] }
 
 Document is Json { omits_defaults = true }

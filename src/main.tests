@@ -3,14 +3,18 @@ import server/scenarios { CommandResult, check_all_or_nothing, read_file_bytes, 
 import server/scenarios { write_file }
 
 const lemonade: [u8] = embed "../examples/lemonade.json"
+const spot: [u8] = embed "../examples/spot.json"
 const six_second_report: [u8] = embed "../test/lemonade-6s.txt"
 
-// Runs a test's commands on a machine that has the example as ad.json and ad.anim.
-fn with_example(scene: fn()) {
+// Runs a test's commands on a machine that has the examples, as ad.json and ad.anim, and as
+// spot.json and spot.anim.
+fn with_example(commands: fn()) {
   scenarios.run(main, autostart: false, () => {
     write_file("ad.json", lemonade)
     expect run_command("pack ad.json ad.anim") == CommandResult {}
-    scene()
+    write_file("spot.json", spot)
+    expect run_command("pack spot.json spot.anim") == CommandResult {}
+    commands()
   })
 }
 
@@ -19,10 +23,17 @@ fn stopped(exit_code: u8, message: Str) -> CommandResult {
 }
 
 test "an animation that's unpacked packs to the same bytes" with scenarios {
+  file = each("ad.anim", "spot.anim")
   with_example(() => {
-    write_file("again.json", run_command("unpack ad.anim").stdout)
+    write_file("again.json", run_command("unpack {file}").stdout)
     expect run_command("pack again.json again.anim") == CommandResult {}
-    expect read_file_bytes("again.anim") == read_file_bytes("ad.anim")
+    expect read_file_bytes("again.anim") == read_file_bytes(file)
+  })
+}
+
+test "the JSON of an animation with no scenes doesn't mention them" with scenarios {
+  with_example(() => {
+    expect run_command("unpack ad.anim").stdout.ends_with("\"protected\": []\n    }\n  ]\n}\n")
   })
 }
 

@@ -1,7 +1,7 @@
 // Short ways to write animations in tests.
 import ./animation { Animation }
 import ./document { Caption, Document, Ease, Frame, Keyframe, Placement, Protection, Timeline }
-import ./document { FrameCount, Track, Value }
+import ./document { FrameCount, Scene, Track, Value }
 import ./rules { Reading, Rules }
 import ./survey { Pace, Passage }
 
@@ -20,6 +20,8 @@ pub fn text(words: Str, start: Frame, end: Frame, minimum: Frame) -> Caption {
 pub fn protect(name: Str, start: Frame, end: Frame) -> Protection {
   Protection { name, start, end }
 }
+
+pub fn scene(name: Str, start: Frame, end: Frame) -> Scene { Scene { name, start, end } }
 
 pub fn animate(take timelines: List<Timeline>) -> Animation {
   Animation(Document { fps: 30, timelines })
