@@ -1,6 +1,6 @@
 // A document that has been checked, so that it can be played and retimed.
 import graph
-import ./document { Document, FrameCount, Timeline, Track }
+import ./document { Document, FrameCount, Scene, Timeline, Track }
 import ./player { are_rising, find_timeline, has_sound_clips, has_sound_contents, is_well_formed }
 import ./player { places }
 
@@ -60,6 +60,7 @@ pub fn Animation.new(take document: Document) -> Animation {
     nestings.append(placed_clips(timeline, document, positions).map(clip => (outer, clip)))
   }
 
+  check_scenes_are_inside(document.timelines[0], document.optional)
   clips_first = order_clips_first(document, nestings)
   Animation { document, clips_first, positions }
 }
@@ -107,6 +108,19 @@ pub fn Animation.position_of(self, clip: Str) -> Size {
 
 fn invalid(timeline: Timeline, problem: Str) -> Invalid {
   Invalid { message: "timeline \"{timeline.name}\": {problem}" }
+}
+
+pub fn invalid_scene(scene: Scene, problem: Str) -> Invalid {
+  Invalid { message: "scene \"{scene.name}\" {problem}" }
+}
+
+// This is all that retiming needs of a scene. The scenes module checks the rest, for an input.
+fn check_scenes_are_inside(main: Timeline, scenes: [Scene]) {
+  for scene in scenes {
+    if max(scene.start, scene.end) > main.frames {
+      fail invalid_scene(scene, "runs past the end of \"{main.name}\", at frame {main.frames}")
+    }
+  }
 }
 
 fn check_contents(timeline: Timeline) {

@@ -12,6 +12,7 @@ import ./promises { is_retiming }
 import ./refusal
 import ./report
 import ./retiming
+import ./scenes
 import ./survey { Survey }
 
 // A file is only written once it's known not to be the input, which is the one file that was read.
@@ -49,7 +50,9 @@ fn read_document(file: cli.File) -> Document {
 }
 
 fn check_document(file: cli.File, take document: Document) -> Animation {
-  Animation(document) catch e { fail bad_file(file, e.message) }
+  checked = Animation(document) catch e { fail bad_file(file, e.message) }
+  scenes.check(checked) catch e { fail bad_file(file, e.message) }
+  checked
 }
 
 // Every file is written here, whole or not at all.
@@ -128,8 +131,19 @@ fn fit(file: cli.File, wanted: Str, out: cli.File) {
 
 fn pack(source: cli.File, out: cli.File) {
   contents = read_file(source)
-  document = json.decode_strict<Document>(contents) catch e { fail bad_file(source, "{e}") }
+  document = json.decode_strict<Document>(contents) catch e {
+    name = scene_name_at(contents, e.path) else fail bad_file(source, "{e}")
+    fail bad_file(source, "scene \"{name}\": {e}")
+  }
+
   save(check_document(source, document).document, source, out)
+}
+
+// The name of the scene that a path such as optional[1].end leads into, if it has one.
+fn scene_name_at(source: [u8], path: Str) -> Text? {
+  index = try (try path.strip_prefix("optional[")).cut(']').0.to_int()
+  parsed = json.parse(try source.utf8()) catch _ { return none }
+  parsed.at("optional").item(index).at("name").as_text()
 }
 
 // The document isn't checked, so that a faulty one can be unpacked and mended.

@@ -135,3 +135,32 @@ test "fit refuses a bad length, a faulty animation and its own input as the outp
 test "whatever fails, a retimed file is whole or missing" with scenarios {
   with_example(() => check_all_or_nothing("fit ad.anim 6s out"))
 }
+
+test "a scene that's badly marked is named, with what it clashes with" with scenarios {
+  (span, problem) = each(
+    (
+      `340, "end": 375`,
+      ` has an edge at frame 340, inside protected passage "spin" in logo (325-350)`,
+    ),
+    (`-1, "end": 50`, `: "optional[1].start": must be 0 to 65535`),
+  )
+  with_example(() => {
+    write_file(
+      "bad.json",
+      spot.replace(`"opening", "start": 0, "end": 50`, `"ending", "start": ` + span),
+    )
+    expect run_command("pack bad.json out") == stopped(2, "bad.json: scene \"ending\"{problem}")
+    expect read_file_bytes("out") is none
+  })
+}
+
+test "a file whose scenes clash can be unpacked, but not retimed" with scenarios {
+  var faulty = json.decode<Document>(spot)
+  faulty.optional[1].end = 51
+  with_example(() => {
+    write_file("bad.anim", binary.encode(faulty))
+    expect run_command("fit bad.anim 6s out")
+      == stopped(2, `bad.anim: scene "story" overlaps scene "opening"`)
+    expect json.decode<Document>(run_command("unpack bad.anim").stdout) == faulty
+  })
+}

@@ -4,10 +4,16 @@ import ./document { Document, Keyframe, Timeline }
 
 // Whether a document's parts fit together.
 pub spec fn is_well_formed(document: Document) -> Bool {
-  document.timelines.size > 0 and every position, timeline in document.timelines {
+  has_scenes_inside(document) and every position, timeline in document.timelines {
     find_timeline(document, timeline.name) == position
       and has_sound_contents(timeline)
       and has_sound_clips(document, timeline)
+  }
+}
+
+spec fn has_scenes_inside(document: Document) -> Bool {
+  document.timelines.size > 0 and every scene in document.optional {
+    max(scene.start, scene.end) <= document.timelines[0].frames
   }
 }
 

@@ -23,8 +23,8 @@ pub fn protect(name: Str, start: Frame, end: Frame) -> Protection {
 
 pub fn scene(name: Str, start: Frame, end: Frame) -> Scene { Scene { name, start, end } }
 
-pub fn animate(take timelines: List<Timeline>) -> Animation {
-  Animation(Document { fps: 30, timelines })
+pub fn animate(take timelines: List<Timeline>, take optional: List<Scene> = []) -> Animation {
+  Animation(Document { fps: 30, timelines, optional })
 }
 
 // Rules for passages of these paces and lengths, and texts that are each (first, end, minimum).
