@@ -100,14 +100,18 @@ pub proof fn clip_appears(document: Document, outer: Int, start: Int, index: Int
   }
 }
 
-// Whether a timeline, a text or a protected span starts or ends at this frame of the main timeline,
-// or a keyframe is there.
+// Whether a timeline, a text, a protected span or a scene starts or ends at this frame of the main
+// timeline, or a keyframe is there.
 pub spec fn is_event(document: Document, frame: Int) -> Bool {
   opaque
-  any route: Route {
+  is_scene_edge(document, frame) or any route: Route {
     follow(document, route) is some(shown)
       and has_event(document.timelines[shown.position], frame - shown.start)
   }
+}
+
+pub spec fn is_scene_edge(document: Document, frame: Int) -> Bool {
+  any scene in document.optional { scene.start == frame or scene.end == frame }
 }
 
 pub spec fn has_event(timeline: Timeline, frame: Int) -> Bool {

@@ -12,6 +12,7 @@ pub spec fn is_retiming(before: Document, after: Document, pacing: Pacing) -> Bo
     and is_well_formed(after)
     and after.fps == before.fps
     and pacing.keeps_rules(before)
+    and keeps_scenes(before, after, pacing)
     and every route: Route {
       match (follow(before, route), follow(after, route)) {
         (some(was), some(now)) => now.start == pacing.at(was.start)
@@ -23,6 +24,14 @@ pub spec fn is_retiming(before: Document, after: Document, pacing: Pacing) -> Bo
         else => false
       }
     }
+}
+
+pub spec fn keeps_scenes(before: Document, after: Document, pacing: Pacing) -> Bool {
+  after.optional.size == before.optional.size and every at, scene in before.optional {
+    after.optional[at].name == scene.name
+      and after.optional[at].start == pacing.at(scene.start)
+      and after.optional[at].end == pacing.at(scene.end)
+  }
 }
 
 // One appearance of a timeline: the old frame at which it starts, and the retiming that it's in.

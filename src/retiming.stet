@@ -31,7 +31,7 @@ pub fn retime(animation: Animation, survey: Survey, frames: FrameCount) -> Retim
 
   timing = choose_timing(animation, survey, frames)
   versions = rewrite.versions_of(animation, survey.appearances, timing)
-  document = rewrite.assemble(animation, versions)
+  document = rewrite.assemble(animation, versions, timing)
   if not is_deliverable(document, survey, frames) { panic("the new animation keeps every rule") }
 
   proof rewrite.versions_make_a_retiming(document, versions, timing)

@@ -1,5 +1,5 @@
 import ./document { Timeline }
-import ./samples { animate, place, protect, slide, text }
+import ./samples { animate, place, protect, scene, slide, text }
 
 fn retimed(take timelines: List<Timeline>, frames: FrameCount) -> List<Timeline> {
   animation = animate(timelines)
@@ -132,4 +132,14 @@ test "a move isn't cut if it's undisturbed, held or level" {
   }
 
   expect retimed([ad], 50)[0].tracks[0].keyframes.size == 2
+}
+
+test "scenes are saved in their order, with their new spans, and each keeps a frame" {
+  animation = animate([card], [scene("late", 10, 20), scene("blink", 4, 5)])
+  survey = Survey.of(animation)
+  expect retime(animation, survey, 40).document.optional
+    == [scene("late", 20, 40), scene("blink", 8, 10)]
+  expect retime(animation, survey, 4).document.optional
+    == [scene("late", 3, 4), scene("blink", 1, 2)]
+  expect retime(animation, survey, 3) fails :too_short(_)
 }

@@ -5,12 +5,12 @@ import ./animation { Animation }
 import ./curves { Ratio, are_close, eased, is_close_to_itself, stays_put, still_values_are_close }
 import ./curves { value_at, value_between }
 import ./document { Caption, Document, Frame, Keyframe, Placement, Protection, Timeline, Track }
-import ./document { Value }
+import ./document { Scene, Value }
 import ./motion { Move }
 import ./pacing { lands_after, lands_before }
 import ./player { are_rising, is_event, is_protected }
 import ./player { Appearance, Route, find_timeline, follow, is_well_formed }
-import ./promises { View, is_retiming }
+import ./promises { View, is_retiming, keeps_scenes }
 import ./survey { are_appearances_in }
 import ./timing { Timing }
 
@@ -106,13 +106,20 @@ fn enter_names(edit names: ClipNames, clip: Str, versions: [Version]) {
 }
 
 // Each copy comes straight after the timeline that it was made from.
-pub fn assemble(animation: Animation, versions: [List<Version>]) -> Document {
+pub fn assemble(animation: Animation, versions: [List<Version>], timing: Timing) -> Document {
   claim result.fps == animation.document.fps
+  claim keeps_scenes(animation.document, result, timing.pacing)
   claim if start_with_main(versions) { is_assembled(result, versions) }
 
   timelines = versions.flat_map(forms => forms.map(version => version.timeline))
   prove if versions.size > 0 { versions == [versions[0]] + versions[1..] }
-  Document { fps: animation.document.fps, timelines }
+  optional = animation.document.optional.map(scene => Scene {
+    name: scene.name,
+    start: timing.new_frame(scene.start),
+    end: timing.new_frame(scene.end),
+  })
+
+  Document { fps: animation.document.fps, timelines, optional }
 }
 
 // The version to place, by a clip's old name and the old frame at which it appears.

@@ -13,7 +13,7 @@ import ./player { main_appears, protection_changes_at_events }
 pub type Pace = quiet | busy | protected
 
 // The frames from one event to the next. An event is a keyframe, or either end of a clip, a text or
-// a protected span, at any depth.
+// a protected span, at any depth, or of a scene.
 pub data Passage { start: Frame, frames: FrameCount, pace: Pace }
 
 // One appearance of a text or a protected span, in the main timeline's frames. It needs `minimum`
@@ -238,6 +238,8 @@ fn find_events(animation: Animation, appearances: [List<Frame>]) -> List<Bool> {
 
   prove follow(document, :main) == Appearance { position: 0, start: 0 }
 
+  set_each(edit found, 0, animation.document.optional.map(scene => scene.start))
+  set_each(edit found, 0, animation.document.optional.map(scene => scene.end))
   found
 }
 

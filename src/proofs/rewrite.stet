@@ -345,7 +345,7 @@ pub proof fn versions_make_a_retiming(after: Document, versions: [List<Version>]
   require suit_their_appearances(versions, timing)
     and is_assembled(after, versions)
     and is_well_formed(after)
-  require after.fps == timing.document.fps
+  require after.fps == timing.document.fps and keeps_scenes(timing.document, after, timing.pacing)
   claim is_retiming(timing.document, after, timing.pacing)
 
   prove every route: Route { leads_to_its_version(route, after, versions, timing) } by {
