@@ -121,3 +121,27 @@ fn Move.tripled_controls(self) -> [i128; 4] {
 
   [3 * start, first, second, 3 * end]
 }
+
+// The move that's changing a track's value at this frame, if one is.
+pub fn move_at(keys: [Keyframe], frame: Frame) -> Move? {
+  next = keys.partition_point(key => key.frame <= frame)
+  move = Move { from: try keys.get(next - 1), to: try keys.get(next) }
+  if move.is_still() { none } else { move }
+}
+
+// A track's value at a frame, to the nearest thousandth.
+pub fn value_of(keys: [Keyframe], frame: Frame) -> Value {
+  if move_at(keys, frame) is some(move) { return move.blossom([frame, frame, frame]) }
+  next = keys.partition_point(key => key.frame <= frame)
+  if next == 0 { keys[0].value } else { keys[next - 1].value }
+}
+
+// The ease that draws a track from `start` to `end`, which have no keyframe between them.
+pub fn ease_between(keys: [Keyframe], start: Frame, end: Frame) -> Ease {
+  next = keys.partition_point(key => key.frame <= start)
+  if next == 0 or next == keys.size { return :linear }
+
+  move = Move { from: keys[next - 1], to: keys[next] }
+  is_whole = start == move.from.frame and end == move.to.frame
+  if is_whole or move.is_still() { move.from.ease } else { move.piece(start, end).ease }
+}

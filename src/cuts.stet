@@ -1,0 +1,98 @@
+// Which frames are left once some scenes are dropped, and what that leaves of a track.
+import ./document { Frame, FrameCount, Keyframe, Scene }
+import ./motion { ease_between, move_at, value_of }
+
+// An old frame is one of the input's, and a new frame counts only those that are kept.
+pub type Cuts {
+  kept: List<Frame>,   // the old frame that each new one shows
+  joins: List<Frame>,  // the new frames that don't follow on from the one before, in order
+}
+
+pub fn Cuts.new(frames: FrameCount, dropped: [Scene]) -> Cuts {
+  var is_kept = List.filled(frames, true)
+  for scene in dropped {
+    for frame in scene.start..scene.end { is_kept[frame] = false }
+  }
+
+  var kept = List<Frame>(), joins = List<Frame>()
+  for frame in 0..frames {
+    if is_kept[frame] { kept.push(frame) }
+  }
+
+  for frame in 1..kept.size {
+    if kept[frame] != kept[frame - 1] + 1 { joins.push(frame) }
+  }
+
+  Cuts { kept, joins }
+}
+
+// A frame that's dropped lands where the next one that's kept does.
+pub fn Cuts.new_frame(self, old_frame: Int) -> Frame {
+  @kept.partition_point(frame => frame < old_frame)
+}
+
+pub fn Cuts.old_frame(self, new_frame: Frame) -> Frame { @kept[new_frame] }
+
+// How many of the old frames from `start` until just before `end` are kept.
+pub fn Cuts.frames_left(self, start: Int, end: Int) -> Int { @new_frame(end) - @new_frame(start) }
+
+// What's left of the appearance of a timeline that starts at the old frame `start`. Its methods
+// take and return that timeline's own frames.
+pub type Excerpt { start: Frame, kept: [Frame], joins: List<Frame> }
+
+pub fn Cuts.excerpt(self, start: Frame, frames: FrameCount) -> Excerpt {
+  (first, end) = (@new_frame(start), @new_frame(start + frames))
+  joins = @joins[
+    @joins.partition_point(join => join <= first)..@joins.partition_point(join => join < end)
+  ]
+  Excerpt { start, kept: @kept[first..end], joins: joins.map(join => Frame(join - first)) }
+}
+
+pub fn Excerpt.frames(self) -> FrameCount { @kept.size }
+
+pub fn Excerpt.new_frame(self, old_frame: Frame) -> Frame {
+  @kept.partition_point(frame => frame < @start + old_frame)
+}
+
+// The old frame that a new one shows, or for the new end, the one that would have come next.
+fn Excerpt.old_frame(self, new_frame: Frame) -> Frame {
+  if new_frame < @kept.size { @kept[new_frame] - @start } else { @old_end(new_frame) }
+}
+
+// Where the frames before this one used to end. At a join, that's the start of the cut.
+fn Excerpt.old_end(self, new_frame: Frame) -> Frame { @kept[new_frame - 1] + 1 - @start }
+
+// Returns keyframes that show at each new frame what `keys` showed at its old one.
+pub fn Excerpt.keyframes(self, keys: [Keyframe]) -> List<Keyframe> {
+  frames = @frames_to_key(keys)
+  List.filled_by(frames.size, index => @keyframe(keys, frames[index], frames.get(index + 1)))
+}
+
+// Keyframes that are dropped all land on their cut, where one stands in for them.
+fn Excerpt.frames_to_key(self, keys: [Keyframe]) -> List<Frame> {
+  var frames = Set.of(keys.map(key => @new_frame(key.frame)))
+  edges: List<Frame> = @joins + [0, @frames()]
+  frames.extend(edges.filter(edge => move_at(keys, @old_frame(edge)) is not none))
+
+  jumps = @joins.filter(join => @jumps_at(keys, join))
+  frames.extend(jumps)
+  frames.extend(jumps.map(join => Frame(join - 1)))
+  frames.keys().sorted()
+}
+
+fn Excerpt.jumps_at(self, keys: [Keyframe], new_frame: Frame) -> Bool {
+  (start, end) = (@old_end(new_frame), @old_frame(new_frame))
+  start != end and value_of(keys, start) != value_of(keys, end)
+}
+
+// The keyframe for a new frame, given the frame of the one after it.
+fn Excerpt.keyframe(self, keys: [Keyframe], frame: Frame, next_frame: Frame?) -> Keyframe {
+  start = @old_frame(frame)
+  ease = match next_frame {
+    none => keys.first_where(key => key.frame == start)?.ease else keys[keys.size - 1].ease
+    some(next) if @jumps_at(keys, next) => :hold
+    some(next) => ease_between(keys, start, @old_end(next))
+  }
+
+  Keyframe { frame, value: value_of(keys, start), ease }
+}
