@@ -9,7 +9,7 @@ import ./samples { place, protect, slide, text, value_at }
 import ./survey { Survey }
 
 // Three timelines, each of which may place those after it.
-fn made_up(seed: u64) -> Document {
+pub fn made_up(seed: u64) -> Document {
   var rng = random.new(seed), timelines = List<Timeline>()
   lengths = [25 + rng.below(16), 8 + rng.below(8), 2 + rng.below(6)]
   for depth, frames in lengths {
@@ -51,9 +51,9 @@ fn made_up_track(edit rng: random.Rng, frames: Int, layer: Int) -> Track {
   track
 }
 
-data Appearance { start: Int, timeline: Timeline }
+pub data Appearance { start: Int, timeline: Timeline }
 
-fn play(document: Document, timeline: Timeline, start: Int) -> List<Appearance> {
+pub fn play(document: Document, timeline: Timeline, start: Int) -> List<Appearance> {
   var all: List<Appearance> = [Appearance { start, timeline }]
   for placement in timeline.clips {
     clip = document.timelines.first_where(each => each.name == placement.clip) else panic("no clip")

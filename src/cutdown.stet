@@ -1,0 +1,140 @@
+// Makes what's left of an animation, once some scenes are dropped, into an animation of its own.
+import ./animation { Animation }
+import ./cuts { Cuts }
+import ./document { Caption, Document, Frame, Placement, Protection, Scene, Timeline, Track }
+import ./survey { Survey }
+
+// An animation with its survey.
+pub type Reel { pub readonly animation: Animation, pub readonly survey: Survey }
+  claim @survey.describes(@animation.document)
+
+fn Reel.new(take animation: Animation) -> Reel {
+  survey = Survey.of(animation)
+  Reel { animation, survey }
+}
+
+// One appearance of a timeline: its position in its document, and the frame at which it starts.
+pub data Showing { position: Size, start: Frame }
+
+pub type CutDown {
+  pub readonly input: Frozen<Reel>,
+  pub readonly dropped: List<Scene>,
+  pub readonly cuts: Cuts,
+  // A dropped scene is still listed here, with no frames, which makes its cut an event.
+  pub readonly remains: Frozen<Reel>,
+  // For each of the input's timelines, where its appearances are in what remains, in order.
+  pub readonly showings: List<List<Showing>>,
+}
+
+// The animation with nothing dropped.
+pub fn CutDown.whole(take animation: Animation) -> CutDown {
+  input = Frozen.of(Reel(animation))
+  appearances = input.survey.appearances
+  showings = List.filled_by(appearances.size, position => {
+    appearances[position].map(start => Showing { position, start })
+  })
+
+  CutDown { input, dropped: [], cuts: Cuts(input.animation.frames(), []), remains: input, showings }
+}
+
+// The same input with just these scenes dropped. They have to leave a frame.
+pub fn CutDown.without(self, take dropped: List<Scene>) -> CutDown {
+  cuts = Cuts(@input.animation.frames(), dropped)
+  sources = Sources(@input.value, cuts)
+  animation = Animation(cut_document(@input.animation, cuts, sources)) catch _ {
+    panic("what remains is well formed")
+  }
+
+  remains = Frozen.of(Reel(animation))
+  CutDown { input: @input, dropped, cuts, remains, showings: sources.showings }
+}
+
+// Which timelines remain. The appearances of a clip that are left whole share one, and each that
+// loses frames has its own.
+type Sources {
+  origins: List<Showing>,         // for each of them, an appearance in the input that it's cut from
+  positions: Map<Showing, Size>,  // for each appearance in the input, the one that plays it
+  showings: List<List<Showing>>,
+}
+
+fn Sources.new(input: Reel, cuts: Cuts) -> Sources {
+  var origins = List<Showing>(), positions = Map<Showing, Size>(), showings = List<List<Showing>>()
+  for position, timeline in input.animation.document.timelines {
+    var whole: Size? = none, left = List<Showing>()
+    for start in input.survey.appearances[position] {
+      frames = cuts.frames_left(start, start + timeline.frames)
+      if frames == 0 { continue }
+
+      is_whole = frames == timeline.frames
+      new_position = if is_whole { whole else origins.size } else { origins.size }
+      if is_whole { whole = new_position }
+      if new_position == origins.size { origins.push(Showing { position, start }) }
+      positions[Showing { position, start }] = new_position
+      left.push(Showing { position: new_position, start: cuts.new_frame(start) })
+    }
+
+    showings.push(left)
+  }
+
+  Sources { origins, positions, showings }
+}
+
+// Each timeline is named by its position. They get their real names when they're rewritten, since
+// only then is it known which are alike.
+fn cut_document(input: Animation, cuts: Cuts, sources: Sources) -> Document {
+  Document {
+    fps: input.document.fps,
+    timelines: List.filled_by(sources.origins.size, at => cut_timeline(input, cuts, sources, at)),
+    optional: input.document.optional.map(scene => Scene {
+      name: scene.name,
+      start: cuts.new_frame(scene.start),
+      end: cuts.new_frame(scene.end),
+    }),
+  }
+}
+
+fn cut_timeline(input: Animation, cuts: Cuts, sources: Sources, position: Size) -> Timeline {
+  origin = sources.origins[position]
+  timeline = input.document.timelines[origin.position]
+  excerpt = cuts.excerpt(origin.start, timeline.frames)
+  tracks = timeline.tracks.map(track => Track {
+    layer: track.layer,
+    property: track.property,
+    keyframes: excerpt.keyframes(track.keyframes),
+  })
+
+  clips = timeline.clips.filter_map(placement => {
+    shown = Showing {
+      position: input.position_of(placement.clip),
+      start: origin.start + placement.start,
+    }
+
+    clip = try sources.positions.get(shown)
+    some(Placement {
+      layer: placement.layer,
+      clip: "{clip}",
+      start: excerpt.new_frame(placement.start),
+    })
+  })
+
+  texts = timeline.texts.map(text => Caption {
+    ..text,
+    start: excerpt.new_frame(text.start),
+    end: excerpt.new_frame(text.end),
+  })
+
+  protected = timeline.protected.map(span => Protection {
+    name: span.name,
+    start: excerpt.new_frame(span.start),
+    end: excerpt.new_frame(span.end),
+  })
+
+  Timeline {
+    name: "{position}",
+    frames: excerpt.frames(),
+    tracks,
+    clips,
+    texts: texts.filter(text => text.start < text.end),
+    protected: protected.filter(span => span.start < span.end),
+  }
+}

@@ -1,0 +1,99 @@
+import random
+import ./playback { made_up, play }
+import ./samples { animate, place, protect, scene, text, value_at }
+
+test "what lies wholly in dropped frames goes, and a text that's cut keeps its minimum" {
+  ad = Timeline {
+    name: "ad",
+    frames: 40,
+    clips: [place("logo", 12)],
+    texts: [text("gone", 12, 28, 5), text("cut", 5, 15, 9), text("around", 0, 40, 30)],
+    protected: [protect("gone", 10, 20), protect("kept", 30, 35)],
+  }
+
+  scenes: List<Scene> = [scene("a", 10, 20), scene("b", 20, 30)]
+  cut = CutDown.whole(animate([ad, Timeline { name: "logo", frames: 18 }], scenes)).without(scenes)
+  expect cut.remains.animation.document.timelines == [
+    Timeline {
+      name: "0",
+      frames: 20,
+      texts: [text("cut", 5, 10, 9), text("around", 0, 20, 30)],
+      protected: [protect("kept", 10, 15)],
+    },
+  ]
+}
+
+test "a cut is an event, though nothing else happens there" {
+  scenes: List<Scene> = [scene("a", 10, 30)]
+  cut = CutDown.whole(animate([Timeline { name: "ad", frames: 35 }], scenes)).without(scenes)
+  expect cut.remains.survey.passages.map(passage => passage.frames) == [10, 5]
+}
+
+// A made-up advertisement with scenes in any order, some of which touch.
+pub fn made_up_with_scenes(seed: u64) -> Document {
+  var document = made_up(seed), rng = random.new(~seed), start = 0
+  frames = document.timelines[0].frames
+  spans = Survey.of(Animation(document)).protections
+  for end in 1..=frames {
+    if end < frames and (rng.below(5) > 0 or spans.any(span => span.start < end < span.end)) {
+      continue
+    }
+
+    document.optional.push(scene("s{start}", start, end))
+    start = end
+  }
+
+  rng.shuffle(edit document.optional)
+  document.optional.truncate(min(document.optional.size - 1, 4))
+  document
+}
+
+// All that's on screen at a frame. Nothing in it depends on what the timelines are called.
+pub data Picture { things: List<Text>, values: List<F64> }
+
+pub fn picture(document: Document, frame: Int) -> Picture {
+  var things = List<Text>(), values = List<F64>()
+  for shown in play(document, document.timelines[0], 0) {
+    at = frame - shown.start
+    if not 0 <= at < shown.timeline.frames { continue }
+
+    things.push("a timeline of {shown.timeline.tracks.map(track => track.layer)}")
+    values.append(shown.timeline.tracks.map(track => value_at(track.keyframes, at)))
+    for each in shown.timeline.texts {
+      if each.start <= at < each.end { things.push("{each.words} for {each.minimum}") }
+    }
+
+    for span in shown.timeline.protected {
+      if span.start <= at < span.end { things.push("frame {at - span.start} of {span.name}") }
+    }
+  }
+
+  for each in document.optional {
+    if each.start <= frame < each.end { things.push(each.name) }
+  }
+
+  Picture { things, values }
+}
+
+pub fn expect_alike(now: Picture, was: Picture) {
+  expect now.things == was.things
+  for track, value in was.values { expect (value - now.values[track]).abs() <= 0.50001 }
+}
+
+// The frames that are in none of the dropped scenes.
+pub fn frames_outside(document: Document, dropped: [Scene]) -> List<Int> {
+  all = List.filled_by(document.timelines[0].frames, frame => Int(frame))
+  all.filter(frame => not dropped.any(each => each.start <= frame < each.end))
+}
+
+test "what remains plays just the frames outside the dropped scenes" (seed: u64) {
+  original = made_up_with_scenes(seed)
+  whole = CutDown.whole(Animation(original))
+  for count in 0..=original.optional.size {
+    dropped = original.optional[..count]
+    remains = copy whole.without(dropped).remains.animation.document
+    kept = frames_outside(original, dropped)
+    expect remains.timelines[0].frames == kept.size
+    for now, was in kept { expect_alike(picture(remains, now), picture(original, was)) }
+  }
+}
