@@ -25,6 +25,13 @@ pub type CutDown {
   // For each of the input's timelines, where its appearances are in what remains, in order.
   pub readonly showings: List<List<Showing>>,
 }
+  claim starts_with_main(@showings)
+
+spec fn starts_with_main(showings: [List<Showing>]) -> Bool {
+  showings.size > 0
+    and showings[0].size > 0
+    and every shown in showings[0] { shown == Showing { position: 0, start: 0 } }
+}
 
 // The animation with nothing dropped.
 pub fn CutDown.whole(take animation: Animation) -> CutDown {

@@ -1,5 +1,6 @@
 import random
-import ./playback { made_up, play }
+import ./playback { expect_no_needless_copy, made_up, play }
+import ./retiming { retime }
 import ./samples { animate, place, protect, scene, text, value_at }
 
 test "what lies wholly in dropped frames goes, and a text that's cut keeps its minimum" {
@@ -95,5 +96,23 @@ test "what remains plays just the frames outside the dropped scenes" (seed: u64)
     kept = frames_outside(original, dropped)
     expect remains.timelines[0].frames == kept.size
     for now, was in kept { expect_alike(picture(remains, now), picture(original, was)) }
+  }
+}
+
+test "a cut-down that needs no retiming is saved as it was cut" (seed: u64) {
+  var original = made_up_with_scenes(seed)
+  for edit timeline in original.timelines {
+    for edit each in timeline.texts { each.minimum %= 2 }
+  }
+
+  whole = CutDown.whole(Animation(original))
+  for count in 0..=original.optional.size {
+    dropped = original.optional[..count]
+    kept = frames_outside(original, dropped)
+    saved = retime(whole.without(dropped), kept.size).document
+    expect saved.optional.map(each => each.name)
+      == original.optional[count..].map(each => each.name)
+    for now, was in kept { expect_alike(picture(saved, now), picture(original, was)) }
+    expect_no_needless_copy(saved)
   }
 }

@@ -5,6 +5,7 @@ import json
 import system
 import ./animation { Animation }
 import ./binary
+import ./cutdown { CutDown }
 import ./document { Document }
 import ./length
 import ./pacing { Pacing, is_possible }
@@ -13,7 +14,6 @@ import ./refusal
 import ./report
 import ./retiming
 import ./scenes
-import ./survey { Survey }
 
 // A file is only written once it's known not to be the input, which is the one file that was read.
 claim before io.save(out, _) {
@@ -118,8 +118,9 @@ fn fit(file: cli.File, wanted: Str, out: cli.File) {
   original = check_document(file, read_document(file))
   fps = original.document.fps
   frames = length.parse(wanted, fps) catch e { fail Failure.bad_input(e.message) }
-  survey = Survey.of(original)
-  retimed = retiming.retime(original, survey, frames) catch conflict {
+  cut = CutDown.whole(original)
+  survey = cut.remains.survey
+  retimed = retiming.retime(cut, frames) catch conflict {
     fail Failure.impossible(refusal.explain(conflict, survey, frames, fps))
   }
 

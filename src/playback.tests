@@ -1,6 +1,7 @@
 // Retimes made-up advertisements, and checks the rules in NOTES.md by playing the old and the new.
 // The player here shares no code with the program.
 import random
+import ./cutdown { CutDown }
 import ./document { Document, Ease, Timeline, Track, Value }
 import ./animation { Animation }
 import ./report
@@ -124,7 +125,7 @@ fn expect_keyframes_keep_their_order(before: [Appearance], after: [Appearance]) 
   }
 }
 
-fn expect_no_needless_copy(document: Document) {
+pub fn expect_no_needless_copy(document: Document) {
   forms =
     document.timelines.map(timeline => Timeline { ..timeline, name: timeline.name.cut('~').0 })
   expect Set.of(forms).size == forms.size
@@ -133,13 +134,12 @@ fn expect_no_needless_copy(document: Document) {
 test "the new advertisement keeps every rule" (seed: u64) {
   original = made_up(seed)
   animation = Animation(original)
-  survey = Survey.of(animation)
   before = play(original, original.timelines[0], 0)
   for frames in [15, 22, 28, 35, 47, 120] {
-    result = retime(animation, survey, frames).document catch conflict {
+    result = retime(CutDown.whole(animation), frames).document catch conflict {
       if conflict is :too_short(shortest) {
         expect shortest.frames > frames
-        expect retime(animation, survey, shortest.frames).document.timelines[0].frames
+        expect retime(CutDown.whole(animation), shortest.frames).document.timelines[0].frames
           == shortest.frames
       }
 
@@ -163,7 +163,7 @@ test "every track, put back on its old frames, takes the path that it did" (seed
   survey = Survey.of(animation)
   events = [0] + survey.passages.map(passage => passage.end())
   for frames in [28, 47] {
-    retimed = retime(animation, survey, frames) catch _ { continue }
+    retimed = retime(CutDown.whole(animation), frames) catch _ { continue }
     old_frames = Map.of(events, event => (Int(retimed.timing.new_frame(event)), event))
     after = play(retimed.document, retimed.document.timelines[0], 0)
     for index, was in play(original, original.timelines[0], 0) {
@@ -204,7 +204,7 @@ test "the report tells just what happened to the advertisement" (seed: u64) {
   survey = Survey.of(animation)
   before = play(original, original.timelines[0], 0)
   for frames in [28, 35, 47] {
-    retimed = retime(animation, survey, frames) catch _ { continue }
+    retimed = retime(CutDown.whole(animation), frames) catch _ { continue }
     printed = report.describe(animation, survey, retimed)
     adjusted = rows(printed, "Adjusted passages")
     after = play(retimed.document, retimed.document.timelines[0], 0)
@@ -242,14 +242,14 @@ test "an advertisement that's asked for at its own length doesn't change" (seed:
   }
 
   animation = Animation(original)
-  expect retime(animation, Survey.of(animation), animation.frames()).document == original
+  expect retime(CutDown.whole(animation), animation.frames()).document == original
 }
 
 test "the made-up advertisements include ones that need copies and cuts" {
   var with_copies = 0, with_cuts = 0
   for seed in 0..100 {
     animation = Animation(made_up(u64(seed)))
-    result = retime(animation, Survey.of(animation), 47).document catch _ { continue }
+    result = retime(CutDown.whole(animation), 47).document catch _ { continue }
     keyframes = result.timelines.flat_map(each => each.tracks.flat_map(track => track.keyframes))
     if result.timelines.size > 3 { with_copies += 1 }
     if keyframes.any(key => key.ease is :bezier(_, _)) { with_cuts += 1 }

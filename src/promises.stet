@@ -26,8 +26,10 @@ pub spec fn is_retiming(before: Document, after: Document, pacing: Pacing) -> Bo
     }
 }
 
+// A scene with no frames is one that was dropped.
 pub spec fn keeps_scenes(before: Document, after: Document, pacing: Pacing) -> Bool {
-  after.optional.size == before.optional.size and every at, scene in before.optional {
+  kept = before.optional.filter(scene => scene.start < scene.end)
+  after.optional.size == kept.size and every at, scene in kept {
     after.optional[at].name == scene.name
       and after.optional[at].start == pacing.at(scene.start)
       and after.optional[at].end == pacing.at(scene.end)

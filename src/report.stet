@@ -58,7 +58,8 @@ fn timelines(original: Animation, retiming: Retiming) -> Text {
   for position, was in original.document.timelines {
     for version in retiming.versions[position] {
       now = version.timeline
-      starts = version.appearances.map(start => "{retiming.timing.new_frame(start)}")
+      var starts = version.appearances.map(shown => "{retiming.timing.new_frame(shown.start)}")
+      starts.dedup()
       lines = starts.chunks(starts_per_row).map(chunk => chunk.join(" "))
       lengths = "{was.frames} -> {now.frames}"
       rows.push([now.name, lengths, lines.first() else "", remarks(was, version)])

@@ -1,10 +1,11 @@
+import ./cutdown { CutDown }
 import ./document { FrameCount }
 import ./samples { animate, place, protect, slide, text }
 
 fn report(take timelines: List<Timeline>, frames: FrameCount) -> Text {
   animation = animate(timelines)
   survey = Survey.of(animation)
-  describe(animation, survey, retiming.retime(animation, survey, frames))
+  describe(animation, survey, retiming.retime(CutDown.whole(animation), frames))
 }
 
 test "one frame, one busy passage and one added keyframe are each reported" {

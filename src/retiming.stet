@@ -1,7 +1,8 @@
-// The whole job, from an animation and a length to a new animation.
+// The whole job, from what remains of an animation and a length to a new animation.
 part proofs/retiming
 
 import ./animation { Animation }
+import ./cutdown { CutDown }
 import ./document { Document, FrameCount }
 import ./pacing { Pacing, is_possible, protected_run_keeps_length }
 import ./player { events_are_inside, is_event, is_protected, is_well_formed }
@@ -11,28 +12,30 @@ import ./proofs/passages { pacing_of, starts_rise, text_ends_are_events }
 import ./rewrite { Version }
 import ./rules { Conflict, Rules, TextNeed, has_texts_on_edges }
 import ./schedule
-import ./survey { Passage, Survey, start_of }
+import ./survey { Mark, Passage, Survey, start_of }
 import ./timing { Timing }
 
 // The new animation, and how it came from the old one.
 pub data Retiming { document: Document, timing: Timing, versions: List<List<Version>> }
 
-pub fn retime(animation: Animation, survey: Survey, frames: FrameCount) -> Retiming fails Conflict {
-  proved require survey.describes(animation.document)
-  claim if succeeds { is_deliverable(result.document, survey, frames) }
+pub fn retime(cut: CutDown, frames: FrameCount) -> Retiming fails Conflict {
+  spec remains = cut.remains.animation.document
+  claim if succeeds { is_deliverable(result.document, cut.remains.survey, frames) }
   claim if succeeds {
-    is_retiming(animation.document, result.document, result.timing.pacing)
+    is_retiming(remains, result.document, result.timing.pacing)
       and result.document.timelines[0].frames == frames
   }
 
   // A length is refused just when it's impossible, and for a reason that's true.
-  claim succeeds == is_possible(animation.document, frames)
-  claim if fails conflict { is_true_of(animation.document, survey, conflict, frames) }
+  claim succeeds == is_possible(remains, frames)
+  claim if fails conflict { is_true_of(remains, cut.remains.survey, conflict, frames) }
 
-  timing = choose_timing(animation, survey, frames)
-  versions = rewrite.versions_of(animation, survey.appearances, timing)
-  document = rewrite.assemble(animation, versions, timing)
-  if not is_deliverable(document, survey, frames) { panic("the new animation keeps every rule") }
+  timing = choose_timing(cut.remains.animation, cut.remains.survey, frames)
+  versions = rewrite.versions_of(cut, timing)
+  document = rewrite.assemble(cut.remains.animation, versions, timing)
+  if not is_deliverable(document, cut.remains.survey, frames) {
+    panic("the new animation keeps every rule")
+  }
 
   proof rewrite.versions_make_a_retiming(document, versions, timing)
   Retiming { document, timing, versions }
@@ -110,8 +113,14 @@ pub fn is_deliverable(document: Document, before: Survey, frames: FrameCount) ->
   animation = Animation(document) catch _ { return false }
   after = Survey.of(animation)
   animation.frames() == frames
-    and after.texts.size == before.texts.size
+    and distinct(after.texts).size == distinct(before.texts).size
     and after.texts.all(text => text.frames() >= text.minimum)
-    and after.protections.map(mark => mark.frames())
-      == before.protections.map(mark => mark.frames())
+    and distinct(after.protections).map(mark => mark.frames())
+      == distinct(before.protections).map(mark => mark.frames())
+}
+
+// Cuts can leave two appearances of a clip alike and at the same frame. They then share a timeline,
+// and a survey counts them as one.
+fn distinct(marks: [Mark]) -> List<Mark> {
+  Set.of(marks.map(mark => Mark { ..mark, timeline: "" })).keys()
 }

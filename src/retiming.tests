@@ -1,9 +1,9 @@
-import ./document { Timeline }
+import ./document { Frame, Timeline }
 import ./samples { animate, place, protect, scene, slide, text }
 
 fn retimed(take timelines: List<Timeline>, frames: FrameCount) -> List<Timeline> {
   animation = animate(timelines)
-  retime(animation, Survey.of(animation), frames).document.timelines
+  retime(CutDown.whole(animation), frames).document.timelines
 }
 
 fn outline(timelines: [Timeline]) -> List<Text> {
@@ -136,10 +136,45 @@ test "a move isn't cut if it's undisturbed, held or level" {
 
 test "scenes are saved in their order, with their new spans, and each keeps a frame" {
   animation = animate([card], [scene("late", 10, 20), scene("blink", 4, 5)])
-  survey = Survey.of(animation)
-  expect retime(animation, survey, 40).document.optional
+  expect retime(CutDown.whole(animation), 40).document.optional
     == [scene("late", 20, 40), scene("blink", 8, 10)]
-  expect retime(animation, survey, 4).document.optional
+  expect retime(CutDown.whole(animation), 4).document.optional
     == [scene("late", 3, 4), scene("blink", 1, 2)]
-  expect retime(animation, survey, 3) fails :too_short(_)
+  expect retime(CutDown.whole(animation), 3) fails :too_short(_)
+}
+
+fn cut_down(
+  take timelines: List<Timeline>,
+  spans: [(Frame, Frame)],
+  frames: FrameCount,
+) -> List<Timeline> {
+  scenes = spans.map(((start, end)) => scene("{start}", start, end))
+  retime(CutDown.whole(animate(timelines, scenes)).without(scenes), frames).document.timelines
+}
+
+test "a clip that's cut loses frames in that appearance alone" {
+  expect outline(cut_down([twice, card], [(5, 10)], 35))
+    == ["ad 35 card~2@0 card@15", "card 20", "card~2 15"]
+  expect outline(cut_down([twice, card], [(15, 30)], 25))
+    == ["ad 25 card@0 card~2@15", "card 15", "card~2 10"]
+  expect outline(cut_down([twice, card], [(0, 25)], 15)) == ["ad 15 card@0", "card 15"]
+}
+
+test "appearances that come out alike share a clip, however they were cut" {
+  expect outline(cut_down([twice, card], [(15, 25)], 30)) == ["ad 30 card@0 card@15", "card 15"]
+  expect outline(cut_down([twice, card], [(0, 1)], 10)) == ["ad 10 card@0 card@5", "card 5"]
+}
+
+test "cuts may leave two appearances alike and at the same frame" {
+  ad = Timeline { ..twice, clips: [place("card", 0), place("card", 2)] }
+  worded = Timeline { ..card, texts: [text("Hi", 0, 20, 3)] }
+  expect outline(cut_down([ad, worded], [(0, 5), (10, 40)], 5)) == ["ad 5 card@0 card@0", "card 5"]
+}
+
+test "a clip that only played in a dropped scene is left out, unless an unused timeline needs it" {
+  ad = Timeline { ..twice, clips: [place("card", 0)] }
+  spare = Timeline { name: "spare", frames: 20, clips: [place("card", 0)] }
+  expect outline(cut_down([ad, card], [(0, 20)], 9)) == ["ad 9"]
+  expect outline(cut_down([ad, card, spare], [(0, 20)], 9))
+    == ["ad 9", "card 20", "spare 20 card@0"]
 }

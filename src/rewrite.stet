@@ -4,6 +4,7 @@ part proofs/rewrite
 import ./animation { Animation }
 import ./curves { Ratio, are_close, eased, is_close_to_itself, stays_put, still_values_are_close }
 import ./curves { value_at, value_between }
+import ./cutdown { CutDown, Showing }
 import ./document { Caption, Document, Frame, Keyframe, Placement, Protection, Timeline, Track }
 import ./document { Scene, Value }
 import ./motion { Move }
@@ -14,94 +15,98 @@ import ./promises { View, is_retiming, keeps_scenes }
 import ./survey { are_appearances_in }
 import ./timing { Timing }
 
-// One form of a timeline in the result, and the old frames at which its appearances started.
-pub data Version { timeline: Timeline, appearances: List<Frame> }
+// One form of a timeline in the result, and the appearances that it plays, as they were before they
+// were retimed.
+pub data Version { timeline: Timeline, appearances: List<Showing> }
 
-// Returns the versions of each timeline. The first of them keeps the timeline's name.
-pub fn versions_of(
-  animation: Animation,
-  appearances: [List<Frame>],
-  timing: Timing,
-) -> List<List<Version>> {
-  proved require timing.document == animation.document
-  proved require are_appearances_in(animation.document, appearances)
+// Returns the versions of each of the input's timelines. The first of them keeps the timeline's
+// name. A clip that only played in dropped scenes may have none.
+pub fn versions_of(cut: CutDown, timing: Timing) -> List<List<Version>> {
+  proved require timing.document == cut.remains.animation.document
   claim suit_their_appearances(result, timing) and start_with_main(result)
 
-  timelines = animation.document.timelines
-  is_needed_as_is = find_needed_as_is(animation, appearances)
-  proof main_appears_once(animation.document, appearances)
-  var versions = List.filled(timelines.size, List<Version>()), names = ClipNames()
+  input = cut.input.animation
+  remains = cut.remains.animation.document.timelines
+  is_needed_as_is = find_needed_as_is(input, cut.input.survey.appearances)
+  proof main_appears_once(input.document, cut.input.survey.appearances)
+  var versions = List.filled(input.document.timelines.size, List<Version>()), names = ClipNames()
 
-  for turn, position in animation.clips_first {
+  for turn, position in input.clips_first {
+    invariant versions.size == input.document.timelines.size
     invariant suit_their_appearances(versions, timing)
-    invariant are_names_in(versions, animation.document, names)
-    invariant every later in turn..animation.clips_first.size {
-      versions[animation.clips_first[later]].size == 0
+    invariant are_names_in(versions, timing.document, names)
+    invariant every later in turn..input.clips_first.size {
+      versions[input.clips_first[later]].size == 0
     }
 
-    invariant if any done in 0..turn { animation.clips_first[done] == 0 } {
-      start_with_main(versions)
-    }
+    invariant if any done in 0..turn { input.clips_first[done] == 0 } { start_with_main(versions) }
 
-    original = timelines[position]
-    var forms = forms_of(original, appearances[position], is_needed_as_is[position], timing, names)
-    name_copies(edit forms, animation)
+    original = input.document.timelines[position]
+    showings = cut.showings[position]
+    var forms = forms_of(original, remains, showings, is_needed_as_is[position], timing, names)
+    if not forms.is_empty() { name_copies(edit forms, input) }
     proof more_versions_still_suit(versions, position, forms, timing, names)
-    enter_names(edit names, original.name, forms)
+    enter_names(edit names, remains, forms)
     versions[position] = forms
   }
 
   versions
 }
 
-// Returns the different forms that a timeline takes when it appears at each of `starts`.
+// Returns the different forms that a timeline takes in these appearances of what remains of it.
 fn forms_of(
   original: Timeline,
-  starts: [Frame],
+  remains: [Timeline],
+  showings: [Showing],
   is_needed_as_is: Bool,
   timing: Timing,
   names: ClipNames,
 ) -> List<Version> {
-  proved require every track in original.tracks { are_rising(track.keyframes) }
+  proved require remains == timing.document.timelines
   claim every version in result {
-    every start in version.appearances {
-      starts.has(start) and is_rewritten(original, version.timeline, start, timing, names)
+    every shown in version.appearances {
+      showings.has(shown) and is_form_for(shown, version.timeline, timing, names)
     }
   }
 
-  claim if starts.size > 0 and not is_needed_as_is {
+  claim if showings.size > 0 and not is_needed_as_is {
     result.size > 0 and result[0].appearances.size > 0
   }
 
   // The original is entered first, so that if anything still uses it, it keeps its name.
-  var starts_by_form = Map<Timeline, List<Frame>>()
-  starts_by_form[original] = []
-  for index, start in starts {
-    invariant every form, frames in starts_by_form {
-      every frame in frames {
-        starts.has(frame) and is_rewritten(original, form, frame, timing, names)
+  var by_form = Map<Timeline, List<Showing>>()
+  by_form[original] = []
+  for index, shown in showings {
+    invariant every form, appearances in by_form {
+      every each in appearances {
+        showings.has(each) and is_form_for(each, form, timing, names)
       }
     }
 
-    invariant index == 0 or any _, frames in starts_by_form { frames.size > 0 }
+    invariant index == 0 or any _, appearances in by_form { appearances.size > 0 }
 
-    starts_by_form.get_or_insert(retime_timeline(original, start, timing, names), []).push(start)
+    var form = retime_timeline(remains[shown.position], shown.start, timing, names)
+    form.name = original.name
+    by_form.get_or_insert(form, []).push(shown)
   }
 
-  starts_by_form.retain((_, frames) => is_needed_as_is or not frames.is_empty())
-  starts_by_form.map((timeline, frames) => Version { timeline, appearances: frames })
+  by_form.retain((_, appearances) => is_needed_as_is or not appearances.is_empty())
+  by_form.map((timeline, appearances) => Version { timeline, appearances })
 }
 
-fn enter_names(edit names: ClipNames, clip: Str, versions: [Version]) {
+fn enter_names(edit names: ClipNames, remains: [Timeline], versions: [Version]) {
   claim every key, name in names {
-    (old names).get(key) == name
-      or (key.0 == clip and any version in versions {
-        version.timeline.name == name and any start in version.appearances { start == key.1 }
-      })
+    (old names).get(key) == name or any version in versions {
+      version.timeline.name == name and any shown in version.appearances {
+        remains.get(shown.position)?.name == key.0 and shown.start == key.1
+      }
+    }
   }
 
   for version in versions {
-    for start in version.appearances { names[(clip, start)] = version.timeline.name }
+    for shown in version.appearances {
+      names[(remains[shown.position].name, shown.start)] = version.timeline.name
+    }
   }
 }
 
@@ -113,7 +118,8 @@ pub fn assemble(animation: Animation, versions: [List<Version>], timing: Timing)
 
   timelines = versions.flat_map(forms => forms.map(version => version.timeline))
   prove if versions.size > 0 { versions == [versions[0]] + versions[1..] }
-  optional = animation.document.optional.map(scene => Scene {
+  kept = animation.document.optional.filter(scene => scene.start < scene.end)
+  optional = kept.map(scene => Scene {
     name: scene.name,
     start: timing.new_frame(scene.start),
     end: timing.new_frame(scene.end),

@@ -214,9 +214,17 @@ spec fn is_rewritten(
   }
 }
 
+spec fn is_form_for(shown: Showing, now: Timeline, timing: Timing, names: ClipNames) -> Bool {
+  timing.document.timelines.get(shown.position) is some(was)
+    and is_rewritten(was, now, shown.start, timing, names)
+}
+
 spec fn has_version(versions: [List<Version>], position: Int, start: Int, name: Str) -> Bool {
-  versions.get(position) is some(forms) and any version in forms {
-    version.timeline.name == name and any frame in version.appearances { frame == start }
+  any forms in versions {
+    any version in forms {
+      version.timeline.name == name
+        and any shown in version.appearances { shown.position == position and shown.start == start }
+    }
   }
 }
 
@@ -242,23 +250,20 @@ spec fn is_version_of(
 
 // Whether each version suits each of its appearances, and places versions that suit theirs.
 pub spec fn suit_their_appearances(versions: [List<Version>], timing: Timing) -> Bool {
-  versions.size == timing.document.timelines.size and every position, forms in versions {
+  every forms in versions {
     every version in forms {
-      every start in version.appearances {
-        is_version_of(
-          timing.document.timelines[position],
-          version.timeline,
-          start,
-          timing,
-          versions,
-        )
+      every shown in version.appearances {
+        timing.document.timelines.get(shown.position) is some(was)
+          and is_version_of(was, version.timeline, shown.start, timing, versions)
       }
     }
   }
 }
 
 pub spec fn start_with_main(versions: [List<Version>]) -> Bool {
-  versions.size > 0 and versions[0].size > 0 and versions[0][0].appearances.has(0)
+  versions.size > 0
+    and versions[0].size > 0
+    and versions[0][0].appearances.has(Showing { position: 0, start: 0 })
 }
 
 pub spec fn is_assembled(document: Document, versions: [List<Version>]) -> Bool {
@@ -288,15 +293,13 @@ proof fn more_versions_still_suit(
   require suit_their_appearances(versions, timing)
     and are_names_in(versions, timing.document, names)
   require every version in forms {
-    every start in version.appearances {
-      is_rewritten(timing.document.timelines[position], version.timeline, start, timing, names)
-    }
+    every shown in version.appearances { is_form_for(shown, version.timeline, timing, names) }
   }
 
   spec more = versions.with_item_at(position, forms)
   claim suit_their_appearances(more, timing) and are_names_in(more, timing.document, names)
 
-  prove every clip in 0..versions.size {
+  prove every clip: Int {
     every start: Int {
       every name: Text {
         if has_version(versions, clip, start, name) { has_version(more, clip, start, name) }
