@@ -1,8 +1,10 @@
 // Makes what's left of an animation, once some scenes are dropped, into an animation of its own.
 import ./animation { Animation }
-import ./cuts { Cuts }
+import ./cuts { Cuts, Excerpt }
 import ./document { Caption, Document, Frame, Placement, Protection, Scene, Timeline, Track }
+import ./rewrite { protect_moves }
 import ./survey { Survey }
+import ./timing { Timing }
 
 // An animation with its survey.
 pub type Reel { pub readonly animation: Animation, pub readonly survey: Survey }
@@ -44,11 +46,12 @@ pub fn CutDown.whole(take animation: Animation) -> CutDown {
   CutDown { input, dropped: [], cuts: Cuts(input.animation.frames(), []), remains: input, showings }
 }
 
-// The same input with just these scenes dropped. They have to leave a frame.
-pub fn CutDown.without(self, take dropped: List<Scene>) -> CutDown {
+// The same input with just these scenes dropped. They have to leave a frame. If the timing of what
+// remains is known, the tracks that are cut get their keyframes at protected edges too.
+pub fn CutDown.without(self, take dropped: List<Scene>, timing: Timing? = none) -> CutDown {
   cuts = Cuts(@input.animation.frames(), dropped)
   sources = Sources(@input.value, cuts)
-  animation = Animation(cut_document(@input.animation, cuts, sources)) catch _ {
+  animation = Animation(cut_document(@input.animation, cuts, sources, timing)) catch _ {
     panic("what remains is well formed")
   }
 
@@ -88,10 +91,13 @@ fn Sources.new(input: Reel, cuts: Cuts) -> Sources {
 
 // Each timeline is named by its position. They get their real names when they're rewritten, since
 // only then is it known which are alike.
-fn cut_document(input: Animation, cuts: Cuts, sources: Sources) -> Document {
+fn cut_document(input: Animation, cuts: Cuts, sources: Sources, timing: Timing?) -> Document {
   Document {
     fps: input.document.fps,
-    timelines: List.filled_by(sources.origins.size, at => cut_timeline(input, cuts, sources, at)),
+    timelines: List.filled_by(
+      sources.origins.size,
+      at => cut_timeline(input, cuts, sources, at, timing),
+    ),
     optional: input.document.optional.map(scene => Scene {
       name: scene.name,
       start: cuts.new_frame(scene.start),
@@ -100,15 +106,21 @@ fn cut_document(input: Animation, cuts: Cuts, sources: Sources) -> Document {
   }
 }
 
-fn cut_timeline(input: Animation, cuts: Cuts, sources: Sources, position: Size) -> Timeline {
+fn cut_timeline(
+  input: Animation,
+  cuts: Cuts,
+  sources: Sources,
+  position: Size,
+  timing: Timing?,
+) -> Timeline {
   origin = sources.origins[position]
   timeline = input.document.timelines[origin.position]
   excerpt = cuts.excerpt(origin.start, timeline.frames)
-  tracks = timeline.tracks.map(track => Track {
-    layer: track.layer,
-    property: track.property,
-    keyframes: excerpt.keyframes(track.keyframes),
-  })
+  tracks = if excerpt.frames() == timeline.frames {
+    timeline.tracks
+  } else {
+    timeline.tracks.map(track => cut_track(track, excerpt, cuts.new_frame(origin.start), timing))
+  }
 
   clips = timeline.clips.filter_map(placement => {
     shown = Showing {
@@ -144,4 +156,15 @@ fn cut_timeline(input: Animation, cuts: Cuts, sources: Sources, position: Size) 
     texts: texts.filter(text => text.start < text.end),
     protected: protected.filter(span => span.start < span.end),
   }
+}
+
+// `start` is the frame of what remains at which the excerpt plays.
+fn cut_track(track: Track, excerpt: Excerpt, start: Frame, timing: Timing?) -> Track {
+  var keyframes = excerpt.keyframes(track.keyframes)
+  if timing is some(known) {
+    frames = protect_moves(keyframes, start, known).map(key => key.frame)
+    keyframes = excerpt.keyframes(track.keyframes, frames)
+  }
+
+  Track { layer: track.layer, property: track.property, keyframes }
 }

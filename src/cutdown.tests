@@ -116,3 +116,24 @@ test "a cut-down that needs no retiming is saved as it was cut" (seed: u64) {
     expect_no_needless_copy(saved)
   }
 }
+
+// A move may be cut at a scene and then at a protected edge, and mustn't be rounded at both.
+test "in a retimed cut-down, each protected frame shows what it did in the input" (seed: u64) {
+  original = made_up_with_scenes(seed)
+  whole = CutDown.whole(Animation(original))
+  spans = whole.input.survey.protections
+  frames = each(18, 47)
+  for count in 1..=original.optional.size {
+    dropped = original.optional[..count]
+    kept = frames_outside(original, dropped)
+    saved = retime(whole.without(dropped), frames).document catch _ { continue }
+    was = kept.filter(frame => spans.any(span => span.start <= frame < span.end))
+    moved = Survey.of(Animation(saved)).protections
+    now = frames_outside(saved, [])
+      .filter(frame => moved.any(span => span.start <= frame < span.end))
+    expect now.size == was.size
+    for at, frame in was {
+      expect_alike(picture(saved, now[at]), picture(original, frame))
+    }
+  }
+}

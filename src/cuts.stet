@@ -62,14 +62,15 @@ fn Excerpt.old_frame(self, new_frame: Frame) -> Frame {
 // Where the frames before this one used to end. At a join, that's the start of the cut.
 fn Excerpt.old_end(self, new_frame: Frame) -> Frame { @kept[new_frame - 1] + 1 - @start }
 
-// Returns keyframes that show at each new frame what `keys` showed at its old one.
-pub fn Excerpt.keyframes(self, keys: [Keyframe]) -> List<Keyframe> {
-  frames = @frames_to_key(keys)
+// Returns keyframes that show at each new frame what `keys` showed at its old one. There's one at
+// each of the new frames in `extra`, as well as those that the cuts call for.
+pub fn Excerpt.keyframes(self, keys: [Keyframe], extra: [Frame] = []) -> List<Keyframe> {
+  frames = @frames_to_key(keys, extra)
   List.filled_by(frames.size, index => @keyframe(keys, frames[index], frames.get(index + 1)))
 }
 
 // Keyframes that are dropped all land on their cut, where one stands in for them.
-fn Excerpt.frames_to_key(self, keys: [Keyframe]) -> List<Frame> {
+fn Excerpt.frames_to_key(self, keys: [Keyframe], extra: [Frame]) -> List<Frame> {
   var frames = Set.of(keys.map(key => @new_frame(key.frame)))
   edges: List<Frame> = @joins + [0, @frames()]
   frames.extend(edges.filter(edge => move_at(keys, @old_frame(edge)) is not none))
@@ -77,6 +78,7 @@ fn Excerpt.frames_to_key(self, keys: [Keyframe]) -> List<Frame> {
   jumps = @joins.filter(join => @jumps_at(keys, join))
   frames.extend(jumps)
   frames.extend(jumps.map(join => Frame(join - 1)))
+  frames.extend(extra)
   frames.keys().sorted()
 }
 

@@ -2,7 +2,7 @@
 part proofs/retiming
 
 import ./animation { Animation }
-import ./cutdown { CutDown }
+import ./cutdown { CutDown, Reel }
 import ./document { Document, FrameCount }
 import ./pacing { Pacing, is_possible, protected_run_keeps_length }
 import ./player { events_are_inside, is_event, is_protected, is_well_formed }
@@ -20,17 +20,43 @@ pub data Retiming { document: Document, timing: Timing, versions: List<List<Vers
 
 pub fn retime(cut: CutDown, frames: FrameCount) -> Retiming fails Conflict {
   spec remains = cut.remains.animation.document
-  claim if succeeds { is_deliverable(result.document, cut.remains.survey, frames) }
-  claim if succeeds {
-    is_retiming(remains, result.document, result.timing.pacing)
-      and result.document.timelines[0].frames == frames
-  }
+  claim if succeeds { result.document.timelines[0].frames == frames }
 
   // A length is refused just when it's impossible, and for a reason that's true.
   claim succeeds == is_possible(remains, frames)
   claim if fails conflict { is_true_of(remains, cut.remains.survey, conflict, frames) }
 
   timing = choose_timing(cut.remains.animation, cut.remains.survey, frames)
+  if cut.dropped.is_empty() { return apply(cut, timing, frames) }
+
+  // A move that was cut at a scene has been rounded, and cutting that at a protected edge would
+  // round it twice. Now that those edges are known, both cuts are made from the input.
+  recut = cut.without(cut.dropped, timing)
+  apply(recut, carry_over(timing, recut.remains.value, frames), frames)
+}
+
+// The same timing, for another animation with the same events.
+fn carry_over(timing: Timing, reel: Reel, frames: FrameCount) -> Timing {
+  claim result.document == reel.animation.document
+
+  spec document = reel.animation.document
+  passages = reel.survey.passages
+  edges = [0] + passages.map(passage => Int(timing.new_frame(passage.end())))
+  proof texts_are_on_edges(document, reel.survey)
+  rules = Rules.of(reel.survey)
+  if not rules.allow(edges, frames) { panic("keyframes at protected edges add no events") }
+
+  proof timing_gives_pacing(document, reel.survey, rules, edges, frames)
+  spec pacing = pacing_of(passages, edges)
+  Timing(passages, edges, proof_only(document), proof_only(pacing))
+}
+
+fn apply(cut: CutDown, take timing: Timing, frames: FrameCount) -> Retiming {
+  proved require timing.document == cut.remains.animation.document
+  claim is_deliverable(result.document, cut.remains.survey, frames)
+  claim is_retiming(cut.remains.animation.document, result.document, result.timing.pacing)
+    and result.document.timelines[0].frames == frames
+
   versions = rewrite.versions_of(cut, timing)
   document = rewrite.assemble(cut.remains.animation, versions, timing)
   if not is_deliverable(document, cut.remains.survey, frames) {

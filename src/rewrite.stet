@@ -202,7 +202,7 @@ fn retime_track(track: Track, start: Frame, timing: Timing) -> Track {
 }
 
 // Returns the keyframes at their old frames, with any more that their moves need.
-fn protect_moves(keys: [Keyframe], start: Frame, timing: Timing) -> List<Keyframe> {
+pub fn protect_moves(keys: [Keyframe], start: Frame, timing: Timing) -> List<Keyframe> {
   proved require are_rising(keys)
   spec view = view_at(timing, start)
   claim is_cut_from(view, result, keys)
