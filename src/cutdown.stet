@@ -3,7 +3,7 @@ import ./animation { Animation }
 import ./cuts { Cuts, Excerpt }
 import ./document { Caption, Document, Frame, Placement, Protection, Scene, Timeline, Track }
 import ./rewrite { protect_moves }
-import ./survey { Survey }
+import ./survey { Mark, Passage, Survey }
 import ./timing { Timing }
 
 // An animation with its survey.
@@ -57,6 +57,31 @@ pub fn CutDown.without(self, take dropped: List<Scene>, timing: Timing? = none) 
 
   remains = Frozen.of(Reel(animation))
   CutDown { input: @input, dropped, cuts, remains, showings: sources.showings }
+}
+
+// Where a passage of what remains was in the input. None runs across a cut.
+pub fn CutDown.in_input(self, passage: Passage) -> Passage {
+  Passage { ..passage, start: @cuts.old_frame(passage.start) }
+}
+
+// Those of the input's texts or protected spans that have a frame left.
+pub fn CutDown.surviving(self, marks: [Mark]) -> List<Mark> {
+  marks.filter(mark => @cuts.frames_left(mark.start, mark.end) > 0)
+}
+
+// Each of the texts that remain, in turn, as it was in the input. Two that are left with the same
+// span and minimum may be swapped, since whatever a refusal says of one is true of the other.
+pub fn CutDown.texts_in_input(self) -> List<Mark> {
+  texts = @remains.survey.texts
+  order = List
+    .filled_by(texts.size, at => at)
+    .sorted_by(at => (texts[at].start, texts[at].end, texts[at].minimum))
+  originals = @surviving(@input.survey.texts)
+    .sorted_by(text => (@cuts.new_frame(text.start), @cuts.new_frame(text.end), text.minimum))
+
+  var found = copy texts
+  for rank, at in order { found[at] = originals[rank] }
+  found
 }
 
 // Which timelines remain. The appearances of a clip that are left whole share one, and each that

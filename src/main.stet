@@ -105,28 +105,27 @@ fn fit(file: cli.File, wanted: Str, out: cli.File) {
 
   // A refusal saves nothing, and what it's made from is true of the bytes that were read.
   claim if fails Failure.impossible(_) { refusal.explain called and io.save never called }
-  claim before refusal.explain(conflict, survey, frames, fps) {
+  claim before refusal.explain(conflict, cut, frames, fps) {
     last io.read(file.path()) returned contents
       and binary.decode(contents) returns input
       and fps == input.fps
       and length.means(wanted, fps, frames)
       and not is_possible(input, frames)
-      and survey.describes(input)
-      and retiming.is_true_of(input, survey, conflict, frames)
+      and cut.remains.survey.describes(input)
+      and retiming.is_true_of(input, cut.remains.survey, conflict, frames)
   }
 
   original = check_document(file, read_document(file))
   fps = original.document.fps
   frames = length.parse(wanted, fps) catch e { fail Failure.bad_input(e.message) }
   cut = CutDown.whole(original)
-  survey = cut.remains.survey
   retimed = retiming.retime(cut, frames) catch conflict {
-    fail Failure.impossible(refusal.explain(conflict, survey, frames, fps))
+    fail Failure.impossible(refusal.explain(conflict, cut, frames, fps))
   }
 
   is_piped = is_standard_output(out)
   save(retimed.document, file, out)
-  summary = report.describe(original, survey, retimed)
+  summary = report.describe(cut, retimed)
   if is_piped { io.print_error(summary.trim_end()) } else { print(summary) }
 }
 

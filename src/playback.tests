@@ -201,11 +201,10 @@ fn reported_frame(adjusted: [List<Text>], frame: Int) -> Int {
 test "the report tells just what happened to the advertisement" (seed: u64) {
   original = made_up(seed)
   animation = Animation(original)
-  survey = Survey.of(animation)
   before = play(original, original.timelines[0], 0)
   for frames in [28, 35, 47] {
     retimed = retime(CutDown.whole(animation), frames) catch _ { continue }
-    printed = report.describe(animation, survey, retimed)
+    printed = report.describe(CutDown.whole(animation), retimed)
     adjusted = rows(printed, "Adjusted passages")
     after = play(retimed.document, retimed.document.timelines[0], 0)
     var texts = Set<Text>()

@@ -1,18 +1,30 @@
-// Tells the designer why a length is impossible.
+// Tells the designer why a length is impossible. Spans are in the input's frames.
 import unicode
-import ./document { FrameCount, FrameRate, max_frames }
+import ./cutdown { CutDown }
+import ./document { FrameCount, FrameRate, Scene, max_frames }
 import ./length { count }
 import ./rules { Conflict, Shortest }
-import ./survey { Mark, Passage, Survey }
+import ./survey { Mark, Passage }
 
-pub fn explain(conflict: Conflict, survey: Survey, frames: FrameCount, fps: FrameRate) -> Text {
+pub fn explain(conflict: Conflict, cut: CutDown, frames: FrameCount, fps: FrameRate) -> Text {
+  protections = cut.surviving(cut.input.survey.protections)
   reason = match conflict {
-    :text_is_pinned(text) => explain_pinned(survey.texts[text], survey.protections)
-    :all_is_protected => "every frame is protected.\n{list_protections(survey.protections)}"
-    :too_short(shortest) => explain_shortest(shortest, survey, fps)
+    :text_is_pinned(text) => explain_pinned(cut.texts_in_input()[text], protections)
+    :all_is_protected => "every frame is protected.\n{list_protections(protections)}"
+    :too_short(shortest) => explain_shortest(shortest, cut, protections, fps)
   }
 
-  "can't make {length.describe(frames, fps)}: {reason.trim_end()}"
+  "can't make {length.describe(frames, fps)}: {(reason + list_dropped(cut.dropped)).trim_end()}"
+}
+
+fn list_dropped(scenes: [Scene]) -> Text {
+  if scenes.is_empty() { return "" }
+
+  rows: List<List<Text>> = scenes
+    .sorted_by(scene => scene.start)
+    .map(scene => { ["{scene.start}-{scene.end}", "scene \"{scene.name}\""] })
+
+  "That's with {scenes.size.with_noun("scene", "scenes")} dropped:\n" + listing(rows)
 }
 
 fn explain_pinned(text: Mark, protections: [Mark]) -> Text {
@@ -22,7 +34,7 @@ fn explain_pinned(text: Mark, protections: [Mark]) -> Text {
     + list_protections(around)
 }
 
-fn explain_shortest(shortest: Shortest, survey: Survey, fps: FrameRate) -> Text {
+fn explain_shortest(shortest: Shortest, cut: CutDown, protections: [Mark], fps: FrameRate) -> Text {
   needed = length.describe(shortest.frames, fps)
   var reason = if shortest.frames <= max_frames {
     "the shortest possible is {needed}.\n"
@@ -32,13 +44,14 @@ fn explain_shortest(shortest: Shortest, survey: Survey, fps: FrameRate) -> Text 
 
   if shortest.protected > 0 {
     reason += "Protected passages take {count(shortest.protected)}:\n"
-    reason += list_protections(survey.protections)
+    reason += list_protections(protections)
   }
 
   if not shortest.texts.is_empty() {
     reason += "Reading time takes {count(shortest.texts.sum(need => need.frames))}:\n"
+    texts = cut.texts_in_input()
     reason += listing(shortest.texts.map(need => {
-      text = survey.texts[need.text]
+      text = texts[need.text]
       protected = text.minimum - need.frames
       less = if protected > 0 { ", less {protected} protected" } else { "" }
       row(text, "text", ", which needs {count(text.minimum)}{less}")
@@ -47,7 +60,9 @@ fn explain_shortest(shortest: Shortest, survey: Survey, fps: FrameRate) -> Text 
 
   if not shortest.spacers.is_empty() {
     reason += "Keeping keyframes and other events in order takes {count(shortest.spacers.size)}:\n"
-    reason += list_spacers(shortest.spacers.map(index => survey.passages[index]))
+    reason += list_spacers(
+      shortest.spacers.map(index => cut.in_input(cut.remains.survey.passages[index]))
+    )
   }
 
   reason

@@ -1,11 +1,11 @@
 import ./document { Timeline }
 import ./rules { Rules }
-import ./samples { animate, place, protect, slide, text }
+import ./samples { cut_down, place, protect, scene, slide, text }
 
-fn refusal(take timelines: List<Timeline>, frames: FrameCount) -> Text {
-  survey = Survey.of(animate(timelines))
-  conflict = Rules.of(survey).conflict(frames) else return "none"
-  explain(conflict, survey, frames, 30)
+fn refusal(take timelines: List<Timeline>, frames: FrameCount, dropped: [Scene] = []) -> Text {
+  cut = cut_down(timelines, dropped)
+  conflict = Rules.of(cut.remains.survey).conflict(frames) else return "none"
+  explain(conflict, cut, frames, 30)
 }
 
 const logo = Timeline { name: "logo", frames: 30, protected: [protect("spin", 0, 30)] }
@@ -119,4 +119,39 @@ test "a length that a refusal offers can be had, and one is offered if there is 
       none => expect refusal([ad], 65_535) != "none"
     }
   }
+}
+
+test "a cut-down is refused in the input's frames, with the scenes that were dropped" {
+  ad = Timeline {
+    name: "ad",
+    frames: 140,
+    clips: [place("logo", 0), place("logo", 110)],
+    texts: [text("Gone", 0, 9, 9), text("Loose", 10, 70, 2), text("Tight", 20, 60, 35)],
+  }
+
+  expect refusal([ad, logo], 60, [scene("pause", 80, 90), scene("opening", 0, 40)]) == """
+    can't make 60 frames (2s): the shortest possible is 68 frames (2.27s).
+    Protected passages take 30 frames:
+      110-140  protected "spin" in logo
+    Reading time takes 35 frames:
+      20-60  text "Tight" in ad, which needs 35 frames
+    Keeping keyframes and other events in order takes 3 frames:
+      60-80   2 passages of at least one frame
+      90-110  1 passage of at least one frame
+    That's with 2 scenes dropped:
+      0-40   scene "opening"
+      80-90  scene "pause"
+    """
+}
+
+test "a cut can leave a text with too few frames, all of them protected" {
+  clips = [place("logo", 0), place("logo", 30)]
+  ad = Timeline { name: "ad", frames: 90, clips: clips.list(), texts: [text("Hi", 10, 40, 11)] }
+  expect refusal([ad, logo], 60, [scene("opening", 0, 30)]) == """
+    can't make 60 frames (2s): at any length, a text is too short, and all of its frames are protected.
+      10-40  text "Hi" in ad, which needs 11 frames
+      30-60  protected "spin" in logo
+    That's with 1 scene dropped:
+      0-30  scene "opening"
+    """
 }

@@ -1,21 +1,25 @@
-// Tells the designer what was adjusted. Spans are in the main timeline's frames, before and after.
+// Tells the designer what was adjusted. Spans are in the main timeline's frames, in the input and
+// in the result.
 import unicode
-import ./animation { Animation }
-import ./document { Timeline }
+import ./cutdown { CutDown }
+import ./cuts { Cuts }
+import ./document { Scene, Timeline }
 import ./length
 import ./retiming { Retiming }
 import ./rewrite { Version }
-import ./survey { Mark, Passage, Survey }
+import ./survey { Mark, Passage }
 import ./timing { Timing }
 
 // Every row of a table is as wide as its widest, so a clip's appearances run over several.
 const starts_per_row = 8
 
-pub fn describe(original: Animation, survey: Survey, retiming: Retiming) -> Text {
+pub fn describe(cut: CutDown, retiming: Retiming) -> Text {
+  original = cut.input.animation
   fps = original.document.fps
   frames = retiming.document.timelines[0].frames
   timing = retiming.timing
-  adjusted = survey.passages.filter(passage => new_length(passage, timing) != passage.frames)
+  adjusted =
+    cut.remains.survey.passages.filter(passage => new_length(passage, timing) != passage.frames)
 
   var report = "{length.describe(original.frames(), fps)} -> {length.describe(frames, fps)}\n"
   if adjusted.is_empty() { report += "No passage had to change.\n" }
@@ -24,45 +28,56 @@ pub fn describe(original: Animation, survey: Survey, retiming: Retiming) -> Text
   }
 
   report
-    + adjusted_passages(adjusted, timing)
-    + protected_passages(survey.protections, timing)
-    + texts(survey.texts, timing)
-    + timelines(original, retiming)
+    + dropped_scenes(cut.dropped)
+    + adjusted_passages(adjusted, cut, timing)
+    + protected_passages(cut.surviving(cut.input.survey.protections), cut.cuts, timing)
+    + texts(cut.surviving(cut.input.survey.texts), cut.cuts, timing)
+    + timelines(cut, retiming)
 }
 
-fn adjusted_passages(passages: [Passage], timing: Timing) -> Text {
+fn dropped_scenes(scenes: [Scene]) -> Text {
+  rows = scenes.sorted_by(scene => scene.start).map(scene => {
+    cells(["{scene.start}-{scene.end}", "{scene.end - scene.start}", scene.name])
+  })
+
+  section("Dropped scenes", ["was", "frames", "name"], rows)
+}
+
+fn adjusted_passages(passages: [Passage], cut: CutDown, timing: Timing) -> Text {
   rows = passages.map(passage => {
     change = new_length(passage, timing) - passage.frames
-    spans(passage.start, passage.end(), timing)
+    was = cut.in_input(passage)
+    spans(was.start, was.end(), cut.cuts, timing)
       + cells(["{if change > 0 { "+" } else { "" }}{change}", passage.pace.name])
   })
 
   section("Adjusted passages", ["was", "now", "frames", "change", "pace"], rows)
 }
 
-fn protected_passages(marks: [Mark], timing: Timing) -> Text {
-  rows = marks.map(mark => spans(mark.start, mark.end, timing) + cells([mark.timeline, mark.name]))
+fn protected_passages(marks: [Mark], cuts: Cuts, timing: Timing) -> Text {
+  rows =
+    marks.map(mark => spans(mark.start, mark.end, cuts, timing) + cells([mark.timeline, mark.name]))
   section("Protected passages", ["was", "now", "frames", "timeline", "name"], rows)
 }
 
-fn texts(marks: [Mark], timing: Timing) -> Text {
+fn texts(marks: [Mark], cuts: Cuts, timing: Timing) -> Text {
   rows = marks.map(mark => {
-    spans(mark.start, mark.end, timing) + cells(["{mark.minimum}", mark.timeline, mark.name])
+    spans(mark.start, mark.end, cuts, timing) + cells(["{mark.minimum}", mark.timeline, mark.name])
   })
 
   section("Texts", ["was", "now", "frames", "minimum", "timeline", "words"], rows)
 }
 
-fn timelines(original: Animation, retiming: Retiming) -> Text {
+fn timelines(cut: CutDown, retiming: Retiming) -> Text {
   var rows = List<List<Text>>()
-  for position, was in original.document.timelines {
+  for position, was in cut.input.animation.document.timelines {
     for version in retiming.versions[position] {
       now = version.timeline
       var starts = version.appearances.map(shown => "{retiming.timing.new_frame(shown.start)}")
       starts.dedup()
       lines = starts.chunks(starts_per_row).map(chunk => chunk.join(" "))
       lengths = "{was.frames} -> {now.frames}"
-      rows.push([now.name, lengths, lines.first() else "", remarks(was, version)])
+      rows.push([now.name, lengths, lines.first() else "", remarks(was, version, cut)])
       for index in 1..lines.size { rows.push(["", "", lines[index]]) }
     }
   }
@@ -70,12 +85,13 @@ fn timelines(original: Animation, retiming: Retiming) -> Text {
   section("Timelines", ["name", "frames", "now plays at", "what happened"], rows)
 }
 
-fn remarks(original: Timeline, version: Version) -> Text {
+fn remarks(original: Timeline, version: Version, cut: CutDown) -> Text {
   now = version.timeline
   if now == original { return "unchanged" }
 
   outcome = if now.name == original.name { "rewritten" } else { "copied from {original.name}" }
-  added = keyframe_count(now) - keyframe_count(original)
+  as_cut = cut.remains.animation.document.timelines[version.appearances[0].position]
+  added = keyframe_count(now) - keyframe_count(as_cut)
   if added == 0 { return outcome }
   "{outcome}, with {added.with_noun("keyframe", "keyframes")} added at protected edges"
 }
@@ -86,12 +102,13 @@ fn new_length(passage: Passage, timing: Timing) -> Int {
   timing.distance(passage.start, passage.end())
 }
 
-// The cells that every kind of span begins with.
-fn spans(start: Int, end: Int, timing: Timing) -> List<Text> {
+// The cells that every kind of span begins with, given its frames in the input.
+fn spans(start: Int, end: Int, cuts: Cuts, timing: Timing) -> List<Text> {
+  (from, to) = (cuts.new_frame(start), cuts.new_frame(end))
   [
     "{start}-{end}",
-    "{timing.new_frame(start)}-{timing.new_frame(end)}",
-    "{end - start} -> {timing.distance(start, end)}",
+    "{timing.new_frame(from)}-{timing.new_frame(to)}",
+    "{end - start} -> {timing.distance(from, to)}",
   ]
 }
 

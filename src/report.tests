@@ -1,11 +1,9 @@
-import ./cutdown { CutDown }
 import ./document { FrameCount }
-import ./samples { animate, place, protect, slide, text }
+import ./samples { cut_down, place, protect, scene, slide, text }
 
-fn report(take timelines: List<Timeline>, frames: FrameCount) -> Text {
-  animation = animate(timelines)
-  survey = Survey.of(animation)
-  describe(animation, survey, retiming.retime(CutDown.whole(animation), frames))
+fn report(take timelines: List<Timeline>, frames: FrameCount, dropped: [Scene] = []) -> Text {
+  cut = cut_down(timelines, dropped)
+  describe(cut, retiming.retime(cut, frames))
 }
 
 test "one frame, one busy passage and one added keyframe are each reported" {
@@ -86,4 +84,49 @@ test "however often a clip appears, each time is listed, and the table fits a te
 
   words = lines[3..].flat_map(line => line.words().map(word => Text(word)))
   expect words[4..].filter_map(word => word.to_int()) == List.filled_by(count, start => start)
+}
+
+test "a cut-down is reported in the input's frames, without the keyframes added at its cuts" {
+  ad = Timeline {
+    name: "ad",
+    frames: 100,
+    tracks: [slide([(0, 0), (100, 1)])],
+    clips: [place("card", 20)],
+    protected: [protect("gone", 0, 5), protect("spin", 70, 80)],
+  }
+
+  card = Timeline {
+    name: "card",
+    frames: 40,
+    texts: [text("Gone", 0, 9, 9), text("Hi", 10, 40, 8)],
+  }
+
+  expect report([ad, card], 40, [scene("second", 10, 40), scene("first", 0, 10)]) == """
+    100 frames (3.33s) -> 40 frames (1.33s)
+
+    Dropped scenes
+      was    frames  name
+      0-10   10      first
+      10-40  30      second
+
+    Adjusted passages
+      was     now    frames    change  pace
+      40-60   0-12   20 -> 12  -8      quiet
+      60-70   12-18  10 -> 6   -4      quiet
+      80-100  28-40  20 -> 12  -8      quiet
+
+    Protected passages
+      was    now    frames    timeline  name
+      70-80  18-28  10 -> 10  ad        spin
+
+    Texts
+      was    now   frames    minimum  timeline  words
+      30-60  0-12  30 -> 12  8        card      Hi
+
+    Timelines
+      name  frames     now plays at  what happened
+      ad    100 -> 40  0             rewritten, with 2 keyframes added at protected edges
+      card  40 -> 12   0             rewritten
+
+    """
 }

@@ -1,5 +1,6 @@
 // Short ways to write animations in tests.
 import ./animation { Animation }
+import ./cutdown { CutDown }
 import ./document { Caption, Document, Ease, Frame, Keyframe, Placement, Protection, Timeline }
 import ./document { FrameCount, Scene, Track, Value }
 import ./rules { Reading, Rules }
@@ -25,6 +26,12 @@ pub fn scene(name: Str, start: Frame, end: Frame) -> Scene { Scene { name, start
 
 pub fn animate(take timelines: List<Timeline>, take optional: List<Scene> = []) -> Animation {
   Animation(Document { fps: 30, timelines, optional })
+}
+
+// An animation with all of its scenes dropped, if it has any.
+pub fn cut_down(take timelines: List<Timeline>, scenes: [Scene]) -> CutDown {
+  whole = CutDown.whole(animate(timelines, scenes))
+  if scenes.is_empty() { whole } else { whole.without(scenes) }
 }
 
 // Rules for passages of these paces and lengths, and texts that are each (first, end, minimum).
