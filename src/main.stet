@@ -5,6 +5,7 @@ import json
 import system
 import ./animation { Animation }
 import ./binary
+import ./choosing { Tries }
 import ./cutdown { CutDown }
 import ./document { Document }
 import ./length
@@ -29,11 +30,17 @@ data Options { command: Command }
 
 type Command =
   // retime to frames (450) or seconds (15s)
-  | fit(animation: cli.File, length: Text, out: cli.File)
+  | fit(animation: cli.File, length: Text, out: cli.File, Wishes)
   | pack(source: cli.File, out: cli.File)  // make an animation file from JSON
   | unpack(animation: cli.File)            // print an animation file as JSON
 
+data Wishes {
+  keep: List<Text> = [],  // never drop this optional scene
+  drop: List<Text> = [],  // always drop this optional scene
+}
+
 Options is cli.Cli { command as "COMMAND" }
+Wishes is cli.Cli { keep as "--keep NAME", drop as "--drop NAME" }
 
 // The ways that a run can fail. Each one holds the message for the user.
 type Failure = impossible(Text) | bad_input(Text) | write_failed(Text)
@@ -82,7 +89,7 @@ fn print(text: Str) {
   }
 }
 
-fn fit(file: cli.File, wanted: Str, out: cli.File) {
+fn fit(file: cli.File, wanted: Str, out: cli.File, wishes: Wishes) {
   // The bytes that are saved are a retiming of the bytes that were read, to the length that was
   // asked for at their frame rate.
   claim before io.save(path, bytes) {
@@ -118,7 +125,11 @@ fn fit(file: cli.File, wanted: Str, out: cli.File) {
   original = check_document(file, read_document(file))
   fps = original.document.fps
   frames = length.parse(wanted, fps) catch e { fail Failure.bad_input(e.message) }
-  cut = CutDown.whole(original)
+  tries = Tries(original.document.optional, wishes.keep, wishes.drop) catch e {
+    fail Failure.bad_input(e.message)
+  }
+
+  cut = tries.choose(CutDown.whole(original), frames)
   retimed = retiming.retime(cut, frames) catch conflict {
     fail Failure.impossible(refusal.explain(conflict, cut, frames, fps))
   }
@@ -151,7 +162,7 @@ fn unpack(file: cli.File) { print(json.pretty(json.encode(read_document(file))) 
 
 fn run(command: Command) {
   match command {
-    :fit(file, wanted, out) => fit(file, wanted, out)
+    :fit(file, wanted, out, wishes) => fit(file, wanted, out, wishes)
     :pack(source, out) => pack(source, out)
     :unpack(file) => unpack(file)
   }

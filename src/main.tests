@@ -4,6 +4,7 @@ import server/scenarios { write_file }
 
 const lemonade: [u8] = embed "../examples/lemonade.json"
 const spot: [u8] = embed "../examples/spot.json"
+const six_second_spot: [u8] = embed "../test/spot-6s.json"
 const six_second_report: [u8] = embed "../test/lemonade-6s.txt"
 
 // Runs a test's commands on a machine that has the examples, as ad.json and ad.anim, and as
@@ -162,5 +163,182 @@ test "a file whose scenes clash can be unpacked, but not retimed" with scenarios
     expect run_command("fit bad.anim 6s out")
       == stopped(2, `bad.anim: scene "story" overlaps scene "opening"`)
     expect json.decode<Document>(run_command("unpack bad.anim").stdout) == faulty
+  })
+}
+
+fn expect_report(command: Str, expected: Str) {
+  with_example(() => {
+    expect run_command(command) == CommandResult { stdout: expected + "\n" }
+  })
+}
+
+test "no scene goes if the length can be reached without hurrying" with scenarios {
+  expected = """
+    375 frames (15s) -> 187 frames (7.48s)
+
+    Adjusted passages
+      was      now      frames     change  pace
+      25-50    25-26    25 -> 1    -24     quiet
+      75-100   51-63    25 -> 12   -13     quiet
+      100-175  63-101   75 -> 38   -37     quiet
+      195-325  121-161  130 -> 40  -90     quiet
+      350-375  186-187  25 -> 1    -24     quiet
+
+    Protected passages
+      was      now      frames    timeline  name
+      0-25     0-25     25 -> 25  logo      spin
+      325-350  161-186  25 -> 25  logo      spin
+
+    Texts
+      was      now      frames     minimum  timeline  words
+      75-175   51-101   100 -> 50  50       pour      Freshly squeezed
+      100-325  63-161   225 -> 98  75       spot      Terms apply
+      195-325  121-161  130 -> 40  40       spot      2 for 1
+
+    Timelines
+      name  frames      now plays at  what happened
+      spot  375 -> 187  0             rewritten
+      logo  50 -> 26    0 161         rewritten
+      pour  125 -> 75   26            rewritten
+    """
+  expect_report("fit spot.anim 187 all.anim", expected)
+}
+
+test "the first scene goes, and no more if that's enough" with scenarios {
+  expected = """
+    375 frames (15s) -> 150 frames (6s)
+
+    Dropped scenes
+      was     frames  name
+      50-175  125     story
+
+    Adjusted passages
+      was      now      frames     change  pace
+      25-49    25-36    24 -> 11   -13     quiet
+      195-325  57-114   130 -> 57  -73     quiet
+      350-375  139-150  25 -> 11   -14     quiet
+
+    Protected passages
+      was      now      frames    timeline  name
+      0-25     0-25     25 -> 25  logo      spin
+      325-350  114-139  25 -> 25  logo      spin
+
+    Texts
+      was      now     frames     minimum  timeline  words
+      100-325  37-114  225 -> 77  75       spot      Terms apply
+      195-325  57-114  130 -> 57  40       spot      2 for 1
+
+    Timelines
+      name    frames      now plays at  what happened
+      spot    375 -> 150  0             rewritten
+      logo    50 -> 37    0             rewritten
+      logo~2  50 -> 36    114           copied from logo
+    """
+  expect_report("fit spot.anim 6s six.anim", expected)
+}
+
+test "a scene that's kept stays, though busy passages have to hurry" with scenarios {
+  expected = """
+    375 frames (15s) -> 150 frames (6s)
+    The quiet passages weren't enough, so busy ones changed speed too.
+
+    Dropped scenes
+      was   frames  name
+      0-50  50      opening
+
+    Adjusted passages
+      was      now      frames     change  pace
+      50-75    0-19     25 -> 19   -6      busy
+      75-100   19-31    25 -> 12   -13     quiet
+      100-175  31-69    75 -> 38   -37     quiet
+      175-195  69-84    20 -> 15   -5      busy
+      195-325  84-124   130 -> 40  -90     quiet
+      350-375  149-150  25 -> 1    -24     quiet
+
+    Protected passages
+      was      now      frames    timeline  name
+      325-350  124-149  25 -> 25  logo      spin
+
+    Texts
+      was      now     frames     minimum  timeline  words
+      75-175   19-69   100 -> 50  50       pour      Freshly squeezed
+      100-325  31-124  225 -> 93  75       spot      Terms apply
+      195-325  84-124  130 -> 40  40       spot      2 for 1
+
+    Timelines
+      name  frames      now plays at  what happened
+      spot  375 -> 150  0             rewritten
+      logo  50 -> 26    124           rewritten
+      pour  125 -> 69   0             rewritten
+    """
+  expect_report("fit spot.anim 6s kept.anim --keep story", expected)
+}
+
+test "a scene that's given to --drop goes, though there's room for it" with scenarios {
+  expected = """
+    375 frames (15s) -> 325 frames (13s)
+    No passage had to change.
+
+    Dropped scenes
+      was   frames  name
+      0-50  50      opening
+
+    Protected passages
+      was      now      frames    timeline  name
+      325-350  275-300  25 -> 25  logo      spin
+
+    Texts
+      was      now      frames      minimum  timeline  words
+      75-175   25-125   100 -> 100  50       pour      Freshly squeezed
+      100-325  50-275   225 -> 225  75       spot      Terms apply
+      195-325  145-275  130 -> 130  40       spot      2 for 1
+
+    Timelines
+      name  frames      now plays at  what happened
+      spot  375 -> 325  0             rewritten
+      logo  50 -> 50    275           unchanged
+      pour  125 -> 125  0             unchanged
+    """
+  expect_report("fit spot.anim 13s late.anim --drop opening", expected)
+}
+
+test "a cut-down is saved with its jump and its kept scene, and can be cut again" with scenarios {
+  with_example(() => {
+    expect run_command("fit spot.anim 6s six.anim").exit_code == 0
+    expect run_command("unpack six.anim").stdout.bytes == six_second_spot
+    expect run_command("fit six.anim 113 less.anim --drop opening").stdout.contains(
+      "No passage had to change.\n\nDropped scenes\n  was   frames  name\n  0-37  37      opening\n"
+    )
+  })
+}
+
+test "if no try reaches the length, the one that gets shortest is refused" with scenarios {
+  explanation = """
+    can't make 100 frames (4s): the shortest possible is 101 frames (4.04s).
+    Protected passages take 25 frames:
+      325-350  protected "spin" in logo
+    Reading time takes 75 frames:
+      100-325  text "Terms apply" in spot, which needs 75 frames
+    Keeping keyframes and other events in order takes 1 frame:
+      350-375  1 passage of at least one frame
+    That's with 2 scenes dropped:
+      0-50    scene "opening"
+      50-175  scene "story"
+    """
+  with_example(() => {
+    expect run_command("fit spot.anim 4s four.anim") == stopped(1, explanation)
+    expect read_file_bytes("four.anim") is none
+  })
+}
+
+test "a scene's name has to be known, and can't be both kept and dropped" with scenarios {
+  with_example(() => {
+    expect run_command("fit spot.anim 6s out --keep story --keep end")
+      == stopped(2, `no optional scene is named "end"`)
+    expect run_command("fit ad.anim 6s out --drop story")
+      == stopped(2, `no optional scene is named "story"`)
+    expect run_command("fit spot.anim 6s out --drop opening --drop story --keep story")
+      == stopped(2, `scene "story" is given to both --keep and --drop`)
+    expect read_file_bytes("out") is none
   })
 }
