@@ -29,8 +29,7 @@ pub fn Tries.new(scenes: [Scene], keep: [Text], drop: [Text]) -> Tries {
 }
 
 fn Tries.cut(self, whole: CutDown, count: Size) -> CutDown {
-  dropped = @unwanted + @spare[..count]
-  if dropped.is_empty() { whole } else { whole.without(dropped) }
+  whole.without(@unwanted + @spare[..count])
 }
 
 // Returns the try to retime, or if none can reach the length, the one to refuse.

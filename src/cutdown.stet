@@ -36,8 +36,9 @@ spec fn starts_with_main(showings: [List<Showing>]) -> Bool {
 }
 
 // The animation with nothing dropped.
-pub fn CutDown.whole(take animation: Animation) -> CutDown {
-  input = Frozen.of(Reel(animation))
+pub fn CutDown.whole(take animation: Animation) -> CutDown { uncut(Frozen.of(Reel(animation))) }
+
+fn uncut(input: Frozen<Reel>) -> CutDown {
   appearances = input.survey.appearances
   showings = List.filled_by(appearances.size, position => {
     appearances[position].map(start => Showing { position, start })
@@ -49,6 +50,8 @@ pub fn CutDown.whole(take animation: Animation) -> CutDown {
 // The same input with just these scenes dropped. They have to leave a frame. If the timing of what
 // remains is known, the tracks that are cut get their keyframes at protected edges too.
 pub fn CutDown.without(self, take dropped: List<Scene>, timing: Timing? = none) -> CutDown {
+  if dropped.is_empty() { return uncut(@input) }
+
   cuts = Cuts(@input.animation.frames(), dropped)
   sources = Sources(@input.value, cuts)
   animation = Animation(cut_document(@input.animation, cuts, sources, timing)) catch _ {
@@ -73,6 +76,8 @@ pub fn CutDown.surviving(self, marks: [Mark]) -> List<Mark> {
 // span and minimum may be swapped, since whatever a refusal says of one is true of the other.
 pub fn CutDown.texts_in_input(self) -> List<Mark> {
   texts = @remains.survey.texts
+  if @dropped.is_empty() { return texts }
+
   order = List
     .filled_by(texts.size, at => at)
     .sorted_by(at => (texts[at].start, texts[at].end, texts[at].minimum))

@@ -1,35 +1,43 @@
 // Which frames are left once some scenes are dropped, and what that leaves of a track.
 import ./document { Frame, FrameCount, Keyframe, Scene }
 import ./motion { ease_between, move_at, value_of }
+import ./survey { Coverage }
 
 // An old frame is one of the input's, and a new frame counts only those that are kept.
 pub type Cuts {
-  kept: List<Frame>,   // the old frame that each new one shows
-  joins: List<Frame>,  // the new frames that don't follow on from the one before, in order
+  new_frames: List<Frame>,  // where each old frame lands, and then the end
+  kept: List<Frame>,        // the old frame that each new one shows
+  joins: List<Frame>,       // the new frames that don't follow on from the one before, in order
 }
 
 pub fn Cuts.new(frames: FrameCount, dropped: [Scene]) -> Cuts {
-  var is_kept = List.filled(frames, true)
-  for scene in dropped {
-    for frame in scene.start..scene.end { is_kept[frame] = false }
+  var new_frames: List<Frame> = [0], kept = List<Frame>()
+  for frame, is_gone in find_dropped_frames(frames, dropped) {
+    if not is_gone { kept.push(frame) }
+    new_frames.push(kept.size)
   }
 
-  var kept = List<Frame>(), joins = List<Frame>()
-  for frame in 0..frames {
-    if is_kept[frame] { kept.push(frame) }
-  }
+  joins = find_joins(kept)
+  Cuts { new_frames, kept, joins }
+}
 
+fn find_dropped_frames(frames: FrameCount, dropped: [Scene]) -> List<Bool> {
+  var gone = Coverage(frames)
+  for scene in dropped { gone.add(scene.start, scene.end) }
+  gone.by_frame()
+}
+
+fn find_joins(kept: [Frame]) -> List<Frame> {
+  var joins = List<Frame>()
   for frame in 1..kept.size {
     if kept[frame] != kept[frame - 1] + 1 { joins.push(frame) }
   }
 
-  Cuts { kept, joins }
+  joins
 }
 
 // A frame that's dropped lands where the next one that's kept does.
-pub fn Cuts.new_frame(self, old_frame: Int) -> Frame {
-  @kept.partition_point(frame => frame < old_frame)
-}
+pub fn Cuts.new_frame(self, old_frame: Int) -> Frame { @new_frames[old_frame] }
 
 pub fn Cuts.old_frame(self, new_frame: Frame) -> Frame { @kept[new_frame] }
 
@@ -38,20 +46,25 @@ pub fn Cuts.frames_left(self, start: Int, end: Int) -> Int { @new_frame(end) - @
 
 // What's left of the appearance of a timeline that starts at the old frame `start`. Its methods
 // take and return that timeline's own frames.
-pub type Excerpt { start: Frame, kept: [Frame], joins: List<Frame> }
+pub type Excerpt { start: Frame, new_frames: [Frame], kept: [Frame], joins: List<Frame> }
 
 pub fn Cuts.excerpt(self, start: Frame, frames: FrameCount) -> Excerpt {
   (first, end) = (@new_frame(start), @new_frame(start + frames))
   joins = @joins[
     @joins.partition_point(join => join <= first)..@joins.partition_point(join => join < end)
   ]
-  Excerpt { start, kept: @kept[first..end], joins: joins.map(join => Frame(join - first)) }
+  Excerpt {
+    start,
+    new_frames: @new_frames[start..start + frames + 1],
+    kept: @kept[first..end],
+    joins: joins.map(join => Frame(join - first)),
+  }
 }
 
 pub fn Excerpt.frames(self) -> FrameCount { @kept.size }
 
 pub fn Excerpt.new_frame(self, old_frame: Frame) -> Frame {
-  @kept.partition_point(frame => frame < @start + old_frame)
+  @new_frames[old_frame] - @new_frames[0]
 }
 
 // The old frame that a new one shows, or for the new end, the one that would have come next.
@@ -71,7 +84,7 @@ pub fn Excerpt.keyframes(self, keys: [Keyframe], extra: [Frame] = []) -> List<Ke
 
 // Keyframes that are dropped all land on their cut, where one stands in for them.
 fn Excerpt.frames_to_key(self, keys: [Keyframe], extra: [Frame]) -> List<Frame> {
-  var frames = Set.of(keys.map(key => @new_frame(key.frame)))
+  var frames = keys.map(key => @new_frame(key.frame))
   edges: List<Frame> = @joins + [0, @frames()]
   frames.extend(edges.filter(edge => move_at(keys, @old_frame(edge)) is not none))
 
@@ -79,7 +92,9 @@ fn Excerpt.frames_to_key(self, keys: [Keyframe], extra: [Frame]) -> List<Frame> 
   frames.extend(jumps)
   frames.extend(jumps.map(join => Frame(join - 1)))
   frames.extend(extra)
-  frames.keys().sorted()
+  frames.sort()
+  frames.dedup()
+  frames
 }
 
 fn Excerpt.jumps_at(self, keys: [Keyframe], new_frame: Frame) -> Bool {

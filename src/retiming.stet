@@ -139,14 +139,17 @@ pub fn is_deliverable(document: Document, before: Survey, frames: FrameCount) ->
   animation = Animation(document) catch _ { return false }
   after = Survey.of(animation)
   animation.frames() == frames
-    and distinct(after.texts).size == distinct(before.texts).size
+    and agree_on(after.texts, before.texts, texts => texts.size)
     and after.texts.all(text => text.frames() >= text.minimum)
-    and distinct(after.protections).map(mark => mark.frames())
-      == distinct(before.protections).map(mark => mark.frames())
+    and agree_on(after.protections, before.protections, marks => marks.map(mark => mark.frames()))
 }
 
 // Cuts can leave two appearances of a clip alike and at the same frame. They then share a timeline,
 // and a survey counts them as one.
+fn agree_on<T: Equal>(after: [Mark], before: [Mark], measure: fn([Mark]) -> T) -> Bool {
+  measure(after) == measure(before) or measure(distinct(after)) == measure(distinct(before))
+}
+
 fn distinct(marks: [Mark]) -> List<Mark> {
   Set.of(marks.map(mark => Mark { ..mark, timeline: "" })).keys()
 }

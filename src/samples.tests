@@ -30,8 +30,7 @@ pub fn animate(take timelines: List<Timeline>, take optional: List<Scene> = []) 
 
 // An animation with all of its scenes dropped, if it has any.
 pub fn cut_down(take timelines: List<Timeline>, scenes: [Scene]) -> CutDown {
-  whole = CutDown.whole(animate(timelines, scenes))
-  if scenes.is_empty() { whole } else { whole.without(scenes) }
+  CutDown.whole(animate(timelines, scenes)).without(scenes)
 }
 
 // Rules for passages of these paces and lengths, and texts that are each (first, end, minimum).

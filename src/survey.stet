@@ -410,19 +410,19 @@ fn divide(
 
 // The frames that some span covers. For each frame, it keeps the furthest end of a span that starts
 // there, so adding a long span costs no more than adding a short one.
-type Coverage { ends: List<Int> }
+pub type Coverage { ends: List<Int> }
 
-spec fn Coverage.covers(self, frame: Int) -> Bool {
+pub spec fn Coverage.covers(self, frame: Int) -> Bool {
   any start, end in @ends { start <= frame < end }
 }
 
-fn Coverage.new(frames: FrameCount) -> Coverage {
+pub fn Coverage.new(frames: FrameCount) -> Coverage {
   claim every frame: Int { not result.covers(frame) }
 
   Coverage { ends: List.filled(frames, 0) }
 }
 
-fn Coverage.add(edit self, start: Int, end: Int) {
+pub fn Coverage.add(edit self, start: Int, end: Int) {
   claim every frame: Int {
     @covers(frame) == ((old self).covers(frame) or start <= frame < end)
   }
@@ -430,7 +430,7 @@ fn Coverage.add(edit self, start: Int, end: Int) {
   @ends[start] = max(@ends[start], end)
 }
 
-fn Coverage.by_frame(self) -> List<Bool> {
+pub fn Coverage.by_frame(self) -> List<Bool> {
   claim every frame, is_covered in result { is_covered == @covers(frame) }
 
   var is_covered = List<Bool>(), covered_until = 0

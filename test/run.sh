@@ -53,6 +53,25 @@ done
 # A result can be retimed in its turn.
 expect_exit 0 fit short.anim 65535 again.anim
 
+# The same with 100 scenes, each of which cuts through every layer, and through clips and texts.
+{
+  sed 's/}$//' long.json
+  awk 'BEGIN {
+    printf ", \"optional\": ["
+    for (i = 0; i < 100; i++)
+      printf "%s{\"name\": \"s%d\", \"start\": %d, \"end\": %d}", i ? "," : "", i, i * 650 + 12, i * 650 + 440
+    printf "]}"
+  }'
+} > scenes.json
+expect_exit 0 pack scenes.json scenes.anim
+expect_exit 1 fit --keep s7 scenes.anim 6s cut.anim
+expect_text err "That's with 99 scenes dropped"
+shortest=$(sed -n '1s/.*the shortest possible is \([0-9]*\) frames.*/\1/p' err)
+expect_exit 0 fit --keep s7 scenes.anim "$shortest" cut.anim
+expect_exit 0 unpack cut.anim
+expect_text out "\"frames\": $shortest,"
+expect_exit 0 fit cut.anim "$shortest" again.anim --drop s7
+
 # A report that can't be printed is an error, but the animation has been saved by then.
 if [ -w /dev/full ]; then
   code=0
