@@ -1,6 +1,7 @@
 // A track's value at each frame, by the formulas in FORMAT.md. Like the player, this is only for
 // claims.
 import ./document { Ease, Keyframe, Value }
+import ./player { are_rising }
 
 // An exact number of thousandths.
 pub spec data Ratio { top: Int, bottom: Int }
@@ -77,4 +78,23 @@ pub proof fn still_values_are_close(
 ) {
   require stays_put(from, ease, to) and m > 0 and n > 0
   claim are_close(eased(from, ease, to, j, m), eased(from, ease, to, k, n))
+}
+
+pub proof fn value_in_move(keys: [Keyframe], index: Int, frame: Int) {
+  require are_rising(keys) and 0 <= index < keys.size - 1
+  require keys[index].frame <= frame < keys[index + 1].frame
+  claim value_at(keys, frame) == value_between(keys[index], keys[index + 1], frame)
+}
+
+pub proof fn value_outside_moves(keys: [Keyframe], frame: Int) {
+  require are_rising(keys)
+
+  spec last = keys[keys.size - 1]
+  claim if frame < keys[0].frame {
+    value_at(keys, frame) == Ratio { top: keys[0].value.units, bottom: 1 }
+  }
+
+  claim if frame >= last.frame {
+    value_at(keys, frame) == Ratio { top: last.value.units, bottom: 1 }
+  }
 }

@@ -1,8 +1,12 @@
 // What happens to a value between one keyframe and the next.
-part proofs/motion
+part proofs/motion, proofs/tracks
 
 import ./curves { are_close, cube_is_positive, cubic, eased, value_between }
+import ./curves {
+  Ratio, is_close_to_itself, stays_put, value_at, value_in_move, value_outside_moves,
+}
 import ./document { Ease, Frame, FrameRate, Keyframe, Property, Value }
+import ./player { are_rising }
 
 pub data Move { from: Keyframe, to: Keyframe } where from.frame < to.frame
 
@@ -77,6 +81,7 @@ fn Move.piece(self, start: Frame, end: Frame) -> Keyframe {
 // them.
 fn Move.blossom(self, frames: [Frame; 3]) -> Value {
   claim @rounds_to(frames[0], frames[1], frames[2], result)
+  claim result.units == nearest(@exact_blossom(frames[0], frames[1], frames[2]), @scale())
 
   var points = @tripled_controls(), scale = i128(3)
   for round, frame in frames {
@@ -94,7 +99,9 @@ fn Move.blossom(self, frames: [Frame; 3]) -> Value {
 }
 
 fn divide_to_nearest(top: i128, bottom: i128) -> i128 {
-  claim if bottom > 0 { is_rounded(result, top, bottom) }
+  claim if bottom > 0 {
+    is_rounded(result, top, bottom) and result == nearest(top, bottom)
+  }
 
   half = if top < 0 { -bottom } else { bottom }
   (2 * top + half) / (2 * bottom)
@@ -124,6 +131,11 @@ fn Move.tripled_controls(self) -> [i128; 4] {
 
 // The move that's changing a track's value at this frame, if one is.
 pub fn move_at(keys: [Keyframe], frame: Frame) -> Move? {
+  claim if are_rising(keys) {
+    (result is not none) == is_moving(keys, frame)
+      and (result is none or result == move_around(keys, frame))
+  }
+
   next = keys.partition_point(key => key.frame <= frame)
   move = Move { from: try keys.get(next - 1), to: try keys.get(next) }
   if move.is_still() { none } else { move }
@@ -131,6 +143,8 @@ pub fn move_at(keys: [Keyframe], frame: Frame) -> Move? {
 
 // A track's value at a frame, to the nearest thousandth.
 pub fn value_of(keys: [Keyframe], frame: Frame) -> Value {
+  claim if are_rising(keys) { result.units == units_at(keys, frame) }
+
   if move_at(keys, frame) is some(move) { return move.blossom([frame, frame, frame]) }
   next = keys.partition_point(key => key.frame <= frame)
   if next == 0 { keys[0].value } else { keys[next - 1].value }
@@ -138,6 +152,8 @@ pub fn value_of(keys: [Keyframe], frame: Frame) -> Value {
 
 // The ease that draws a track from `start` to `end`, which have no keyframe between them.
 pub fn ease_between(keys: [Keyframe], start: Frame, end: Frame) -> Ease {
+  claim if are_rising(keys) { is_ease_between(keys, start, end, result) }
+
   next = keys.partition_point(key => key.frame <= start)
   if next == 0 or next == keys.size { return :linear }
 

@@ -2,8 +2,8 @@
 part proofs/rewrite
 
 import ./animation { Animation }
-import ./curves { Ratio, are_close, eased, is_close_to_itself, stays_put, still_values_are_close }
-import ./curves { value_at, value_between }
+import ./curves { are_close, eased, is_close_to_itself, stays_put, still_values_are_close }
+import ./curves { value_at, value_between, value_in_move, value_outside_moves }
 import ./cutdown { CutDown, Showing }
 import ./document { Caption, Document, Frame, Keyframe, Placement, Protection, Timeline, Track }
 import ./document { Scene, Value }

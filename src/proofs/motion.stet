@@ -34,6 +34,19 @@ spec fn is_rounded(rounded: Int, exact: Int, scale: Int) -> Bool {
   -scale <= 2 * (rounded * scale - exact) <= scale
 }
 
+// Halves are rounded away from 0.
+spec fn nearest(exact: Int, scale: Int) -> Int {
+  opaque
+
+  claim if scale > 0 { is_rounded(result, exact, scale) }
+
+  if scale > 0 {
+    (2 * exact + if exact < 0 { -scale } else { scale }) / (2 * scale)
+  } else {
+    0
+  }
+}
+
 spec fn Move.rounds_to(self, x: Int, y: Int, z: Int, value: Value) -> Bool {
   opaque
   is_rounded(value.units, @exact_blossom(x, y, z), @scale())
@@ -42,7 +55,11 @@ spec fn Move.rounds_to(self, x: Int, y: Int, z: Int, value: Value) -> Bool {
 // Whether `key` starts the piece of the move that runs until `end`.
 spec fn Move.has_piece(self, key: Keyframe, end: Int) -> Bool {
   start = key.frame
-  @rounds_to(start, start, start, key.value) and match key.ease {
+  @rounds_to(start, start, start, key.value) and @has_ease(start, end, key.ease)
+}
+
+spec fn Move.has_ease(self, start: Int, end: Int, ease: Ease) -> Bool {
+  match ease {
     :linear => @from.ease is :linear
     :bezier(first, second) =>
       @rounds_to(start, start, end, first) and @rounds_to(start, end, end, second)

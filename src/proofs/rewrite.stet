@@ -63,25 +63,6 @@ spec fn is_moved_from(view: View, moved: [Keyframe], cut: [Keyframe]) -> Bool {
   }
 }
 
-proof fn value_in_move(keys: [Keyframe], index: Int, frame: Int) {
-  require are_rising(keys) and 0 <= index < keys.size - 1
-  require keys[index].frame <= frame < keys[index + 1].frame
-  claim value_at(keys, frame) == value_between(keys[index], keys[index + 1], frame)
-}
-
-proof fn value_outside_moves(keys: [Keyframe], frame: Int) {
-  require are_rising(keys)
-
-  spec last = keys[keys.size - 1]
-  claim if frame < keys[0].frame {
-    value_at(keys, frame) == Ratio { top: keys[0].value.units, bottom: 1 }
-  }
-
-  claim if frame >= last.frame {
-    value_at(keys, frame) == Ratio { top: last.value.units, bottom: 1 }
-  }
-}
-
 proof fn still_move_will_play(view: View, keys: [Keyframe], index: Int) {
   require are_rising(keys) and 0 <= index < keys.size - 1
 
