@@ -190,6 +190,8 @@ fn cut_timeline(
 
 // `start` is the frame of what remains at which the excerpt plays.
 fn cut_track(track: Track, excerpt: Excerpt, start: Frame, timing: Timing?) -> Track {
+  proved require excerpt.can_hold(track.keyframes)
+
   var keyframes = excerpt.keyframes(track.keyframes)
   if timing is some(known) {
     frames = protect_moves(keyframes, start, known).map(key => key.frame)

@@ -1,6 +1,12 @@
 // Which frames are left once some scenes are dropped, and what that leaves of a track.
+part proofs/cuts
+
+import ./curves { are_close, value_at, value_between, value_in_move, value_outside_moves }
 import ./document { Frame, FrameCount, Keyframe, Scene }
+import ./editing { is_dropped, kept_before }
 import ./motion { ease_between, move_at, value_of }
+import ./motion { has_no_key_between, is_ease_between, is_moving, units_at }
+import ./player { are_rising }
 import ./survey { Coverage }
 
 // An old frame is one of the input's, and a new frame counts only those that are kept.
@@ -9,10 +15,22 @@ pub type Cuts {
   kept: List<Frame>,        // the old frame that each new one shows
   joins: List<Frame>,       // the new frames that don't follow on from the one before, in order
 }
+  claim are_inverse(@new_frames, @kept, 0) and @new_frames[0] == 0
+  claim are_joins_in(@joins, @kept) and rise(@joins)
+
+pub spec fn Cuts.are_for(self, dropped: [Scene]) -> Bool {
+  every old_frame, frame in @new_frames { frame == kept_before(dropped, old_frame) }
+}
 
 pub fn Cuts.new(frames: FrameCount, dropped: [Scene]) -> Cuts {
+  claim result.are_for(dropped)
+
   var new_frames: List<Frame> = [0], kept = List<Frame>()
   for frame, is_gone in find_dropped_frames(frames, dropped) {
+    invariant new_frames.size == frame + 1 and new_frames[0] == 0 and new_frames[frame] == kept.size
+    invariant are_inverse(new_frames, kept, 0)
+    invariant every at, landed in new_frames { landed == kept_before(dropped, at) }
+
     if not is_gone { kept.push(frame) }
     new_frames.push(kept.size)
   }
@@ -22,12 +40,24 @@ pub fn Cuts.new(frames: FrameCount, dropped: [Scene]) -> Cuts {
 }
 
 fn find_dropped_frames(frames: FrameCount, dropped: [Scene]) -> List<Bool> {
+  claim every frame, is_gone in result { is_gone == is_dropped(dropped, frame) }
+
   var gone = Coverage(frames)
-  for scene in dropped { gone.add(scene.start, scene.end) }
+  for index, scene in dropped {
+    invariant every frame: Int {
+      gone.covers(frame)
+        == any done in 0..index { dropped[done].start <= frame < dropped[done].end }
+    }
+
+    gone.add(scene.start, scene.end)
+  }
+
   gone.by_frame()
 }
 
 fn find_joins(kept: [Frame]) -> List<Frame> {
+  claim are_joins_in(result, kept) and rise(result)
+
   var joins = List<Frame>()
   for frame in 1..kept.size {
     if kept[frame] != kept[frame - 1] + 1 { joins.push(frame) }
@@ -37,7 +67,13 @@ fn find_joins(kept: [Frame]) -> List<Frame> {
 }
 
 // A frame that's dropped lands where the next one that's kept does.
-pub fn Cuts.new_frame(self, old_frame: Int) -> Frame { @new_frames[old_frame] }
+pub fn Cuts.new_frame(self, old_frame: Int) -> Frame {
+  claim every dropped: List<Scene> {
+    if @are_for(dropped) { result == kept_before(dropped, old_frame) }
+  }
+
+  @new_frames[old_frame]
+}
 
 pub fn Cuts.old_frame(self, new_frame: Frame) -> Frame { @kept[new_frame] }
 
@@ -47,9 +83,22 @@ pub fn Cuts.frames_left(self, start: Int, end: Int) -> Int { @new_frame(end) - @
 // What's left of the appearance of a timeline that starts at the old frame `start`. Its methods
 // take and return that timeline's own frames.
 pub type Excerpt { start: Frame, new_frames: [Frame], kept: [Frame], joins: List<Frame> }
+  claim are_inverse(@new_frames, @kept, @start) and @new_frames.size <= 65_536
+  claim are_joins_in(@joins, @kept)
 
 pub fn Cuts.excerpt(self, start: Frame, frames: FrameCount) -> Excerpt {
+  claim result.old_length() == frames and result.landing(frames) == result.kept.size
+  claim every dropped: List<Scene> {
+    if @are_for(dropped) {
+      every frame in 0..=frames {
+        result.landing(frame) == kept_before(dropped, start + frame) - kept_before(dropped, start)
+      }
+    }
+  }
+
   (first, end) = (@new_frame(start), @new_frame(start + frames))
+  prove every shown in first..end { start <= @kept[shown] < start + frames }
+
   joins = @joins[
     @joins.partition_point(join => join <= first)..@joins.partition_point(join => join < end)
   ]
@@ -78,32 +127,101 @@ fn Excerpt.old_end(self, new_frame: Frame) -> Frame { @kept[new_frame - 1] + 1 -
 // Returns keyframes that show at each new frame what `keys` showed at its old one. There's one at
 // each of the new frames in `extra`, as well as those that the cuts call for.
 pub fn Excerpt.keyframes(self, keys: [Keyframe], extra: [Frame] = []) -> List<Keyframe> {
+  proved require @can_hold(keys)
+  require extra.all(frame => frame <= @kept.size)
+  claim are_rising(result)
+  claim every frame in 0..@old_length() {
+    if @keeps(frame) {
+      are_close(value_at(result, @landing(frame)), value_at(keys, frame))
+    }
+  }
+
+  claim every key in keys {
+    if @keeps(key.frame) {
+      any moved in result {
+        moved.frame == @landing(key.frame) and moved.value == key.value
+      }
+    }
+  }
+
   frames = @frames_to_key(keys, extra)
-  List.filled_by(frames.size, index => @keyframe(keys, frames[index], frames.get(index + 1)))
+  now = List.filled_by(frames.size, index => @keyframe(keys, frames[index], frames.get(index + 1)))
+  prove every key in keys { @needs_key(keys, @landing(key.frame)) }
+  prove @is_keyed(keys, now)
+  prove every frame in 0..@old_length() {
+    if @keeps(frame) { @source(@landing(frame)) == frame }
+  }
+
+  prove every frame in 0..@kept.size {
+    are_close(value_at(now, frame), value_at(keys, @source(frame)))
+  } by {
+    track_shows_frame(self, keys, now, frame)
+  }
+
+  prove every index, key in keys { units_at(keys, key.frame) == key.value.units } by {
+    motion.keyframe_is_exact(keys, index)
+  }
+
+  now
 }
 
 // Keyframes that are dropped all land on their cut, where one stands in for them.
 fn Excerpt.frames_to_key(self, keys: [Keyframe], extra: [Frame]) -> List<Frame> {
-  var frames = keys.map(key => @new_frame(key.frame))
-  edges: List<Frame> = @joins + [0, @frames()]
-  frames.extend(edges.filter(edge => move_at(keys, @old_frame(edge)) is not none))
+  proved require @can_hold(keys) and every frame in extra { frame <= @kept.size }
+  claim rise(result) and every frame in result { frame <= @kept.size }
+  claim every at: Int {
+    if @needs_key(keys, at) {
+      any frame in result { frame == at }
+    }
+  }
 
-  jumps = @joins.filter(join => @jumps_at(keys, join))
-  frames.extend(jumps)
-  frames.extend(jumps.map(join => Frame(join - 1)))
-  frames.extend(extra)
+  edges: List<Frame> = [0, @frames()]
+  moving_edges = edges.filter(edge => move_at(keys, @old_frame(edge)) is not none)
+  own = keys.map(key => @new_frame(key.frame))
+  needed = own + @frames_at_joins(keys)
+  proof every_need_is_met(self, keys, needed)
+  in_order(needed + moving_edges + extra)
+}
+
+fn Excerpt.frames_at_joins(self, keys: [Keyframe]) -> List<Frame> {
+  proved require are_rising(keys)
+  claim every frame in result { frame <= @kept.size }
+  claim every join in @joins { @is_served(keys, join, result) }
+
+  var frames = List<Frame>()
+  for index, join in @joins {
+    invariant every done in 0..index { @is_served(keys, @joins[done], frames) }
+
+    jumps = @jumps_at(keys, join)
+    if jumps { frames.push(join - 1) }
+    if jumps or move_at(keys, @old_frame(join)) is not none { frames.push(join) }
+  }
+
+  frames
+}
+
+fn in_order(take frames: List<Frame>) -> List<Frame> {
+  claim rise(result) and every frame in result { (old frames).has(frame) }
+  claim every frame in old frames { result.has(frame) }
+
   frames.sort()
   frames.dedup()
   frames
 }
 
 fn Excerpt.jumps_at(self, keys: [Keyframe], new_frame: Frame) -> Bool {
+  claim if are_rising(keys) { result == @has_jump(keys, new_frame) }
+
   (start, end) = (@old_end(new_frame), @old_frame(new_frame))
   start != end and value_of(keys, start) != value_of(keys, end)
 }
 
 // The keyframe for a new frame, given the frame of the one after it.
 fn Excerpt.keyframe(self, keys: [Keyframe], frame: Frame, next_frame: Frame?) -> Keyframe {
+  proved require are_rising(keys)
+  claim result.frame == frame and result.value.units == units_at(keys, @source(frame))
+  claim if next_frame is some(next) { @is_eased_until(keys, result, next) }
+
   start = @old_frame(frame)
   ease = match next_frame {
     none => keys.first_where(key => key.frame == start)?.ease else keys[keys.size - 1].ease

@@ -1,5 +1,5 @@
 import ./document { Ease, Track, Value }
-import ./samples { scene, slide, value_at }
+import ./samples { scene, slide }
 
 // What's left of a track in a timeline of 100 frames.
 fn cut(track: Track, spans: [(Frame, Frame)]) -> List<Keyframe> {
@@ -71,9 +71,9 @@ test "each frame that's left shows what it did, and a jump is held" (
   cuts = Cuts(20, dropped + [scene("", 1, 3)])
   now = cuts.excerpt(3, 12).keyframes(keys)
   for new_frame, frame in kept {
-    expect (value_at(now, new_frame) - value_at(keys, frame)).abs() <= 0.50001
+    expect (samples.value_at(now, new_frame) - samples.value_at(keys, frame)).abs() <= 0.50001
     next = kept.get(new_frame + 1) else continue
-    if (value_at(keys, frame + 1) - value_at(keys, next)).abs() > 1.001 {
+    if (samples.value_at(keys, frame + 1) - samples.value_at(keys, next)).abs() > 1.001 {
       expect now.any(each => each.frame == new_frame and each.ease is :hold)
       expect now.any(each => each.frame == new_frame + 1)
     }
