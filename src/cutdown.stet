@@ -1,7 +1,11 @@
 // Makes what's left of an animation, once some scenes are dropped, into an animation of its own.
+part proofs/cutdown
+
 import ./animation { Animation }
 import ./cuts { Cuts, Excerpt }
 import ./document { Caption, Document, Frame, Placement, Protection, Scene, Timeline, Track }
+import ./editing { Trim, is_cut_down }
+import ./player { find_timeline, has_sound_clips, is_well_formed }
 import ./rewrite { protect_moves }
 import ./survey { Mark, Passage, Survey }
 import ./timing { Timing }
@@ -27,6 +31,7 @@ pub type CutDown {
   // For each of the input's timelines, where its appearances are in what remains, in order.
   pub readonly showings: List<List<Showing>>,
 }
+  claim is_cut_down(@input.animation.document, @dropped, @remains.animation.document)
   claim starts_with_main(@showings)
 
 spec fn starts_with_main(showings: [List<Showing>]) -> Bool {
@@ -40,6 +45,7 @@ pub fn CutDown.whole(take animation: Animation) -> CutDown { uncut(Frozen.of(Ree
 
 fn uncut(input: Frozen<Reel>) -> CutDown {
   appearances = input.survey.appearances
+  proof rewrite.main_appears_once(input.animation.document, appearances)
   showings = List.filled_by(appearances.size, position => {
     appearances[position].map(start => Showing { position, start })
   })
@@ -50,16 +56,15 @@ fn uncut(input: Frozen<Reel>) -> CutDown {
 // The same input with just these scenes dropped. They have to leave a frame. If the timing of what
 // remains is known, the tracks that are cut get their keyframes at protected edges too.
 pub fn CutDown.without(self, take dropped: List<Scene>, timing: Timing? = none) -> CutDown {
+  claim result.input.animation.document == @input.animation.document
+    and result.dropped == old dropped
+
   if dropped.is_empty() { return uncut(@input) }
 
   cuts = Cuts(@input.animation.frames(), dropped)
-  sources = Sources(@input.value, cuts)
-  animation = Animation(cut_document(@input.animation, cuts, sources, timing)) catch _ {
-    panic("what remains is well formed")
-  }
-
-  remains = Frozen.of(Reel(animation))
-  CutDown { input: @input, dropped, cuts, remains, showings: sources.showings }
+  (sources, showings) = find_sources(@input.value, cuts)
+  remains = Frozen.of(Reel(cut_animation(@input.animation, cuts, sources, timing)))
+  CutDown { input: @input, dropped, cuts, remains, showings }
 }
 
 // Where a passage of what remains was in the input. None runs across a cut.
@@ -92,105 +97,133 @@ pub fn CutDown.texts_in_input(self) -> List<Mark> {
 // Which timelines remain. The appearances of a clip that are left whole share one, and each that
 // loses frames has its own.
 type Sources {
-  origins: List<Showing>,         // for each of them, an appearance in the input that it's cut from
-  positions: Map<Showing, Size>,  // for each appearance in the input, the one that plays it
-  showings: List<List<Showing>>,
+  origins: List<Origin>,
+  // for each appearance of a clip in the input, the one that plays it
+  positions: Map<Showing, Size>,
 }
 
-fn Sources.new(input: Reel, cuts: Cuts) -> Sources {
-  var origins = List<Showing>(), positions = Map<Showing, Size>(), showings = List<List<Showing>>()
-  for position, timeline in input.animation.document.timelines {
-    var whole: Size? = none, left = List<Showing>()
-    for start in input.survey.appearances[position] {
-      frames = cuts.frames_left(start, start + timeline.frames)
-      if frames == 0 { continue }
+// A timeline that remains, and an appearance in the input that it's cut from. Its name is just a
+// number. It gets a real one when it's rewritten, since only then is it known which are alike.
+data Origin { name: Text, position: Size, start: Frame }
 
-      is_whole = frames == timeline.frames
-      new_position = if is_whole { whole else origins.size } else { origins.size }
-      if is_whole { whole = new_position }
-      if new_position == origins.size { origins.push(Showing { position, start }) }
-      positions[Showing { position, start }] = new_position
-      left.push(Showing { position: new_position, start: cuts.new_frame(start) })
+// Also returns where each of the input's timelines appears in what remains.
+fn find_sources(input: Reel, cuts: Cuts) -> (Sources, List<List<Showing>>) {
+  claim result.0.suit(input.animation.document, cuts.dropped) and starts_with_main(result.1)
+  claim result.0.origins.first() is some(main) and main.position == 0 and main.start == 0
+
+  document = input.animation.document
+  var sources = Sources { origins: [Origin { name: "0", position: 0, start: 0 }], positions: Map() }
+  var showings: List<List<Showing>> = [[Showing { position: 0, start: 0 }]]
+  for position in 1..document.timelines.size {
+    showings.push(sources.add_clip(document, cuts, position, input.survey.appearances[position]))
+  }
+
+  (sources, showings)
+}
+
+fn Sources.add_clip(
+  edit self,
+  document: Document,
+  cuts: Cuts,
+  position: Size,
+  starts: [Frame],
+) -> List<Showing> {
+  proved require @suit(document, cuts.dropped) and @origins.size > 0
+  claim @suit(document, cuts.dropped) and @origins.first() == (old @origins).first()
+
+  frames = document.timelines[position].frames
+  var whole: Size? = none, showings = List<Showing>()
+  for start in starts {
+    invariant @suit(document, cuts.dropped) and @origins.first() == (old @origins).first()
+    invariant if whole is some(at) {
+      @origins.get(at) is some(origin)
+        and origin.position == position
+        and every frame in 0..=frames {
+          Trim { dropped: cuts.dropped, start: origin.start }.new_frame(frame) == frame
+        }
     }
 
-    showings.push(left)
+    left = cuts.frames_left(start, start + frames)
+    if left == 0 { continue }
+
+    spec trim = Trim { dropped: cuts.dropped, start }
+    proof whole_keeps_its_frames(trim, frames)
+    source = if left == frames { whole else @origins.size } else { @origins.size }
+    if left == frames { whole = source }
+    if source == @origins.size { @origins.push(Origin { name: "{source}", position, start }) }
+    prove @origins[source].can_play(document, position, trim)
+    @positions[Showing { position, start }] = source
+    showings.push(Showing { position: source, start: cuts.new_frame(start) })
   }
 
-  Sources { origins, positions, showings }
+  showings
 }
 
-// Each timeline is named by its position. They get their real names when they're rewritten, since
-// only then is it known which are alike.
-fn cut_document(input: Animation, cuts: Cuts, sources: Sources, timing: Timing?) -> Document {
-  Document {
-    fps: input.document.fps,
-    timelines: List.filled_by(
-      sources.origins.size,
-      at => cut_timeline(input, cuts, sources, at, timing),
-    ),
-    optional: input.document.optional.map(scene => Scene {
-      name: scene.name,
-      start: cuts.new_frame(scene.start),
-      end: cuts.new_frame(scene.end),
-    }),
+fn cut_animation(input: Animation, cuts: Cuts, sources: Sources, timing: Timing?) -> Animation {
+  proved require sources.suit(input.document, cuts.dropped)
+  proved require sources.origins.first() is some(main) and main.position == 0 and main.start == 0
+  claim if cuts.dropped.size > 0 { is_cut_down(input.document, cuts.dropped, result.document) }
+
+  timelines = sources.origins.map(origin => cut_timeline(input, cuts, sources, origin, timing))
+  optional = input.document.optional.map(scene => Scene {
+    name: scene.name,
+    start: cuts.new_frame(scene.start),
+    end: cuts.new_frame(scene.end),
+  })
+
+  remains = Animation(Document { fps: input.document.fps, timelines, optional }) catch _ {
+    panic("what remains is well formed")
   }
+
+  spec trim = Trim { dropped: cuts.dropped, start: 0 }
+  spec before = input.document
+  spec after = remains.document
+  prove every depth: Size {
+    trim.has_timeline(before, after, before.timelines[0], after.timelines[0], depth)
+  } by {
+    every_depth_is_cut(before, after, sources, trim, 0, depth)
+  }
+
+  remains
 }
 
 fn cut_timeline(
   input: Animation,
   cuts: Cuts,
   sources: Sources,
-  position: Size,
+  origin: Origin,
   timing: Timing?,
 ) -> Timeline {
-  origin = sources.origins[position]
+  proved require sources.suit(input.document, cuts.dropped)
+  claim sources.give(input.document, cuts.dropped, origin, result)
+
   timeline = input.document.timelines[origin.position]
   excerpt = cuts.excerpt(origin.start, timeline.frames)
-  tracks = if excerpt.frames() == timeline.frames {
-    timeline.tracks
-  } else {
-    timeline.tracks.map(track => cut_track(track, excerpt, cuts.new_frame(origin.start), timing))
+  prove every trim: Trim {
+    if trim.dropped == cuts.dropped and origin.can_play(input.document, origin.position, trim) {
+      excerpt.is_for(trim)
+    }
   }
 
-  clips = timeline.clips.filter_map(placement => {
-    shown = Showing {
-      position: input.position_of(placement.clip),
-      start: origin.start + placement.start,
-    }
-
-    clip = try sources.positions.get(shown)
-    some(Placement {
-      layer: placement.layer,
-      clip: "{clip}",
-      start: excerpt.new_frame(placement.start),
-    })
-  })
-
-  texts = timeline.texts.map(text => Caption {
-    ..text,
-    start: excerpt.new_frame(text.start),
-    end: excerpt.new_frame(text.end),
-  })
-
-  protected = timeline.protected.map(span => Protection {
-    name: span.name,
-    start: excerpt.new_frame(span.start),
-    end: excerpt.new_frame(span.end),
-  })
-
+  start = cuts.new_frame(origin.start)
   Timeline {
-    name: "{position}",
+    name: origin.name,
     frames: excerpt.frames(),
-    tracks,
-    clips,
-    texts: texts.filter(text => text.start < text.end),
-    protected: protected.filter(span => span.start < span.end),
+    tracks: timeline.tracks.map(track => cut_track(track, excerpt, start, timing)),
+    clips: cut_clips(input, cuts, sources, timeline, origin.start),
+    texts: cut_texts(timeline.texts, excerpt),
+    protected: cut_protections(timeline.protected, excerpt),
   }
 }
 
 // `start` is the frame of what remains at which the excerpt plays.
 fn cut_track(track: Track, excerpt: Excerpt, start: Frame, timing: Timing?) -> Track {
   proved require excerpt.can_hold(track.keyframes)
+  claim every trim: Trim {
+    if excerpt.is_for(trim) { trim.has_track(track, result, excerpt.old_length()) }
+  }
+
+  if excerpt.is_whole() { return track }
 
   var keyframes = excerpt.keyframes(track.keyframes)
   if timing is some(known) {
@@ -199,4 +232,107 @@ fn cut_track(track: Track, excerpt: Excerpt, start: Frame, timing: Timing?) -> T
   }
 
   Track { layer: track.layer, property: track.property, keyframes }
+}
+
+// `start` is the frame of the input at which the timeline plays.
+fn cut_clips(
+  input: Animation,
+  cuts: Cuts,
+  sources: Sources,
+  timeline: Timeline,
+  start: Frame,
+) -> List<Placement> {
+  proved require sources.suit(input.document, cuts.dropped)
+    and has_sound_clips(input.document, timeline)
+  spec own = Trim { dropped: cuts.dropped, start }
+  claim every trim: Trim {
+    if are_cut_alike(own, trim, timeline.frames) {
+      sources.are_all_placed(input.document, trim, timeline.clips, result)
+    }
+  }
+
+  var clips = List<Placement>()
+  for index, placement in timeline.clips {
+    invariant every trim: Trim {
+      if are_cut_alike(own, trim, timeline.frames) {
+        sources.are_all_placed(input.document, trim, timeline.clips[..index], clips)
+      }
+    }
+
+    if cut_clip(input, cuts, sources, placement, start, proof_only(timeline.frames)) is some(clip) {
+      clips.push(clip)
+    }
+  }
+
+  clips
+}
+
+fn cut_clip(
+  input: Animation,
+  cuts: Cuts,
+  sources: Sources,
+  placement: Placement,
+  outer_start: Frame,
+  outer_frames: ProofOnly<Int>,
+) -> Placement? {
+  proved require sources.suit(input.document, cuts.dropped)
+  proved require find_timeline(input.document, placement.clip) is some(clip)
+    and placement.start + input.document.timelines[clip].frames <= outer_frames
+  spec own = Trim { dropped: cuts.dropped, start: outer_start }
+  claim every trim: Trim {
+    if are_cut_alike(own, trim, outer_frames) {
+      trim.keeps_clip(input.document, placement) == (result is not none)
+        and if result is some(now) { sources.are_placed(input.document, trim, placement, now) }
+    }
+  }
+
+  (position, start) = (input.position_of(placement.clip), outer_start + placement.start)
+  frames = input.document.timelines[position].frames
+  prove every trim: Trim {
+    if are_cut_alike(own, trim, outer_frames) {
+      are_cut_alike(
+        Trim { dropped: own.dropped, start },
+        Trim { dropped: trim.dropped, start: trim.start + placement.start },
+        frames,
+      )
+    }
+  } by {
+    clips_are_cut_alike(own, trim, outer_frames, placement.start, frames)
+  }
+
+  if cuts.frames_left(start, start + frames) <= 0 { return none }
+
+  source = sources.positions.get(Showing { position, start })
+    else panic("every appearance that's left has a source")
+  Placement {
+    layer: placement.layer,
+    clip: sources.origins[source].name,
+    start: cuts.frames_left(outer_start, start),
+  }
+}
+
+fn cut_texts(texts: [Caption], excerpt: Excerpt) -> List<Caption> {
+  claim every trim: Trim {
+    if excerpt.is_for(trim) { trim.has_texts(texts, result) }
+  }
+
+  left = texts.filter(text => excerpt.new_frame(text.start) < excerpt.new_frame(text.end))
+  left.map(text => Caption {
+    ..text,
+    start: excerpt.new_frame(text.start),
+    end: excerpt.new_frame(text.end),
+  })
+}
+
+fn cut_protections(spans: [Protection], excerpt: Excerpt) -> List<Protection> {
+  claim every trim: Trim {
+    if excerpt.is_for(trim) { trim.has_protections(spans, result) }
+  }
+
+  left = spans.filter(span => excerpt.new_frame(span.start) < excerpt.new_frame(span.end))
+  left.map(span => Protection {
+    name: span.name,
+    start: excerpt.new_frame(span.start),
+    end: excerpt.new_frame(span.end),
+  })
 }

@@ -3,7 +3,7 @@ part proofs/cuts
 
 import ./curves { are_close, value_at, value_between, value_in_move, value_outside_moves }
 import ./document { Frame, FrameCount, Keyframe, Scene }
-import ./editing { is_dropped, kept_before }
+import ./editing { Trim, is_dropped, kept_before }
 import ./motion { ease_between, move_at, value_of }
 import ./motion { has_no_key_between, is_ease_between, is_moving, units_at }
 import ./player { are_rising }
@@ -14,16 +14,14 @@ pub type Cuts {
   new_frames: List<Frame>,  // where each old frame lands, and then the end
   kept: List<Frame>,        // the old frame that each new one shows
   joins: List<Frame>,       // the new frames that don't follow on from the one before, in order
+  pub readonly dropped: ProofOnly<List<Scene>>,
 }
   claim are_inverse(@new_frames, @kept, 0) and @new_frames[0] == 0
   claim are_joins_in(@joins, @kept) and rise(@joins)
-
-pub spec fn Cuts.are_for(self, dropped: [Scene]) -> Bool {
-  every old_frame, frame in @new_frames { frame == kept_before(dropped, old_frame) }
-}
+  claim every old_frame, frame in @new_frames { frame == kept_before(@dropped, old_frame) }
 
 pub fn Cuts.new(frames: FrameCount, dropped: [Scene]) -> Cuts {
-  claim result.are_for(dropped)
+  claim result.dropped == dropped
 
   var new_frames: List<Frame> = [0], kept = List<Frame>()
   for frame, is_gone in find_dropped_frames(frames, dropped) {
@@ -36,7 +34,7 @@ pub fn Cuts.new(frames: FrameCount, dropped: [Scene]) -> Cuts {
   }
 
   joins = find_joins(kept)
-  Cuts { new_frames, kept, joins }
+  Cuts { new_frames, kept, joins, dropped: proof_only(dropped) }
 }
 
 fn find_dropped_frames(frames: FrameCount, dropped: [Scene]) -> List<Bool> {
@@ -68,9 +66,7 @@ fn find_joins(kept: [Frame]) -> List<Frame> {
 
 // A frame that's dropped lands where the next one that's kept does.
 pub fn Cuts.new_frame(self, old_frame: Int) -> Frame {
-  claim every dropped: List<Scene> {
-    if @are_for(dropped) { result == kept_before(dropped, old_frame) }
-  }
+  claim result == kept_before(@dropped, old_frame)
 
   @new_frames[old_frame]
 }
@@ -88,13 +84,7 @@ pub type Excerpt { start: Frame, new_frames: [Frame], kept: [Frame], joins: List
 
 pub fn Cuts.excerpt(self, start: Frame, frames: FrameCount) -> Excerpt {
   claim result.old_length() == frames and result.landing(frames) == result.kept.size
-  claim every dropped: List<Scene> {
-    if @are_for(dropped) {
-      every frame in 0..=frames {
-        result.landing(frame) == kept_before(dropped, start + frame) - kept_before(dropped, start)
-      }
-    }
-  }
+  claim result.is_for(Trim { dropped: @dropped, start })
 
   (first, end) = (@new_frame(start), @new_frame(start + frames))
   prove every shown in first..end { start <= @kept[shown] < start + frames }
@@ -111,6 +101,8 @@ pub fn Cuts.excerpt(self, start: Frame, frames: FrameCount) -> Excerpt {
 }
 
 pub fn Excerpt.frames(self) -> FrameCount { @kept.size }
+
+pub fn Excerpt.is_whole(self) -> Bool { @new_frame(@new_frames.size - 1) == @new_frames.size - 1 }
 
 pub fn Excerpt.new_frame(self, old_frame: Frame) -> Frame {
   @new_frames[old_frame] - @new_frames[0]

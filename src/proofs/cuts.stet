@@ -40,6 +40,10 @@ spec fn Excerpt.arrival(self, new_frame: Int) -> Int {
 
 pub spec fn Excerpt.old_length(self) -> Int { @new_frames.size - 1 }
 
+pub spec fn Excerpt.is_for(self, trim: Trim) -> Bool {
+  trim.start >= 0 and every frame in 0..=@old_length() { @landing(frame) == trim.new_frame(frame) }
+}
+
 pub spec fn Excerpt.keeps(self, frame: Int) -> Bool {
   frame < @old_length() and @landing(frame) < @landing(frame + 1)
 }

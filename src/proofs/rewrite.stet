@@ -256,7 +256,7 @@ pub spec fn is_assembled(document: Document, versions: [List<Version>]) -> Bool 
     }
 }
 
-proof fn main_appears_once(document: Document, appearances: [List<Frame>]) {
+pub proof fn main_appears_once(document: Document, appearances: [List<Frame>]) {
   require is_well_formed(document) and are_appearances_in(document, appearances)
   claim appearances[0].size > 0 and every start in appearances[0] { start == 0 }
 
