@@ -1,8 +1,9 @@
 // Chooses which of the optional scenes to drop.
 import ./cutdown { CutDown }
 import ./document { FrameCount, Scene }
-import ./rules { Rules }
-import ./schedule
+import ./editing { is_out_of_reach, spare_scenes }
+import ./pacing { is_possible }
+import ./retiming { choose_timing }
 
 pub data BadName { message: Text }
 
@@ -10,6 +11,12 @@ pub data BadName { message: Text }
 pub data Tries { unwanted: List<Scene>, spare: List<Scene> }
 
 pub fn Tries.new(scenes: [Scene], keep: [Text], drop: [Text]) -> Tries {
+  claim if succeeds {
+    (every name in keep { not drop.has(name) })
+      and result.unwanted == scenes.filter(scene => drop.has(scene.name))
+      and result.spare == spare_scenes(scenes, keep, drop)
+  }
+
   known = Set.of(scenes.map(scene => scene.name))
   (kept, dropped) = (Set.of(keep), Set.of(drop))
   for name in keep + drop {
@@ -34,26 +41,44 @@ fn Tries.cut(self, whole: CutDown, count: Size) -> CutDown {
 
 // Returns the try to retime, or if none can reach the length, the one to refuse.
 pub fn Tries.choose(self, whole: CutDown, frames: FrameCount) -> CutDown {
+  spec input = whole.input.animation.document
+  claim result.input.animation.document == input
+  claim any count in 0..=@spare.size { result.dropped == @unwanted + @spare[..count] }
+  claim is_possible(result.remains.animation.document, frames) or every count in 0..=@spare.size {
+    is_out_of_reach(input, @unwanted + @spare[..count], frames)
+  }
+
   if @spare.is_empty() { return @cut(whole, 0) }
 
   // Dropping more doesn't always help, as when it leaves a text too short, so no try is skipped.
-  var outcomes = List<Outcome>()
+  var last_reached: CutDown? = none, shortest = List<Int?>()
   for count in 0..@spare.size + 1 {
+    invariant match last_reached {
+      some(reached) => reached.input.animation.document == input
+        and is_possible(reached.remains.animation.document, frames)
+        and any done in 0..count { reached.dropped == @unwanted + @spare[..done] }
+      none => every done in 0..count { is_out_of_reach(input, @unwanted + @spare[..done], frames) }
+    }
+
     cut = @cut(whole, count)
-    outcome = outcome_of(cut, frames)
-    if outcome is :unhurried { return cut }
-    outcomes.push(outcome)
+    match outcome_of(cut, frames) {
+      :unhurried => return cut
+      :hurried => last_reached = cut
+      :refused(length) => shortest.push(length)
+    }
   }
 
-  @cut(whole, next_best(outcomes))
+  last_reached else @cut(whole, earliest_shortest(shortest))
 }
 
 // Whether a try reaches the length, and how. `shortest` is none if it can't have any length.
 type Outcome = unhurried | hurried | refused(shortest: Int?)
 
 fn outcome_of(cut: CutDown, frames: FrameCount) -> Outcome {
+  claim (result is :refused(_)) != is_possible(cut.remains.animation.document, frames)
+
   survey = cut.remains.survey
-  edges = schedule.plan(Rules.of(survey), frames) catch conflict {
+  timing = choose_timing(cut.remains.animation, survey, frames) catch conflict {
     return match conflict {
       :too_short(shortest) => :refused(shortest.frames)
       :all_is_protected => :refused(cut.remains.animation.frames())
@@ -61,17 +86,13 @@ fn outcome_of(cut: CutDown, frames: FrameCount) -> Outcome {
     }
   }
 
-  is_hurried = any index, passage in survey.passages {
-    passage.pace is :busy and edges[index + 1] - edges[index] < passage.frames
-  }
+  is_hurried = survey.passages.any(passage => {
+    passage.pace is :busy and timing.distance(passage.start, passage.end()) < passage.frames
+  })
 
   if is_hurried { :hurried } else { :unhurried }
 }
 
-// The last try that reaches the length, or else the earliest of those that can get shortest.
-fn next_best(outcomes: [Outcome]) -> Size {
-  if outcomes.find_last_where(outcome => outcome is :hurried) is some(last) { return last }
-
-  shortest = outcomes.filter_map(outcome => if outcome is :refused(frames) { frames } else { none })
-  outcomes.find(:refused(shortest.min())) else panic("every try was refused")
+fn earliest_shortest(lengths: [Int?]) -> Size {
+  lengths.find(lengths.filter_map(length => length).min()) else panic("there's always a try")
 }

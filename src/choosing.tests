@@ -43,8 +43,8 @@ test "a refusal is about the earliest of the tries that can get shortest" {
   worded = Timeline { name: "ad", frames: 40, texts: [text("Hi", 0, 30, 9)] }
   expect chosen(worded, three, 2) == "c"
   expect chosen(Timeline { ..worded, protected: [protect("p", 10, 20)] }, three, 2) == "c a b"
-  expect next_best([:refused(none), :refused(7), :refused(none), :refused(7)]) == 1
-  expect next_best([:refused(none), :refused(none)]) == 0
+  expect earliest_shortest([none, 7, none, 7]) == 1
+  expect earliest_shortest([none, none]) == 0
 }
 
 // The ticket's rule, going by nothing but what each try reports when it's retimed in full.

@@ -2,7 +2,9 @@
 // claims.
 import ./curves { are_close, value_at }
 import ./document { Caption, Document, Placement, Protection, Scene, Timeline, Track }
+import ./pacing { Pacing, is_possible }
 import ./player { find_timeline, is_well_formed }
+import ./promises { is_retiming }
 
 pub spec fn is_dropped(dropped: [Scene], frame: Int) -> Bool {
   any scene in dropped { scene.start <= frame < scene.end }
@@ -128,5 +130,33 @@ pub spec fn Trim.has_scenes(self, was: [Scene], now: [Scene]) -> Bool {
     now[at].name == scene.name
       and now[at].start == @new_frame(scene.start)
       and now[at].end == @new_frame(scene.end)
+  }
+}
+
+// The scenes that the designer has asked neither to keep nor to drop, in their order.
+pub spec fn spare_scenes(scenes: [Scene], keep: [Text], drop: [Text]) -> List<Scene> {
+  scenes.filter(scene => not drop.has(scene.name) and not keep.has(scene.name))
+}
+
+// Whether `dropped` is the scenes given to --drop, and then the first few spare ones.
+pub spec fn is_a_try(scenes: [Scene], keep: [Text], drop: [Text], dropped: List<Scene>) -> Bool {
+  spare = spare_scenes(scenes, keep, drop)
+  (every name in keep { not drop.has(name) }) and any count in 0..=spare.size {
+    dropped == scenes.filter(scene => drop.has(scene.name)) + spare[..count]
+  }
+}
+
+// Whether these scenes were cut out, and no timing of what that left has this length.
+pub spec fn is_out_of_reach(before: Document, dropped: List<Scene>, frames: Int) -> Bool {
+  any remains: Document {
+    is_cut_down(before, dropped, remains) and not is_possible(remains, frames)
+  }
+}
+
+// Whether `after` is `before` with these scenes cut out, and the rest retimed.
+pub spec fn is_cut_and_retimed(before: Document, dropped: List<Scene>, after: Document) -> Bool {
+  any remains: Document {
+    is_cut_down(before, dropped, remains)
+      and any pacing: Pacing { is_retiming(remains, after, pacing) }
   }
 }

@@ -1,7 +1,8 @@
 // What must never happen to an advertisement, said of just the old document and the new one. These
 // follow from `is_retiming`, and so they show that it asks for enough.
 import ./curves { Ratio, are_close, value_at }
-import ./document { Document }
+import ./document { Document, Frame, Scene }
+import ./editing { is_a_try, is_dropped, kept_before, spare_scenes }
 import ./pacing { Pacing, lands_after, lands_before, protected_run_keeps_length }
 import ./player { Route, follow, is_event, is_protected, stays_inside }
 import ./promises { View, is_retiming }
@@ -166,4 +167,40 @@ proof fn frame_looks_the_same(
       prove view.has_track(found, moved)
     }
   }
+}
+
+// A scene that's kept never goes, and one that's given to --drop always does. Any other goes only
+// along with all those before it that aren't kept.
+pub proof fn scenes_go_in_order(scenes: [Scene], keep: [Text], drop: [Text], dropped: List<Scene>) {
+  require is_a_try(scenes, keep, drop, dropped)
+  claim every scene in dropped { scenes.has(scene) and not keep.has(scene.name) }
+  claim every scene in scenes {
+    if drop.has(scene.name) { dropped.has(scene) }
+  }
+
+  spec spare = spare_scenes(scenes, keep, drop)
+  claim every scene in dropped {
+    drop.has(scene.name) or any at in 0..spare.size {
+      spare[at] == scene and every earlier in 0..at { dropped.has(spare[earlier]) }
+    }
+  }
+}
+
+// Each frame of a cut-down comes from one outside the dropped scenes. Each of those gets a frame of
+// its own, in order.
+pub proof fn just_the_kept_frames_are_shown(dropped: [Scene], frames: Frame) {
+  decreases frames
+  claim every shown in 0..kept_before(dropped, frames) {
+    any frame in 0..frames {
+      not is_dropped(dropped, frame) and kept_before(dropped, frame) == shown
+    }
+  }
+
+  claim every later in 0..=frames {
+    every frame in 0..later {
+      is_dropped(dropped, frame) or kept_before(dropped, frame) < kept_before(dropped, later)
+    }
+  }
+
+  if frames > 0 { just_the_kept_frames_are_shown(dropped, frames - 1) }
 }

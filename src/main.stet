@@ -7,10 +7,9 @@ import ./animation { Animation }
 import ./binary
 import ./choosing { Tries }
 import ./cutdown { CutDown }
-import ./document { Document }
+import ./document { Document, Scene }
+import ./editing { is_a_try, is_cut_and_retimed, is_cut_down, is_out_of_reach }
 import ./length
-import ./pacing { Pacing, is_possible }
-import ./promises { is_retiming }
 import ./refusal
 import ./report
 import ./retiming
@@ -90,15 +89,18 @@ fn print(text: Str) {
 }
 
 fn fit(file: cli.File, wanted: Str, out: cli.File, wishes: Wishes) {
-  // The bytes that are saved are a retiming of the bytes that were read, to the length that was
-  // asked for at their frame rate.
+  // The bytes that are saved are a retiming of the bytes that were read, less the scenes of one
+  // try, to the length that was asked for at their frame rate.
   claim before io.save(path, bytes) {
     path == out.path()
       and last io.read(file.path()) returned contents
       and binary.decode(contents) returns input
       and binary.decode(bytes) returns saved
       and length.means(wanted, input.fps, saved.timelines[0].frames)
-      and any pacing: Pacing { is_retiming(input, saved, pacing) }
+      and any dropped: List<Scene> {
+        is_a_try(input.optional, wishes.keep, wishes.drop, dropped)
+          and is_cut_and_retimed(input, dropped, saved)
+      }
   }
 
   claim if succeeds { io.save returned _ }
@@ -117,9 +119,16 @@ fn fit(file: cli.File, wanted: Str, out: cli.File, wishes: Wishes) {
       and binary.decode(contents) returns input
       and fps == input.fps
       and length.means(wanted, fps, frames)
-      and not is_possible(input, frames)
-      and cut.remains.survey.describes(input)
-      and retiming.is_true_of(input, cut.remains.survey, conflict, frames)
+      and (every dropped: List<Scene> {
+        if is_a_try(input.optional, wishes.keep, wishes.drop, dropped) {
+          is_out_of_reach(input, dropped, frames)
+        }
+      })
+      and is_a_try(input.optional, wishes.keep, wishes.drop, cut.dropped)
+      and cut.input.survey.describes(input)
+      and is_cut_down(input, cut.dropped, cut.remains.animation.document)
+      and cut.remains.survey.describes(cut.remains.animation.document)
+      and retiming.is_true_of(cut.remains.animation.document, cut.remains.survey, conflict, frames)
   }
 
   original = check_document(file, read_document(file))

@@ -4,6 +4,7 @@ part proofs/retiming
 import ./animation { Animation }
 import ./cutdown { CutDown, Reel }
 import ./document { Document, FrameCount }
+import ./editing { is_cut_and_retimed }
 import ./pacing { Pacing, is_possible, protected_run_keeps_length }
 import ./player { events_are_inside, is_event, is_protected, is_well_formed }
 import ./promises { is_retiming }
@@ -20,7 +21,14 @@ pub data Retiming { document: Document, timing: Timing, versions: List<List<Vers
 
 pub fn retime(cut: CutDown, frames: FrameCount) -> Retiming fails Conflict {
   spec remains = cut.remains.animation.document
-  claim if succeeds { result.document.timelines[0].frames == frames }
+  claim if succeeds {
+    last apply returned checked and result.document == checked.document
+  }
+
+  claim if succeeds {
+    is_cut_and_retimed(cut.input.animation.document, cut.dropped, result.document)
+      and result.document.timelines[0].frames == frames
+  }
 
   // A length is refused just when it's impossible, and for a reason that's true.
   claim succeeds == is_possible(remains, frames)
@@ -100,7 +108,7 @@ spec fn suits_named(pacing: Pacing, document: Document, survey: Survey, named: [
   }
 }
 
-fn choose_timing(animation: Animation, survey: Survey, frames: FrameCount) -> Timing
+pub fn choose_timing(animation: Animation, survey: Survey, frames: FrameCount) -> Timing
     fails Conflict {
   proved require survey.describes(animation.document)
   claim if succeeds {
