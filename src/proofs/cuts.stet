@@ -191,7 +191,6 @@ proof fn track_shows_frame(excerpt: Excerpt, keys: [Keyframe], now: [Keyframe], 
       prove excerpt.source(frame) < excerpt.arrival(key.frame) <= keys[0].frame
       motion.ends_stand_still(keys, excerpt.arrival(key.frame))
     } else {
-      prove keys[keys.size - 1].frame <= excerpt.source(key.frame) <= excerpt.source(frame)
       motion.ends_stand_still(keys, excerpt.source(key.frame))
     }
 

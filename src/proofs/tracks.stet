@@ -91,17 +91,13 @@ proof fn is_on_the_move(keys: [Keyframe], move: Move, start: Int, frame: Int, va
   if frame == move.to.frame {
     keyframe_is_exact(keys, next_key(keys, start))
   } else {
-    prove next_key(keys, frame) == next_key(keys, start)
     prove is_moving(keys, frame)
-    prove value.units == nearest(move.exact_blossom(frame, frame, frame), move.scale())
   }
 }
 
 proof fn rounded_is_close(units: Int, exact: Ratio, weight: Int) {
   require exact.bottom > 0 and weight > 0 and is_rounded(units, 3 * exact.top, 3 * exact.bottom)
   claim are_close(Ratio { top: units * weight, bottom: weight }, exact)
-
-  weighted_rounding(units, exact.top, exact.bottom, weight)
 }
 
 // Anywhere in a move that stays at a frame's rounded value, that frame is shown.
@@ -122,24 +118,16 @@ pub proof fn still_shows_frame(
 
   exact = value_at(keys, frame)
   if move_around(keys, frame) is some(move) {
-    value_in_move(keys, next_key(keys, frame) - 1, frame)
     length = move.to.frame - move.from.frame
     cube_is_positive(length)
     if is_moving(keys, frame) {
-      is_on_the_move(keys, move, frame, frame, from)
       blossom_is_the_curve(move, frame)
     } else {
       still_value(move.from.value, move.from.ease, move.to.value, frame - move.from.frame, length)
-      prove from == move.from.value
     }
-  } else {
-    value_outside_moves(keys, frame)
-    ends_stand_still(keys, frame)
   }
 
-  cube_is_positive(n)
   rounded_is_close(from.units, exact, n * n * n)
-  still_value(from, ease, to, k, n)
 }
 
 proof fn still_value(from: Value, ease: Ease, to: Value, k: Int, n: Int) {
@@ -179,12 +167,7 @@ pub proof fn still_part_stays_put(
   claim stays_put(from, ease, to) and from.units == units_at(keys, frame)
 
   next = next_key(keys, start)
-  prove next_key(keys, frame) == next
-  if keys.get(next)?.frame == end {
-    keyframe_is_exact(keys, next)
-  } else {
-    prove next_key(keys, end) == next
-  }
+  if keys.get(next)?.frame == end { keyframe_is_exact(keys, next) }
 }
 
 pub proof fn moving_part_shows_frame(
@@ -202,7 +185,6 @@ pub proof fn moving_part_shows_frame(
   claim are_close(eased(from, ease, to, frame - start, end - start), value_at(keys, frame))
 
   if move_around(keys, start) is some(move) {
-    value_in_move(keys, next_key(keys, start) - 1, frame)
     is_on_the_move(keys, move, start, start, from)
     is_on_the_move(keys, move, start, end, to)
     if start == move.from.frame and end == move.to.frame {
