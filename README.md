@@ -2,7 +2,8 @@
 
 Changes the length of a binary keyframe animation. It shares the added or removed time among the
 quiet passages, keeps protected passages at their speed and text up for its minimum, and copies a
-reused clip only if its appearances come out differently.
+reused clip only if its appearances come out differently. For a cut-down, it drops the scenes that
+you've marked as optional.
 
 Build it with `stet build -o tmp/retime`, and try it on the 15-second example:
 
@@ -25,11 +26,33 @@ is shared.
 The time that `fit` takes grows with the number of texts that are up at once. At 65,535 frames, a
 hundred take a fraction of a second, but tens of thousands take minutes.
 
+## Dropping scenes
+List the scenes that may go after `"timelines"`, in the order in which they should go.
+[FORMAT.md](FORMAT.md) says where they may be.
+
+    "optional": [{"name": "story", "start": 50, "end": 175}, {"name": "opening", "start": 0, "end": 50}]
+
+    tmp/retime pack examples/spot.json tmp/spot.anim
+    tmp/retime fit tmp/spot.anim 6s tmp/six.anim                    # drops the story
+    tmp/retime fit tmp/spot.anim 6s tmp/six.anim --keep story       # drops the opening instead
+    tmp/retime fit tmp/spot.anim 13s tmp/late.anim --drop opening   # both options can be repeated
+
+Of the scenes that you don't name, `fit` tries dropping none, then the first, then the first two, and so
+on. It takes the first try that shortens no busy passage, or else the last that reaches the length. If
+none does, it refuses the one that can get shortest, and names the scenes that it dropped.
+
+A scene's frames come out at every depth. A text that's cut keeps its whole minimum, and a track whose
+value differs across a cut is held for a frame and then jumps. Kept scenes are saved with their new
+spans, so a cut-down can be cut again. Old spans in reports and refusals are always the input's.
+
+Each try cuts the whole animation afresh. At 65,535 frames and 100,000 keyframes, going through a hundred
+scenes takes under two seconds, and a thousand take over half a minute.
+
 ## How sure it is
 The main claims are on `fit` in src/main.stet, and are about the bytes that it reads and saves. Their
-terms are in player.stet, curves.stet, pacing.stet and promises.stet, which restate FORMAT.md and the
-rules apart from the code. That those say the right thing is for a reader to judge, with the help of
-harms.stet, which proves what they rule out.
+terms are in player.stet, curves.stet, pacing.stet, promises.stet and editing.stet, which restate
+FORMAT.md and the rules apart from the code. That those say the right thing is for a reader to judge,
+with the help of harms.stet, which proves what they rule out.
 
 **Checked on every run,** which stops without saving if a check fails. It's proved that neither check
 can be skipped.
@@ -41,21 +64,29 @@ can be skipped.
 **Proved of a saved file,** given that those checks passed
 - It reads back as the animation that was checked. That has the input's frame rate, and the length
   that was asked for, with seconds read at that rate.
+- The scenes that went are those given to `--drop` and the first few of the rest, and none that was kept.
+- What remains is just the frames outside them, in order, at every depth. Each has its values, to half a
+  thousandth, and its keyframes. A clip, a text or a protected span goes only if it has no frame left,
+  and a text keeps its minimum. If no scene went, what remains is the input itself.
+
+**Proved of how what remains is retimed**
 - Each appearance of each clip, at any depth, follows that one timing, whether or not it got a copy.
   None is lost or added, and nor is a track, a text or a protected passage.
 - Every keyframe keeps its value. No two in the whole picture change order, meet or part. An ease
   changes only if its move is partly protected, and keyframes are added only at protected edges.
 - At each protected frame, the same tracks are on screen, with the same values to half a thousandth.
 - Each appearance of a text keeps its words, and has its minimum.
+- Kept scenes are saved in their order, and their edges follow the timing.
 
 **Proved of a refusal**
-- A length is refused only if no timing of the animation could keep the order of events, the protected
-  frames and the texts' minimums. A refusal saves nothing.
-- The passages, texts and protected spans that it's judged by are the animation's own, and all of them.
-- The shortest length that it gives has a timing, and nothing shorter does, though it may be more than
+- A length is refused only if, in every try, no timing of what remains could keep the order of events,
+  the protected frames and the texts' minimums. A refusal saves nothing.
+- It's about one of the tries, and is judged by that try's passages, texts and protected spans, all of them.
+- That try has a timing of the shortest length given, and none shorter, though it may be more than
   a file can hold. Its parts add up, and the texts that it names are enough to rule out a shorter one.
 - If it says that a text is too short and all protected, or that every frame is protected, that's so.
-- These are about the facts that the message is made from. Putting them into words is only tested.
+- These are about the facts that the message is made from. Putting them into words, and into the input's
+  frames, is only tested.
 
 **Also proved**
 - A file is saved only after a check has found that it isn't the file that was read. That doesn't cover
@@ -68,6 +99,12 @@ can be skipped.
   out a panic, such as from a failed check. Small animations are compared with a search of every timing.
 - Which timing is chosen: what counts as quiet, how evenly time is shared, that busy passages change
   only when they must, and that shortening lengthens a passage only between overlapping texts.
+- Which try is taken or refused, and so that no scene goes needlessly. It's compared with retiming each.
+- Which keyframes a cut adds, and their eases: the hold before a jump, and none where they aren't needed.
+- That a protected frame is within half a thousandth of the input's after both a cut and a retiming.
+  The proofs allow half a thousandth for each.
+- That badly marked scenes are refused, that saved ones are well marked, and that a clip which only
+  played in dropped scenes is left out.
 - That a move which was cut takes its old path outside the protected frames too. The cutting is proved
   to keep the path, but that isn't carried to the saved file.
 - Which passages a refusal lists as taking one frame each. Only their number is proved.

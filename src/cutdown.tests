@@ -1,6 +1,7 @@
 import random
 import ./playback { expect_no_needless_copy, made_up, play }
 import ./retiming { retime }
+import ./scenes as marking
 import ./samples { animate, place, protect, scene, text, value_at }
 
 test "what lies wholly in dropped frames goes, and a text that's cut keeps its minimum" {
@@ -128,6 +129,7 @@ test "in a retimed cut-down, each protected frame shows what it did in the input
     kept = frames_outside(original, dropped)
     saved = retime(whole.without(dropped), frames).document catch _ { continue }
     was = kept.filter(frame => spans.any(span => span.start <= frame < span.end))
+    marking.check(Animation(saved))
     moved = Survey.of(Animation(saved)).protections
     now = frames_outside(saved, [])
       .filter(frame => moved.any(span => span.start <= frame < span.end))
