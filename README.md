@@ -101,6 +101,7 @@ can be skipped.
   only when they must, and that shortening lengthens a passage only between overlapping texts.
 - Which try is taken or refused, and so that no scene goes needlessly. It's compared with retiming each.
 - Which keyframes a cut adds, and their eases: the hold before a jump, and none where they aren't needed.
+  The claims about a refusal allow for needless ones, which could put a length out of reach.
 - That a protected frame is within half a thousandth of the input's after both a cut and a retiming.
   The proofs allow half a thousandth for each.
 - That badly marked scenes are refused, that saved ones are well marked, and that a clip which only
