@@ -1,9 +1,9 @@
 # Notes
 
 ## Open questions about the spec
-- **Is a try judged by its own timing, or by any timing?** By the one that it would be saved with. That
-  speeds up busy passages before it lengthens one under two overlapping texts. So a scene can go where
-  such lengthening would have kept it, with nothing hurried.
+- **May `--smooth` speed a drift up during a protected passage?** The ticket has a drift run straight
+  between its keyframes, but rule 2 keeps the speed of everything on screen then. Rule 2 wins: the drift
+  makes up the distance outside protected passages, or else jumps. See "Smoothing drifts".
 
 ## Rules that must always hold
 1. I get exactly the number of frames that I asked for.
@@ -14,9 +14,10 @@
 6. A length is refused only if no try can reach it, and then I'm told which passages are in the way.
 7. My original is never overwritten, and a refusal writes nothing.
 8. No frame of a dropped scene is shown, and nothing outside one is lost. Rules 2 to 5 hold for
-   everything that remains.
-9. Scenes go in my order, and never one that I keep. None goes unasked if the length can be reached
-   without hurrying a busy passage.
+   everything that remains. A drift that's smoothed does pass through the values that it had there.
+9. Scenes go in my order, and never one that I keep. None goes unasked if an earlier try reaches the
+   length without hurrying a busy passage, in the timing that it would be saved with.
+10. Only drifts are smoothed, and only if I give `--smooth`. Every other move is cut the same either way.
 
 ## Other rules
 - Order is kept among all the keyframes in the picture, and not only within a track.
@@ -52,7 +53,8 @@
 
 ### Dropping scenes
 - Dropped scenes that touch make one cut.
-- A track jumps at a cut if its values at the two ends differ once they're rounded to thousandths.
+- Unless it's smoothed there, a track jumps at a cut if its values at the two ends differ once they're
+  rounded to thousandths.
 - Where it doesn't jump, or plays on one side only, it gets one keyframe at the cut. It gets none if it
   was standing still and had no keyframe there.
 - What's left of a move is busy or quiet by its own speed, and the frame that's held before a jump is
@@ -62,3 +64,14 @@
 - In choosing which try to refuse, one that's all protected can get as short as it is. One with a text
   that's too short and all protected has no length at all, so it comes last.
 - A report lists texts in the order that they had in the input.
+
+### Smoothing drifts
+- A drift is a `linear` move that would be quiet if it covered its whole distance in its kept frames,
+  before retiming. Each appearance of a clip is judged by itself, in each try.
+- It runs through a cut that's between its keyframes, takes neither, and has a frame of its timeline on
+  both sides. It gets no keyframe or hold there, and the cut is still an event.
+- If another cut takes one of its keyframes, it runs straight from or to the keyframe that that cut adds.
+- Protected frames that are kept show what they did. So a drift gets a keyframe at the nearest protected
+  edge on each side of the cut, even if that's at the cut, and makes up the distance between those.
+- If that part wouldn't be a drift itself, or has no frames, the cut isn't smoothed.
+- Those keyframes belong to the cut, so a report doesn't count them as added at protected edges.
