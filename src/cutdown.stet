@@ -225,10 +225,10 @@ fn cut_track(track: Track, excerpt: Excerpt, start: Frame, timing: Timing?) -> T
 
   if excerpt.is_whole() { return track }
 
-  var keyframes = excerpt.keyframes(track.keyframes)
+  var keyframes = excerpt.keyframes(track.keyframes, Map())
   if timing is some(known) {
     frames = protect_moves(keyframes, start, known).map(key => key.frame)
-    keyframes = excerpt.keyframes(track.keyframes, frames)
+    keyframes = excerpt.keyframes(track.keyframes, Map(), frames)
   }
 
   Track { layer: track.layer, property: track.property, keyframes }

@@ -78,7 +78,12 @@ pub fn Cuts.frames_left(self, start: Int, end: Int) -> Int { @new_frame(end) - @
 
 // What's left of the appearance of a timeline that starts at the old frame `start`. Its methods
 // take and return that timeline's own frames.
-pub type Excerpt { start: Frame, new_frames: [Frame], kept: [Frame], joins: List<Frame> }
+pub type Excerpt {
+  start: Frame,
+  new_frames: [Frame],
+  kept: [Frame],
+  pub readonly joins: List<Frame>,
+}
   claim are_inverse(@new_frames, @kept, @start) and @new_frames.size <= 65_536
   claim are_joins_in(@joins, @kept)
 
@@ -109,16 +114,28 @@ pub fn Excerpt.new_frame(self, old_frame: Frame) -> Frame {
 }
 
 // The old frame that a new one shows, or for the new end, the one that would have come next.
-fn Excerpt.old_frame(self, new_frame: Frame) -> Frame {
+pub fn Excerpt.old_frame(self, new_frame: Frame) -> Frame {
   if new_frame < @kept.size { @kept[new_frame] - @start } else { @old_end(new_frame) }
 }
 
 // Where the frames before this one used to end. At a join, that's the start of the cut.
-fn Excerpt.old_end(self, new_frame: Frame) -> Frame { @kept[new_frame - 1] + 1 - @start }
+pub fn Excerpt.old_end(self, new_frame: Frame) -> Frame { @kept[new_frame - 1] + 1 - @start }
 
-// Returns keyframes that show at each new frame what `keys` showed at its old one. There's one at
-// each of the new frames in `extra`, as well as those that the cuts call for.
-pub fn Excerpt.keyframes(self, keys: [Keyframe], extra: [Frame] = []) -> List<Keyframe> {
+// The old frames between which a move makes up for a cut, in place of jumping at it.
+pub data Glide { start: Frame, end: Frame }
+
+// A track's glides, by the join that each one smooths.
+pub type Glides = Map<Frame, Glide>
+
+// Returns keyframes that show at each new frame what `keys` showed at its old one, except during
+// `glides`. There's one at each of the new frames in `extra`, as well as those that the cuts call
+// for.
+pub fn Excerpt.keyframes(
+  self,
+  keys: [Keyframe],
+  glides: Glides,
+  extra: [Frame] = [],
+) -> List<Keyframe> {
   proved require @can_hold(keys)
   require extra.all(frame => frame <= @kept.size)
   claim are_rising(result)
@@ -136,8 +153,11 @@ pub fn Excerpt.keyframes(self, keys: [Keyframe], extra: [Frame] = []) -> List<Ke
     }
   }
 
-  frames = @frames_to_key(keys, extra)
-  now = List.filled_by(frames.size, index => @keyframe(keys, frames[index], frames.get(index + 1)))
+  frames = @frames_to_key(keys, glides, extra)
+  now = List.filled_by(frames.size, index => {
+    @keyframe(keys, glides, frames[index], frames.get(index + 1))
+  })
+
   prove every key in keys { @needs_key(keys, @landing(key.frame)) }
   prove @is_keyed(keys, now)
   prove every frame in 0..@old_length() {
@@ -158,7 +178,7 @@ pub fn Excerpt.keyframes(self, keys: [Keyframe], extra: [Frame] = []) -> List<Ke
 }
 
 // Keyframes that are dropped all land on their cut, where one stands in for them.
-fn Excerpt.frames_to_key(self, keys: [Keyframe], extra: [Frame]) -> List<Frame> {
+fn Excerpt.frames_to_key(self, keys: [Keyframe], glides: Glides, extra: [Frame]) -> List<Frame> {
   proved require @can_hold(keys) and every frame in extra { frame <= @kept.size }
   claim rise(result) and every frame in result { frame <= @kept.size }
   claim every at: Int {
@@ -170,12 +190,12 @@ fn Excerpt.frames_to_key(self, keys: [Keyframe], extra: [Frame]) -> List<Frame> 
   edges: List<Frame> = [0, @frames()]
   moving_edges = edges.filter(edge => move_at(keys, @old_frame(edge)) is not none)
   own = keys.map(key => @new_frame(key.frame))
-  needed = own + @frames_at_joins(keys)
+  needed = own + @frames_at_joins(keys, glides)
   proof every_need_is_met(self, keys, needed)
   in_order(needed + moving_edges + extra)
 }
 
-fn Excerpt.frames_at_joins(self, keys: [Keyframe]) -> List<Frame> {
+fn Excerpt.frames_at_joins(self, keys: [Keyframe], glides: Glides) -> List<Frame> {
   proved require are_rising(keys)
   claim every frame in result { frame <= @kept.size }
   claim every join in @joins { @is_served(keys, join, result) }
@@ -183,6 +203,8 @@ fn Excerpt.frames_at_joins(self, keys: [Keyframe]) -> List<Frame> {
   var frames = List<Frame>()
   for index, join in @joins {
     invariant every done in 0..index { @is_served(keys, @joins[done], frames) }
+
+    if glides.has(join) { continue }
 
     jumps = @jumps_at(keys, join)
     if jumps { frames.push(join - 1) }
@@ -209,7 +231,13 @@ fn Excerpt.jumps_at(self, keys: [Keyframe], new_frame: Frame) -> Bool {
 }
 
 // The keyframe for a new frame, given the frame of the one after it.
-fn Excerpt.keyframe(self, keys: [Keyframe], frame: Frame, next_frame: Frame?) -> Keyframe {
+fn Excerpt.keyframe(
+  self,
+  keys: [Keyframe],
+  glides: Glides,
+  frame: Frame,
+  next_frame: Frame?,
+) -> Keyframe {
   proved require are_rising(keys)
   claim result.frame == frame and result.value.units == units_at(keys, @source(frame))
   claim if next_frame is some(next) { @is_eased_until(keys, result, next) }
@@ -217,7 +245,7 @@ fn Excerpt.keyframe(self, keys: [Keyframe], frame: Frame, next_frame: Frame?) ->
   start = @old_frame(frame)
   ease = match next_frame {
     none => keys.first_where(key => key.frame == start)?.ease else keys[keys.size - 1].ease
-    some(next) if @jumps_at(keys, next) => :hold
+    some(next) if @jumps_at(keys, next) and not glides.has(next) => :hold
     some(next) => ease_between(keys, start, @old_end(next))
   }
 

@@ -4,7 +4,7 @@ import ./samples { scene, slide }
 // What's left of a track in a timeline of 100 frames.
 fn cut(track: Track, spans: [(Frame, Frame)]) -> List<Keyframe> {
   cuts = Cuts(100, spans.map(((start, end)) => scene("", start, end)))
-  cuts.excerpt(0, 100).keyframes(track.keyframes)
+  cuts.excerpt(0, 100).keyframes(track.keyframes, Map())
 }
 
 fn key(frame: Frame, value: Value, ease: Ease = :linear) -> Keyframe {
@@ -69,7 +69,7 @@ test "each frame that's left shows what it did, and a jump is held" (
   if kept.is_empty() { return }
 
   cuts = Cuts(20, dropped + [scene("", 1, 3)])
-  now = cuts.excerpt(3, 12).keyframes(keys)
+  now = cuts.excerpt(3, 12).keyframes(keys, Map())
   for new_frame, frame in kept {
     expect (samples.value_at(now, new_frame) - samples.value_at(keys, frame)).abs() <= 0.50001
     next = kept.get(new_frame + 1) else continue
