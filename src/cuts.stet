@@ -79,7 +79,7 @@ pub fn Cuts.frames_left(self, start: Int, end: Int) -> Int { @new_frame(end) - @
 // What's left of the appearance of a timeline that starts at the old frame `start`. Its methods
 // take and return that timeline's own frames.
 pub type Excerpt {
-  start: Frame,
+  pub readonly start: Frame,
   new_frames: [Frame],
   kept: [Frame],
   pub readonly joins: List<Frame>,
@@ -204,7 +204,10 @@ fn Excerpt.frames_at_joins(self, keys: [Keyframe], glides: Glides) -> List<Frame
   for index, join in @joins {
     invariant every done in 0..index { @is_served(keys, @joins[done], frames) }
 
-    if glides.has(join) { continue }
+    if glides.get(join) is some(glide) {
+      frames.extend([@new_frame(glide.start), @new_frame(glide.end)])
+      continue
+    }
 
     jumps = @jumps_at(keys, join)
     if jumps { frames.push(join - 1) }
@@ -249,5 +252,11 @@ fn Excerpt.keyframe(
     some(next) => ease_between(keys, start, @old_end(next))
   }
 
-  Keyframe { frame, value: value_of(keys, start), ease }
+  // A glide that starts at its cut sets out from the value that the track had reached.
+  is_setting_out = glides.get(frame) is some(glide) and glide.start == @old_end(frame)
+  Keyframe {
+    frame,
+    value: value_of(keys, if is_setting_out { @old_end(frame) } else { start }),
+    ease,
+  }
 }

@@ -1,10 +1,23 @@
 // Finds the slow moves that can carry on across a cut, for --smooth.
-import ./cuts { Excerpt, Glide, Glides }
+import ./cuts { Cuts, Excerpt, Glide, Glides }
 import ./document { Frame, FrameRate, Keyframe, Property, Track }
-import ./motion { Move, move_at }
+import ./motion { Move, move_at, value_of }
 
 // What it takes to judge the drifts in one try.
-pub type Smoothing { fps: FrameRate }
+pub type Smoothing {
+  fps: FrameRate,
+  protected: List<Frame>,  // the input's protected frames that are kept, in order
+}
+
+// `is_protected` says that of each of the input's frames.
+pub fn Smoothing.new(fps: FrameRate, is_protected: [Bool], cuts: Cuts) -> Smoothing {
+  var protected = List<Frame>()
+  for frame in 0..is_protected.size {
+    if is_protected[frame] and cuts.frames_left(frame, frame + 1) > 0 { protected.push(frame) }
+  }
+
+  Smoothing { fps, protected }
+}
 
 pub fn Smoothing.glides(self, track: Track, excerpt: Excerpt) -> Glides {
   var glides = Glides()
@@ -21,7 +34,21 @@ fn Smoothing.glide_at(self, join: Frame, track: Track, excerpt: Excerpt) -> Glid
   if move.to.frame < excerpt.old_frame(join) { return none }
   if not @is_drift(move.from, move.to, track.property, excerpt) { return none }
 
-  Glide { start: move.from.frame, end: move.to.frame }
+  // Protected frames keep their speed, so the rest may have too far to go.
+  glide = @unprotected_part(move, join, excerpt)
+  from = Keyframe { frame: glide.start, value: value_of(track.keyframes, glide.start) }
+  to = Keyframe { frame: glide.end, value: value_of(track.keyframes, glide.end) }
+  if @is_drift(from, to, track.property, excerpt) { glide } else { none }
+}
+
+// As much of a move as lies between the nearest protected frames on each side of a join.
+fn Smoothing.unprotected_part(self, move: Move, join: Frame, excerpt: Excerpt) -> Glide {
+  after_cut = excerpt.start + excerpt.old_frame(join)
+  next = @protected.partition_point(frame => frame < after_cut)
+  var start: Int = move.from.frame, end: Int = move.to.frame
+  if @protected.get(next - 1) is some(frame) { start = max(start, frame + 1 - excerpt.start) }
+  if @protected.get(next) is some(frame) { end = min(end, frame - excerpt.start) }
+  Glide { start, end }
 }
 
 fn Smoothing.is_drift(

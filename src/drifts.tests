@@ -1,18 +1,26 @@
-import ./cuts { Cuts }
 import ./document { Ease, Value }
 import ./samples { scene, slide }
 
 // What's left of a track in a timeline of 100 frames. At 10 frames a second, a move in x is quiet
 // up to 0.5 a frame.
-fn smoothed(track: Track, spans: [(Frame, Frame)]) -> List<Keyframe> {
+fn smoothed(
+  track: Track,
+  spans: [(Frame, Frame)],
+  protected: [(Frame, Frame)] = [],
+) -> List<Keyframe> {
   cuts = Cuts(100, spans.map(((start, end)) => scene("", start, end)))
   excerpt = cuts.excerpt(0, 100)
-  excerpt.keyframes(track.keyframes, Smoothing { fps: 10 }.glides(track, excerpt))
+  is_protected = List.filled_by(100, at => protected.any(((start, end)) => start <= at < end))
+  excerpt.keyframes(track.keyframes, Smoothing(10, is_protected, cuts).glides(track, excerpt))
 }
 
-fn is_cut_as_usual(track: Track, spans: [(Frame, Frame)]) -> Bool {
+fn is_cut_as_usual(
+  track: Track,
+  spans: [(Frame, Frame)],
+  protected: [(Frame, Frame)] = [],
+) -> Bool {
   cuts = Cuts(100, spans.map(((start, end)) => scene("", start, end)))
-  smoothed(track, spans) == cuts.excerpt(0, 100).keyframes(track.keyframes, Map())
+  smoothed(track, spans, protected) == cuts.excerpt(0, 100).keyframes(track.keyframes, Map())
 }
 
 fn key(frame: Frame, value: Value, ease: Ease = :linear) -> Keyframe {
@@ -59,4 +67,35 @@ test "a cut at either end of a timeline isn't smoothed, but one between them is"
 test "a drift runs up to the jump at a cut that takes its keyframe" {
   expect smoothed(slide([(0, 0), (80, 8)]), [(20, 30), (70, 90)])
     == [key(0, 0), key(59, 6.9, :hold), key(60, 8)]
+}
+
+test "a drift makes up the distance between the nearest protected passages" {
+  expect smoothed(drift, [(40, 60)], protected: [(0, 5), (10, 20), (90, 100)])
+    == [key(0, 0), key(20, 2), key(70, 9), key(80, 10)]
+}
+
+test "a protected passage may touch the cut" {
+  expect smoothed(drift, [(40, 60)], protected: [(30, 40)]) == [key(0, 0), key(40, 4), key(80, 10)]
+  expect smoothed(drift, [(40, 60)], protected: [(60, 70)]) == [key(0, 0), key(40, 6), key(80, 10)]
+}
+
+test "a protected passage that's dropped, or outside the drift, makes no difference" {
+  expect smoothed(slide([(10, 0), (90, 8)]), [(40, 60)], protected: [(0, 10), (40, 60), (90, 95)])
+    == [key(10, 0), key(70, 8)]
+}
+
+test "a drift jumps if protected passages leave it too little room" {
+  expect smoothed(drift, [(40, 60)], protected: [(0, 38), (63, 100)])
+    == [key(0, 0), key(38, 3.8), key(43, 6.3), key(80, 10)]
+  expect is_cut_as_usual(drift, [(40, 60)], protected: [(0, 38), (62, 100)])
+  expect is_cut_as_usual(drift, [(40, 60)], protected: [(30, 40), (60, 70)])
+}
+
+test "a drift may have room at one cut and not at another" {
+  expect smoothed(drift, [(20, 30), (70, 80)], protected: [(60, 70), (80, 90)])
+    == [key(0, 0), key(50, 6), key(59, 6.9, :hold), key(60, 8), key(80, 10)]
+}
+
+test "a move that isn't a drift as a whole isn't smoothed in part" {
+  expect is_cut_as_usual(slide([(0, 0), (100, 30)]), [(10, 11), (40, 90)], protected: [(30, 35)])
 }
