@@ -2,12 +2,13 @@
 part proofs/cutdown
 
 import ./animation { Animation }
-import ./cuts { Cuts, Excerpt }
+import ./cuts { Cuts, Excerpt, Glides }
 import ./document { Caption, Document, Frame, Placement, Protection, Scene, Timeline, Track }
+import ./drifts { Smoothing }
 import ./editing { Trim, is_cut_down }
 import ./player { find_timeline, has_sound_clips, is_well_formed }
 import ./rewrite { protect_moves }
-import ./survey { Mark, Passage, Survey }
+import ./survey { Mark, Passage, Survey, find_protected_frames }
 import ./timing { Timing }
 
 // An animation with its survey.
@@ -25,6 +26,7 @@ pub data Showing { position: Size, start: Frame }
 pub type CutDown {
   pub readonly input: Frozen<Reel>,
   pub readonly dropped: List<Scene>,
+  pub readonly smooth: Bool,  // whether drifts carry on across the cuts
   pub readonly cuts: Cuts,
   // A dropped scene is still listed here, with no frames, which makes its cut an event.
   pub readonly remains: Frozen<Reel>,
@@ -40,17 +42,20 @@ spec fn starts_with_main(showings: [List<Showing>]) -> Bool {
     and every shown in showings[0] { shown == Showing { position: 0, start: 0 } }
 }
 
-// The animation with nothing dropped.
-pub fn CutDown.whole(take animation: Animation) -> CutDown { uncut(Frozen.of(Reel(animation))) }
+// The animation with nothing dropped. `smooth` applies to each cut-down that's made from it.
+pub fn CutDown.whole(take animation: Animation, smooth: Bool = false) -> CutDown {
+  uncut(Frozen.of(Reel(animation)), smooth)
+}
 
-fn uncut(input: Frozen<Reel>) -> CutDown {
+fn uncut(input: Frozen<Reel>, smooth: Bool) -> CutDown {
   appearances = input.survey.appearances
   proof rewrite.main_appears_once(input.animation.document, appearances)
   showings = List.filled_by(appearances.size, position => {
     appearances[position].map(start => Showing { position, start })
   })
 
-  CutDown { input, dropped: [], cuts: Cuts(input.animation.frames(), []), remains: input, showings }
+  cuts = Cuts(input.animation.frames(), [])
+  CutDown { input, dropped: [], smooth, cuts, remains: input, showings }
 }
 
 // The same input with just these scenes dropped. They have to leave a frame. If the timing of what
@@ -59,12 +64,18 @@ pub fn CutDown.without(self, take dropped: List<Scene>, timing: Timing? = none) 
   claim result.input.animation.document == @input.animation.document
     and result.dropped == old dropped
 
-  if dropped.is_empty() { return uncut(@input) }
+  if dropped.is_empty() { return uncut(@input, @smooth) }
 
   cuts = Cuts(@input.animation.frames(), dropped)
   (sources, showings) = find_sources(@input.value, cuts)
-  remains = Frozen.of(Reel(cut_animation(@input.animation, cuts, sources, timing)))
-  CutDown { input: @input, dropped, cuts, remains, showings }
+  smoothing: Smoothing? = if @smooth { smoothing_for(@input.value, cuts) } else { none }
+  remains = Frozen.of(Reel(cut_animation(@input.animation, cuts, sources, smoothing, timing)))
+  CutDown { input: @input, dropped, smooth: @smooth, cuts, remains, showings }
+}
+
+fn smoothing_for(input: Reel, cuts: Cuts) -> Smoothing {
+  is_protected = find_protected_frames(input.animation, input.survey.protections)
+  Smoothing(input.animation.document.fps, is_protected, cuts)
 }
 
 // Where a passage of what remains was in the input. None runs across a cut.
@@ -159,12 +170,21 @@ fn Sources.add_clip(
   showings
 }
 
-fn cut_animation(input: Animation, cuts: Cuts, sources: Sources, timing: Timing?) -> Animation {
+fn cut_animation(
+  input: Animation,
+  cuts: Cuts,
+  sources: Sources,
+  smoothing: Smoothing?,
+  timing: Timing?,
+) -> Animation {
   proved require sources.suit(input.document, cuts.dropped)
   proved require sources.origins.first() is some(main) and main.position == 0 and main.start == 0
   claim if cuts.dropped.size > 0 { is_cut_down(input.document, cuts.dropped, result.document) }
 
-  timelines = sources.origins.map(origin => cut_timeline(input, cuts, sources, origin, timing))
+  timelines = sources.origins.map(origin => {
+    cut_timeline(input, cuts, sources, origin, smoothing, timing)
+  })
+
   optional = input.document.optional.map(scene => Scene {
     name: scene.name,
     start: cuts.new_frame(scene.start),
@@ -192,6 +212,7 @@ fn cut_timeline(
   cuts: Cuts,
   sources: Sources,
   origin: Origin,
+  smoothing: Smoothing?,
   timing: Timing?,
 ) -> Timeline {
   proved require sources.suit(input.document, cuts.dropped)
@@ -209,7 +230,7 @@ fn cut_timeline(
   Timeline {
     name: origin.name,
     frames: excerpt.frames(),
-    tracks: timeline.tracks.map(track => cut_track(track, excerpt, start, timing)),
+    tracks: timeline.tracks.map(track => cut_track(track, excerpt, start, smoothing, timing)),
     clips: cut_clips(input, cuts, sources, timeline, origin.start),
     texts: cut_texts(timeline.texts, excerpt),
     protected: cut_protections(timeline.protected, excerpt),
@@ -217,7 +238,13 @@ fn cut_timeline(
 }
 
 // `start` is the frame of what remains at which the excerpt plays.
-fn cut_track(track: Track, excerpt: Excerpt, start: Frame, timing: Timing?) -> Track {
+fn cut_track(
+  track: Track,
+  excerpt: Excerpt,
+  start: Frame,
+  smoothing: Smoothing?,
+  timing: Timing?,
+) -> Track {
   proved require excerpt.can_hold(track.keyframes)
   claim every trim: Trim {
     if excerpt.is_for(trim) { trim.has_track(track, result, excerpt.old_length()) }
@@ -225,10 +252,11 @@ fn cut_track(track: Track, excerpt: Excerpt, start: Frame, timing: Timing?) -> T
 
   if excerpt.is_whole() { return track }
 
-  var keyframes = excerpt.keyframes(track.keyframes, Map())
+  glides = smoothing?.glides(track, excerpt) else Glides()
+  var keyframes = excerpt.keyframes(track.keyframes, glides)
   if timing is some(known) {
     frames = protect_moves(keyframes, start, known).map(key => key.frame)
-    keyframes = excerpt.keyframes(track.keyframes, Map(), frames)
+    keyframes = excerpt.keyframes(track.keyframes, glides, frames)
   }
 
   Track { layer: track.layer, property: track.property, keyframes }

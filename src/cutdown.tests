@@ -1,4 +1,5 @@
 import random
+import ./document { FrameCount }
 import ./playback { expect_no_needless_copy, made_up, play }
 import ./retiming { retime }
 import ./scenes as marking
@@ -120,10 +121,15 @@ test "a cut-down that needs no retiming is saved as it was cut" (seed: u64) {
 
 // A move may be cut at a scene and then at a protected edge, and mustn't be rounded at both.
 test "in a retimed cut-down, each protected frame shows what it did in the input" (seed: u64) {
-  original = made_up_with_scenes(seed)
-  whole = CutDown.whole(Animation(original))
+  expect_protected_frames_are_kept(
+    CutDown.whole(Animation(made_up_with_scenes(seed))),
+    each(18, 47),
+  )
+}
+
+pub fn expect_protected_frames_are_kept(whole: CutDown, frames: FrameCount) {
+  original = whole.input.animation.document
   spans = whole.input.survey.protections
-  frames = each(18, 47)
   for count in 1..=original.optional.size {
     dropped = original.optional[..count]
     kept = frames_outside(original, dropped)

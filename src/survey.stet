@@ -357,7 +357,7 @@ fn protections_at(timeline: Timeline, start: Frame) -> List<Mark> {
   })
 }
 
-fn find_protected_frames(animation: Animation, protections: [Mark]) -> List<Bool> {
+pub fn find_protected_frames(animation: Animation, protections: [Mark]) -> List<Bool> {
   proved require are_protections_of(animation.document, protections)
   claim every frame, found in result { found == is_protected(animation.document, frame) }
 
