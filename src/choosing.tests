@@ -1,6 +1,7 @@
 import ./animation { Animation }
 import ./cutdown { made_up_with_scenes }
 import ./document { Timeline }
+import ./drifts { made_up_with_drifts }
 import ./report
 import ./retiming { retime }
 import ./samples { animate, protect, scene, slide, text }
@@ -11,8 +12,9 @@ fn chosen(
   frames: FrameCount,
   keep: [Text] = [],
   drop: [Text] = [],
+  smooth: Bool = false,
 ) -> Text {
-  cut = Tries(scenes, keep, drop).choose(CutDown.whole(animate([ad], scenes)), frames)
+  cut = Tries(scenes, keep, drop).choose(CutDown.whole(animate([ad], scenes), smooth), frames)
   cut.dropped.map(each => each.name).join(" ")
 }
 
@@ -47,6 +49,14 @@ test "a refusal is about the earliest of the tries that can get shortest" {
   expect earliest_shortest([none, none]) == 0
 }
 
+test "a try is judged with its drifts smoothed" {
+  // Without a, there's a passage on each side of the cut, and a third if a frame is held.
+  drifting = Timeline { name: "ad", frames: 40, tracks: [slide([(0, 0), (40, 4)])] }
+  scenes = [scene("a", 10, 20), scene("b", 0, 10)]
+  expect chosen(drifting, scenes, 2) == "a b"
+  expect chosen(drifting, scenes, 2, smooth: true) == "a"
+}
+
 // The ticket's rule, going by nothing but what each try reports when it's retimed in full.
 fn model_choice(whole: CutDown, tries: [List<Scene>], frames: FrameCount) -> List<Scene> {
   var reached: List<Scene>? = none
@@ -72,7 +82,8 @@ fn model_choice(whole: CutDown, tries: [List<Scene>], frames: FrameCount) -> Lis
 }
 
 test "the choice is the one that retiming every try would give" (seed: u64, wishes: [u8; 4]) {
-  original = made_up_with_scenes(seed)
+  smooth = each(false, true)
+  original = if smooth { made_up_with_drifts(seed) } else { made_up_with_scenes(seed) }
   var keep = List<Text>(), drop = List<Text>(), tries: List<List<Scene>> = [[]]
   for at, marked in original.optional {
     match wishes[at] % 6 {
@@ -85,7 +96,7 @@ test "the choice is the one that retiming every try would give" (seed: u64, wish
     }
   }
 
-  whole = CutDown.whole(Animation(original))
+  whole = CutDown.whole(Animation(original), smooth)
   for frames in [4, 12, 18, 24, 45] {
     cut = Tries(original.optional, keep, drop).choose(whole, frames)
     expect Set.of(cut.dropped) == Set.of(model_choice(whole, tries, frames))

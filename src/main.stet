@@ -36,10 +36,14 @@ type Command =
 data Wishes {
   keep: List<Text> = [],  // never drop this optional scene
   drop: List<Text> = [],  // always drop this optional scene
+  smooth: Bool,           // let a slow drift carry on across a cut
 }
 
 Options is cli.Cli { command as "COMMAND" }
-Wishes is cli.Cli { keep as "--keep NAME", drop as "--drop NAME" }
+
+Wishes is cli.Cli {
+  keep as "--keep NAME", drop as "--drop NAME", smooth as "--smooth"
+}
 
 // The ways that a run can fail. Each one holds the message for the user.
 type Failure = impossible(Text) | bad_input(Text) | write_failed(Text)
@@ -138,7 +142,7 @@ fn fit(file: cli.File, wanted: Str, out: cli.File, wishes: Wishes) {
     fail Failure.bad_input(e.message)
   }
 
-  cut = tries.choose(CutDown.whole(original), frames)
+  cut = tries.choose(CutDown.whole(original, wishes.smooth), frames)
   retimed = retiming.retime(cut, frames) catch conflict {
     fail Failure.impossible(refusal.explain(conflict, cut, frames, fps))
   }

@@ -4,6 +4,9 @@ import server/scenarios { write_file }
 
 const lemonade: [u8] = embed "../examples/lemonade.json"
 const spot: [u8] = embed "../examples/spot.json"
+const harbour: [u8] = embed "../examples/harbour.json"
+const eight_second_harbour: [u8] = embed "../test/harbour-8s.json"
+const six_second_harbour: [u8] = embed "../test/harbour-6s.json"
 const six_second_spot: [u8] = embed "../test/spot-6s.json"
 const six_second_report: [u8] = embed "../test/lemonade-6s.txt"
 
@@ -202,6 +205,7 @@ test "no scene goes if the length can be reached without hurrying" with scenario
       pour  125 -> 75   26            rewritten
     """
   expect_report("fit spot.anim 187 all.anim", expected)
+  expect_report("fit spot.anim 187 all.anim --smooth", expected)
 }
 
 test "the first scene goes, and no more if that's enough" with scenarios {
@@ -340,5 +344,98 @@ test "a scene's name has to be known, and can't be both kept and dropped" with s
     expect run_command("fit spot.anim 6s out --drop opening --drop story --keep story")
       == stopped(2, `scene "story" is given to both --keep and --drop`)
     expect read_file_bytes("out") is none
+  })
+}
+
+test "a try is retimed with its drift smoothed, so no frame is held before the cut" with scenarios {
+  expected = """
+    375 frames (15s) -> 150 frames (6s)
+
+    Dropped scenes
+      was     frames  name
+      50-175  125     story
+
+    Adjusted passages
+      was      now      frames     change  pace
+      25-50    25-36    25 -> 11   -14     quiet
+      195-325  56-114   130 -> 58  -72     quiet
+      350-375  139-150  25 -> 11   -14     quiet
+
+    Protected passages
+      was      now      frames    timeline  name
+      0-25     0-25     25 -> 25  logo      spin
+      325-350  114-139  25 -> 25  logo      spin
+
+    Texts
+      was      now     frames     minimum  timeline  words
+      100-325  36-114  225 -> 78  75       spot      Terms apply
+      195-325  56-114  130 -> 58  40       spot      2 for 1
+
+    Timelines
+      name  frames      now plays at  what happened
+      spot  375 -> 150  0             rewritten
+      logo  50 -> 36    0 114         rewritten
+    """
+  expect_report("fit spot.anim 6s six.anim --smooth", expected)
+}
+
+fn expect_smooth_harbour(arguments: Str, expected: Str, saved: [u8]) {
+  with_example(() => {
+    write_file("harbour.json", harbour)
+    expect run_command("pack harbour.json harbour.anim") == CommandResult {}
+    expect run_command("fit harbour.anim {arguments} --smooth")
+      == CommandResult { stdout: expected + "\n" }
+    expect run_command("unpack out").stdout.bytes == saved
+  })
+}
+
+test "drifts carry on across a cut at any depth, and other moves jump" with scenarios {
+  expected = """
+    300 frames (12s) -> 200 frames (8s)
+    No passage had to change.
+
+    Dropped scenes
+      was     frames  name
+      50-150  100     story
+
+    Timelines
+      name     frames      now plays at  what happened
+      harbour  300 -> 200  0             rewritten
+      photo    150 -> 50   25            rewritten
+    """
+  expect_smooth_harbour("8s out --drop story", expected, eight_second_harbour)
+}
+
+test "a move that's a drift with one scene dropped may be too fast with two" with scenarios {
+  expected = """
+    300 frames (12s) -> 150 frames (6s)
+    No passage had to change.
+
+    Dropped scenes
+      was      frames  name
+      50-150   100     story
+      225-275  50      offer
+
+    Timelines
+      name     frames      now plays at  what happened
+      harbour  300 -> 150  0             rewritten
+      photo    150 -> 50   25            rewritten
+    """
+  expect_smooth_harbour("6s out --drop story --drop offer", expected, six_second_harbour)
+}
+
+test "if no scene goes, --smooth changes nothing" with scenarios {
+  arguments = each("ad.anim 6s", "ad.anim 4s", "spot.anim 187", "spot.anim 30s")
+  with_example(() => {
+    expect run_command("fit {arguments} smooth --smooth") == run_command("fit {arguments} usual")
+    expect read_file_bytes("smooth") == read_file_bytes("usual")
+  })
+}
+
+test "--smooth is in the help, and takes no value" with scenarios {
+  with_example(() => {
+    expect run_command("fit --help").stdout.contains("--smooth")
+    expect run_command("fit --smooth spot.anim 6s out").exit_code == 0
+    expect run_command("fit spot.anim 6s out --smooth=yes").exit_code == 2
   })
 }

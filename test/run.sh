@@ -72,6 +72,25 @@ expect_exit 0 unpack cut.anim
 expect_text out "\"frames\": $shortest,"
 expect_exit 0 fit cut.anim "$shortest" again.anim --drop s7
 
+# The same with every ease linear, and --smooth. These drifts have keyframes every 65 frames, so the
+# scenes are made short enough to fall between two.
+{
+  sed 's/}$//; s/ease_in/linear/g' long.json
+  awk 'BEGIN {
+    printf ", \"optional\": ["
+    for (i = 0; i < 100; i++)
+      printf "%s{\"name\": \"s%d\", \"start\": %d, \"end\": %d}", i ? "," : "", i, i * 650 + 40, i * 650 + 60
+    printf "]}"
+  }'
+} > drifts.json
+expect_exit 0 pack drifts.json drifts.anim
+expect_exit 1 fit --smooth drifts.anim 6s smooth.anim
+shortest=$(sed -n '1s/.*the shortest possible is \([0-9]*\) frames.*/\1/p' err)
+expect_exit 0 fit --smooth drifts.anim "$shortest" smooth.anim
+expect_text out 'Dropped scenes'
+expect_exit 0 unpack smooth.anim
+if grep -q '"hold"' out; then echo "a drift was held at a cut"; exit 1; fi
+
 # A report that can't be printed is an error, but the animation has been saved by then.
 if [ -w /dev/full ]; then
   code=0
