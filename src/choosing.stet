@@ -42,10 +42,10 @@ fn Tries.cut(self, whole: CutDown, count: Size) -> CutDown {
 // Returns the try to retime, or if none can reach the length, the one to refuse.
 pub fn Tries.choose(self, whole: CutDown, frames: FrameCount) -> CutDown {
   spec input = whole.input.animation.document
-  claim result.input.animation.document == input
+  claim result.input.animation.document == input and result.smooth == whole.smooth
   claim any count in 0..=@spare.size { result.dropped == @unwanted + @spare[..count] }
   claim is_possible(result.remains.animation.document, frames) or every count in 0..=@spare.size {
-    is_out_of_reach(input, @unwanted + @spare[..count], frames)
+    is_out_of_reach(input, @unwanted + @spare[..count], whole.smooth, frames)
   }
 
   if @spare.is_empty() { return @cut(whole, 0) }
@@ -55,9 +55,12 @@ pub fn Tries.choose(self, whole: CutDown, frames: FrameCount) -> CutDown {
   for count in 0..@spare.size + 1 {
     invariant match last_reached {
       some(reached) => reached.input.animation.document == input
+        and reached.smooth == whole.smooth
         and is_possible(reached.remains.animation.document, frames)
         and any done in 0..count { reached.dropped == @unwanted + @spare[..done] }
-      none => every done in 0..count { is_out_of_reach(input, @unwanted + @spare[..done], frames) }
+      none => every done in 0..count {
+        is_out_of_reach(input, @unwanted + @spare[..done], whole.smooth, frames)
+      }
     }
 
     cut = @cut(whole, count)

@@ -33,7 +33,7 @@ pub type CutDown {
   // For each of the input's timelines, where its appearances are in what remains, in order.
   pub readonly showings: List<List<Showing>>,
 }
-  claim is_cut_down(@input.animation.document, @dropped, @remains.animation.document)
+  claim is_cut_down(@input.animation.document, @dropped, @smooth, @remains.animation.document)
   claim starts_with_main(@showings)
 
 spec fn starts_with_main(showings: [List<Showing>]) -> Bool {
@@ -63,6 +63,7 @@ fn uncut(input: Frozen<Reel>, smooth: Bool) -> CutDown {
 pub fn CutDown.without(self, take dropped: List<Scene>, timing: Timing? = none) -> CutDown {
   claim result.input.animation.document == @input.animation.document
     and result.dropped == old dropped
+    and result.smooth == @smooth
 
   if dropped.is_empty() { return uncut(@input, @smooth) }
 
@@ -74,7 +75,15 @@ pub fn CutDown.without(self, take dropped: List<Scene>, timing: Timing? = none) 
 }
 
 fn smoothing_for(input: Reel, cuts: Cuts) -> Smoothing {
+  claim result.is_for(input.animation.document, cuts.dropped)
+
   is_protected = find_protected_frames(input.animation, input.survey.protections)
+  prove every frame: Int {
+    if player.is_protected(input.animation.document, frame) { 0 <= frame < is_protected.size }
+  } by {
+    player.events_are_inside(input.animation.document, frame)
+  }
+
   Smoothing(input.animation.document.fps, is_protected, cuts)
 }
 
@@ -179,7 +188,11 @@ fn cut_animation(
 ) -> Animation {
   proved require sources.suit(input.document, cuts.dropped)
   proved require sources.origins.first() is some(main) and main.position == 0 and main.start == 0
-  claim if cuts.dropped.size > 0 { is_cut_down(input.document, cuts.dropped, result.document) }
+  proved require if smoothing is some(known) { known.is_for(input.document, cuts.dropped) }
+  spec smooth = smoothing is not none
+  claim if cuts.dropped.size > 0 {
+    is_cut_down(input.document, cuts.dropped, smooth, result.document)
+  }
 
   timelines = sources.origins.map(origin => {
     cut_timeline(input, cuts, sources, origin, smoothing, timing)
@@ -199,9 +212,9 @@ fn cut_animation(
   spec before = input.document
   spec after = remains.document
   prove every depth: Size {
-    trim.has_timeline(before, after, before.timelines[0], after.timelines[0], depth)
+    trim.has_timeline(before, smooth, after, before.timelines[0], after.timelines[0], depth)
   } by {
-    every_depth_is_cut(before, after, sources, trim, 0, depth)
+    every_depth_is_cut(before, smooth, after, sources, trim, 0, depth)
   }
 
   remains
@@ -216,13 +229,14 @@ fn cut_timeline(
   timing: Timing?,
 ) -> Timeline {
   proved require sources.suit(input.document, cuts.dropped)
-  claim sources.give(input.document, cuts.dropped, origin, result)
+  proved require if smoothing is some(known) { known.is_for(input.document, cuts.dropped) }
+  claim sources.give(input.document, cuts.dropped, smoothing is not none, origin, result)
 
   timeline = input.document.timelines[origin.position]
   excerpt = cuts.excerpt(origin.start, timeline.frames)
   prove every trim: Trim {
     if trim.dropped == cuts.dropped and origin.can_play(input.document, origin.position, trim) {
-      excerpt.is_for(trim)
+      excerpt.is_for(trim) and (excerpt.is_whole() or trim.start == excerpt.start)
     }
   }
 
@@ -246,8 +260,14 @@ fn cut_track(
   timing: Timing?,
 ) -> Track {
   proved require excerpt.can_hold(track.keyframes)
-  claim every trim: Trim {
-    if excerpt.is_for(trim) { trim.has_track(track, result, excerpt.old_length()) }
+  claim every before: Document {
+    every trim: Trim {
+      if excerpt.is_for(trim)
+          and (excerpt.is_whole() or trim.start == excerpt.start)
+          and (if smoothing is some(known) { known.is_for(before, trim.dropped) }) {
+        trim.has_track(before, smoothing is not none, track, result, excerpt.old_length())
+      }
+    }
   }
 
   if excerpt.is_whole() { return track }

@@ -89,7 +89,7 @@ pub type Excerpt {
 
 pub fn Cuts.excerpt(self, start: Frame, frames: FrameCount) -> Excerpt {
   claim result.old_length() == frames and result.landing(frames) == result.kept.size
-  claim result.is_for(Trim { dropped: @dropped, start })
+  claim result.start == start and result.is_for(Trim { dropped: @dropped, start })
 
   (first, end) = (@new_frame(start), @new_frame(start + frames))
   prove every shown in first..end { start <= @kept[shown] < start + frames }
@@ -136,11 +136,11 @@ pub fn Excerpt.keyframes(
   glides: Glides,
   extra: [Frame] = [],
 ) -> List<Keyframe> {
-  proved require @can_hold(keys)
+  proved require @can_hold(keys) and @can_glide(keys, glides)
   require extra.all(frame => frame <= @kept.size)
   claim are_rising(result)
   claim every frame in 0..@old_length() {
-    if @keeps(frame) {
+    if @keeps(frame) and not is_gliding(glides, frame) {
       are_close(value_at(result, @landing(frame)), value_at(keys, frame))
     }
   }
@@ -158,20 +158,26 @@ pub fn Excerpt.keyframes(
     @keyframe(keys, glides, frames[index], frames.get(index + 1))
   })
 
-  prove every key in keys { @needs_key(keys, @landing(key.frame)) }
-  prove @is_keyed(keys, now)
+  prove every key in keys { @needs_key(keys, glides, @landing(key.frame)) }
+  prove @is_keyed(keys, glides, now)
   prove every frame in 0..@old_length() {
     if @keeps(frame) { @source(@landing(frame)) == frame }
   }
 
   prove every frame in 0..@kept.size {
-    are_close(value_at(now, frame), value_at(keys, @source(frame)))
+    if not is_gliding(glides, @source(frame)) {
+      are_close(value_at(now, frame), value_at(keys, @source(frame)))
+    }
   } by {
-    track_shows_frame(self, keys, now, frame)
+    track_shows_frame(self, keys, glides, now, frame)
   }
 
   prove every index, key in keys { units_at(keys, key.frame) == key.value.units } by {
     motion.keyframe_is_exact(keys, index)
+  }
+
+  prove every key in keys {
+    if @keeps(key.frame) { @keyed_source(glides, @landing(key.frame)) == key.frame }
   }
 
   now
@@ -180,9 +186,10 @@ pub fn Excerpt.keyframes(
 // Keyframes that are dropped all land on their cut, where one stands in for them.
 fn Excerpt.frames_to_key(self, keys: [Keyframe], glides: Glides, extra: [Frame]) -> List<Frame> {
   proved require @can_hold(keys) and every frame in extra { frame <= @kept.size }
+  proved require @can_glide(keys, glides)
   claim rise(result) and every frame in result { frame <= @kept.size }
   claim every at: Int {
-    if @needs_key(keys, at) {
+    if @needs_key(keys, glides, at) {
       any frame in result { frame == at }
     }
   }
@@ -191,18 +198,18 @@ fn Excerpt.frames_to_key(self, keys: [Keyframe], glides: Glides, extra: [Frame])
   moving_edges = edges.filter(edge => move_at(keys, @old_frame(edge)) is not none)
   own = keys.map(key => @new_frame(key.frame))
   needed = own + @frames_at_joins(keys, glides)
-  proof every_need_is_met(self, keys, needed)
+  proof every_need_is_met(self, keys, glides, needed)
   in_order(needed + moving_edges + extra)
 }
 
 fn Excerpt.frames_at_joins(self, keys: [Keyframe], glides: Glides) -> List<Frame> {
   proved require are_rising(keys)
   claim every frame in result { frame <= @kept.size }
-  claim every join in @joins { @is_served(keys, join, result) }
+  claim every join in @joins { @is_served(keys, glides, join, result) }
 
   var frames = List<Frame>()
   for index, join in @joins {
-    invariant every done in 0..index { @is_served(keys, @joins[done], frames) }
+    invariant every done in 0..index { @is_served(keys, glides, @joins[done], frames) }
 
     if glides.get(join) is some(glide) {
       frames.extend([@new_frame(glide.start), @new_frame(glide.end)])
@@ -227,7 +234,7 @@ fn in_order(take frames: List<Frame>) -> List<Frame> {
 }
 
 fn Excerpt.jumps_at(self, keys: [Keyframe], new_frame: Frame) -> Bool {
-  claim if are_rising(keys) { result == @has_jump(keys, new_frame) }
+  claim if are_rising(keys) { result == @differs_across(keys, new_frame) }
 
   (start, end) = (@old_end(new_frame), @old_frame(new_frame))
   start != end and value_of(keys, start) != value_of(keys, end)
@@ -242,8 +249,8 @@ fn Excerpt.keyframe(
   next_frame: Frame?,
 ) -> Keyframe {
   proved require are_rising(keys)
-  claim result.frame == frame and result.value.units == units_at(keys, @source(frame))
-  claim if next_frame is some(next) { @is_eased_until(keys, result, next) }
+  claim result.frame == frame and result.value.units == units_at(keys, @keyed_source(glides, frame))
+  claim if next_frame is some(next) { @is_eased_until(keys, glides, result, next) }
 
   start = @old_frame(frame)
   ease = match next_frame {

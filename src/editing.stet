@@ -1,9 +1,11 @@
 // What has to be left of a document when scenes are dropped. Like the player, this is only for
 // claims.
 import ./curves { are_close, value_at }
-import ./document { Caption, Document, Placement, Protection, Scene, Timeline, Track }
+import ./document {
+  Caption, Document, Keyframe, Placement, Property, Protection, Scene, Timeline, Track,
+}
 import ./pacing { Pacing, is_possible }
-import ./player { find_timeline, is_well_formed }
+import ./player { find_timeline, is_protected, is_well_formed }
 import ./promises { is_retiming }
 
 pub spec fn is_dropped(dropped: [Scene], frame: Int) -> Bool {
@@ -18,8 +20,14 @@ pub spec fn kept_before(dropped: [Scene], frame: Int) -> Int {
   kept_before(dropped, frame - 1) + if is_dropped(dropped, frame - 1) { 0 } else { 1 }
 }
 
-// Whether `after` plays just the frames of `before` that are outside the dropped scenes.
-pub spec fn is_cut_down(before: Document, dropped: List<Scene>, after: Document) -> Bool {
+// Whether `after` plays just the frames of `before` that are outside the dropped scenes. With
+// `smooth`, its drifts may be at other values.
+pub spec fn is_cut_down(
+  before: Document,
+  dropped: List<Scene>,
+  smooth: Bool,
+  after: Document,
+) -> Bool {
   if dropped.is_empty() { return after == before }
 
   trim = Trim { dropped, start: 0 }
@@ -28,7 +36,7 @@ pub spec fn is_cut_down(before: Document, dropped: List<Scene>, after: Document)
     and after.fps == before.fps
     and trim.has_scenes(before.optional, after.optional)
     and every depth: Size {
-      trim.has_timeline(before, after, before.timelines[0], after.timelines[0], depth)
+      trim.has_timeline(before, smooth, after, before.timelines[0], after.timelines[0], depth)
     }
 }
 
@@ -53,6 +61,7 @@ pub spec fn Trim.keeps_clip(self, before: Document, placement: Placement) -> Boo
 pub spec fn Trim.has_timeline(
   self,
   before: Document,
+  smooth: Bool,
   after: Document,
   was: Timeline,
   now: Timeline,
@@ -63,27 +72,52 @@ pub spec fn Trim.has_timeline(
   if depth <= 0 { return true }
 
   left = was.clips.filter(placement => @keeps_clip(before, placement))
-  @has_contents(was, now) and now.clips.size == left.size and every at, placement in left {
-    inner = Trim { dropped: @dropped, start: @start + placement.start }
-    now.clips[at].layer == placement.layer
-      and now.clips[at].start == @new_frame(placement.start)
-      and find_timeline(before, placement.clip) is some(clip)
-      and find_timeline(after, now.clips[at].clip) is some(cut)
-      and inner.has_timeline(before, after, before.timelines[clip], after.timelines[cut], depth - 1)
-  }
+  @has_contents(before, smooth, was, now)
+    and now.clips.size == left.size
+    and every at, placement in left {
+      inner = Trim { dropped: @dropped, start: @start + placement.start }
+      now.clips[at].layer == placement.layer
+        and now.clips[at].start == @new_frame(placement.start)
+        and find_timeline(before, placement.clip) is some(clip)
+        and find_timeline(after, now.clips[at].clip) is some(cut)
+        and inner.has_timeline(
+          before,
+          smooth,
+          after,
+          before.timelines[clip],
+          after.timelines[cut],
+          depth - 1,
+        )
+    }
 }
 
-pub spec fn Trim.has_contents(self, was: Timeline, now: Timeline) -> Bool {
+pub spec fn Trim.has_contents(
+  self,
+  before: Document,
+  smooth: Bool,
+  was: Timeline,
+  now: Timeline,
+) -> Bool {
   opaque
   now.frames == @new_frame(was.frames)
     and now.tracks.size == was.tracks.size
-    and (every at, track in was.tracks { @has_track(track, now.tracks[at], was.frames) })
+    and (every at, track in was.tracks {
+      @has_track(before, smooth, track, now.tracks[at], was.frames)
+    })
     and @has_texts(was.texts, now.texts)
     and @has_protections(was.protected, now.protected)
 }
 
 // Whether each frame that's kept has its value, to half a thousandth, and any keyframe that it had.
-pub spec fn Trim.has_track(self, was: Track, now: Track, frames: Int) -> Bool {
+// Only a frame that may be smoothed is let off its value.
+pub spec fn Trim.has_track(
+  self,
+  before: Document,
+  smooth: Bool,
+  was: Track,
+  now: Track,
+  frames: Int,
+) -> Bool {
   opaque
   if @new_frame(frames) == frames { return now == was }
 
@@ -91,6 +125,7 @@ pub spec fn Trim.has_track(self, was: Track, now: Track, frames: Int) -> Bool {
     and now.property == was.property
     and (every frame in 0..frames {
       is_dropped(@dropped, @start + frame)
+        or (smooth and @may_smooth(before, was, frames, frame))
         or are_close(value_at(now.keyframes, @new_frame(frame)), value_at(was.keyframes, frame))
     })
     and every key in was.keyframes {
@@ -100,6 +135,40 @@ pub spec fn Trim.has_track(self, was: Track, now: Track, frames: Int) -> Bool {
         }
       }
     }
+}
+
+// Whether a frame isn't protected, and is part of a drift that runs through a cut.
+pub spec fn Trim.may_smooth(self, before: Document, track: Track, frames: Int, frame: Int) -> Bool {
+  opaque
+  not is_protected(before, @start + frame) and any at in 1..track.keyframes.size {
+    (from, to) = (track.keyframes[at - 1], track.keyframes[at])
+    from.frame <= frame < to.frame
+      and @is_drift(from, to, track.property, before.fps)
+      and @runs_through_a_cut(from.frame, to.frame, frames)
+  }
+}
+
+// Whether a move is linear, and would be quiet if it went the whole way in its kept frames.
+pub spec fn Trim.is_drift(
+  self,
+  from: Keyframe,
+  to: Keyframe,
+  property: Property,
+  fps: Int,
+) -> Bool {
+  most_per_second = if property is :x | :y { 5000 } else { 10_000 }
+  kept = @new_frame(to.frame) - @new_frame(from.frame)
+  from.ease is :linear and (to.value.units - from.value.units).abs() * fps <= most_per_second * kept
+}
+
+// Whether a cut takes neither of the keyframes at `first` and `second`, and has a frame of the
+// timeline on each side.
+pub spec fn Trim.runs_through_a_cut(self, first: Int, second: Int, frames: Int) -> Bool {
+  any gone in first..second {
+    is_dropped(@dropped, @start + gone)
+      and @keeps_any(first, gone)
+      and @keeps_any(gone, min(second + 1, frames))
+  }
 }
 
 pub spec fn Trim.has_texts(self, was: [Caption], now: [Caption]) -> Bool {
@@ -147,16 +216,26 @@ pub spec fn is_a_try(scenes: [Scene], keep: [Text], drop: [Text], dropped: List<
 }
 
 // Whether these scenes were cut out, and no timing of what that left has this length.
-pub spec fn is_out_of_reach(before: Document, dropped: List<Scene>, frames: Int) -> Bool {
+pub spec fn is_out_of_reach(
+  before: Document,
+  dropped: List<Scene>,
+  smooth: Bool,
+  frames: Int,
+) -> Bool {
   any remains: Document {
-    is_cut_down(before, dropped, remains) and not is_possible(remains, frames)
+    is_cut_down(before, dropped, smooth, remains) and not is_possible(remains, frames)
   }
 }
 
 // Whether `after` is `before` with these scenes cut out, and the rest retimed.
-pub spec fn is_cut_and_retimed(before: Document, dropped: List<Scene>, after: Document) -> Bool {
+pub spec fn is_cut_and_retimed(
+  before: Document,
+  dropped: List<Scene>,
+  smooth: Bool,
+  after: Document,
+) -> Bool {
   any remains: Document {
-    is_cut_down(before, dropped, remains)
+    is_cut_down(before, dropped, smooth, remains)
       and any pacing: Pacing { is_retiming(remains, after, pacing) }
   }
 }

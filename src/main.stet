@@ -103,7 +103,7 @@ fn fit(file: cli.File, wanted: Str, out: cli.File, wishes: Wishes) {
       and length.means(wanted, input.fps, saved.timelines[0].frames)
       and any dropped: List<Scene> {
         is_a_try(input.optional, wishes.keep, wishes.drop, dropped)
-          and is_cut_and_retimed(input, dropped, saved)
+          and is_cut_and_retimed(input, dropped, wishes.smooth, saved)
       }
   }
 
@@ -125,12 +125,12 @@ fn fit(file: cli.File, wanted: Str, out: cli.File, wishes: Wishes) {
       and length.means(wanted, fps, frames)
       and (every dropped: List<Scene> {
         if is_a_try(input.optional, wishes.keep, wishes.drop, dropped) {
-          is_out_of_reach(input, dropped, frames)
+          is_out_of_reach(input, dropped, wishes.smooth, frames)
         }
       })
       and is_a_try(input.optional, wishes.keep, wishes.drop, cut.dropped)
       and cut.input.survey.describes(input)
-      and is_cut_down(input, cut.dropped, cut.remains.animation.document)
+      and is_cut_down(input, cut.dropped, wishes.smooth, cut.remains.animation.document)
       and cut.remains.survey.describes(cut.remains.animation.document)
       and retiming.is_true_of(cut.remains.animation.document, cut.remains.survey, conflict, frames)
   }

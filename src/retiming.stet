@@ -26,7 +26,7 @@ pub fn retime(cut: CutDown, frames: FrameCount) -> Retiming fails Conflict {
   }
 
   claim if succeeds {
-    is_cut_and_retimed(cut.input.animation.document, cut.dropped, result.document)
+    is_cut_and_retimed(cut.input.animation.document, cut.dropped, cut.smooth, result.document)
       and result.document.timelines[0].frames == frames
   }
 

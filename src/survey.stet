@@ -359,6 +359,7 @@ fn protections_at(timeline: Timeline, start: Frame) -> List<Mark> {
 
 pub fn find_protected_frames(animation: Animation, protections: [Mark]) -> List<Bool> {
   proved require are_protections_of(animation.document, protections)
+  claim result.size == animation.frames()
   claim every frame, found in result { found == is_protected(animation.document, frame) }
 
   var protected = Coverage(animation.frames())

@@ -1,11 +1,13 @@
 // The lemmas and terms that only the proofs in cutdown.stet use.
 part of cutdown
 
-// Whether two appearances of a timeline lose the same frames of it.
+// Whether two appearances of a timeline lose the same frames of it. Smoothing depends on what's
+// protected around one, so two that lose any have to start together.
 spec fn are_cut_alike(one: Trim, other: Trim, frames: Int) -> Bool {
   one.start >= 0
     and other.start >= 0
     and one.dropped == other.dropped
+    and (one.start == other.start or every frame in 0..=frames { one.new_frame(frame) == frame })
     and every frame in 0..=frames { one.new_frame(frame) == other.new_frame(frame) }
 }
 
@@ -57,6 +59,7 @@ spec fn Sources.give(
   self,
   document: Document,
   dropped: List<Scene>,
+  smooth: Bool,
   origin: Origin,
   now: Timeline,
 ) -> Bool {
@@ -64,7 +67,8 @@ spec fn Sources.give(
     and document.timelines.get(origin.position) is some(was)
     and every trim: Trim {
       if trim.dropped == dropped and origin.can_play(document, origin.position, trim) {
-        trim.has_contents(was, now) and @are_all_placed(document, trim, was.clips, now.clips)
+        trim.has_contents(document, smooth, was, now)
+          and @are_all_placed(document, trim, was.clips, now.clips)
       }
     }
 }
@@ -91,10 +95,17 @@ proof fn clips_are_cut_alike(one: Trim, other: Trim, frames: Int, start: Int, le
     prove one.new_frame(start + frame) == other.new_frame(start + frame)
     prove one.new_frame(start) == other.new_frame(start)
   }
+
+  if one.start != other.start {
+    prove every frame in 0..=length { inner.new_frame(frame) == frame } by {
+      prove one.new_frame(start + frame) == start + frame and one.new_frame(start) == start
+    }
+  }
 }
 
 proof fn every_depth_is_cut(
   before: Document,
+  smooth: Bool,
   after: Document,
   sources: Sources,
   trim: Trim,
@@ -103,7 +114,7 @@ proof fn every_depth_is_cut(
 ) {
   require is_well_formed(after) and after.timelines.size == sources.origins.size
   require every index, origin in sources.origins {
-    sources.give(before, trim.dropped, origin, after.timelines[index])
+    sources.give(before, trim.dropped, smooth, origin, after.timelines[index])
   }
 
   require 0 <= at < sources.origins.size and sources.origins[at].position < before.timelines.size
@@ -112,10 +123,11 @@ proof fn every_depth_is_cut(
 
   spec was = before.timelines[sources.origins[at].position]
   spec now = after.timelines[at]
-  claim trim.has_timeline(before, after, was, now, depth)
+  claim trim.has_timeline(before, smooth, after, was, now, depth)
 
   if depth > 0 {
-    prove trim.has_contents(was, now) and sources.are_all_placed(before, trim, was.clips, now.clips)
+    prove trim.has_contents(before, smooth, was, now)
+      and sources.are_all_placed(before, trim, was.clips, now.clips)
     left = was.clips.filter(placement => trim.keeps_clip(before, placement))
     prove every index, placement in left {
       inner = Trim { dropped: trim.dropped, start: trim.start + placement.start }
@@ -123,6 +135,7 @@ proof fn every_depth_is_cut(
         and find_timeline(after, now.clips[index].clip) is some(cut)
         and inner.has_timeline(
           before,
+          smooth,
           after,
           before.timelines[clip],
           after.timelines[cut],
@@ -132,7 +145,7 @@ proof fn every_depth_is_cut(
       inner = Trim { dropped: trim.dropped, start: trim.start + placement.start }
       prove sources.are_placed(before, trim, placement, now.clips[index])
       if find_timeline(after, now.clips[index].clip) is some(cut) {
-        every_depth_is_cut(before, after, sources, inner, cut, depth - 1)
+        every_depth_is_cut(before, smooth, after, sources, inner, cut, depth - 1)
       }
     }
   }
