@@ -1,10 +1,10 @@
 // What must never happen to an advertisement, said of just the old document and the new one. These
 // follow from `is_retiming`, and so they show that it asks for enough.
 import ./curves { Ratio, are_close, value_at }
-import ./document { Document, Frame, Scene }
-import ./editing { is_a_try, is_dropped, kept_before, spare_scenes }
+import ./document { Document, Frame, Scene, Track }
+import ./editing { Trim, is_a_try, is_dropped, kept_before, spare_scenes }
 import ./pacing { Pacing, lands_after, lands_before, protected_run_keeps_length }
-import ./player { Route, follow, is_event, is_protected, stays_inside }
+import ./player { Route, are_rising, follow, is_event, is_protected, stays_inside }
 import ./promises { View, is_retiming }
 
 // One appearance of a track, a text or a protected span, by its position among its timeline's.
@@ -203,4 +203,45 @@ pub proof fn just_the_kept_frames_are_shown(dropped: [Scene], frames: Frame) {
   }
 
   if frames > 0 { just_the_kept_frames_are_shown(dropped, frames - 1) }
+}
+
+// Smoothing never changes a protected frame, a move with an ease, or one that was already too fast
+// for any property to be quiet.
+pub proof fn smoothing_spares_what_catches_the_eye(
+  trim: Trim,
+  before: Document,
+  was: Track,
+  now: Track,
+  frames: Frame,
+  frame: Frame,
+) {
+  require trim.start >= 0 and are_rising(was.keyframes) and trim.new_frame(frames) < frames
+  require trim.has_track(before, true, was, now, frames)
+  require frame < frames and not is_dropped(trim.dropped, trim.start + frame)
+
+  spec is_unchanged =
+    are_close(value_at(now.keyframes, trim.new_frame(frame)), value_at(was.keyframes, frame))
+  claim if is_protected(before, trim.start + frame) { is_unchanged }
+  claim every at in 1..was.keyframes.size {
+    (from, to) = (was.keyframes[at - 1], was.keyframes[at])
+    is_fast =
+      (to.value.units - from.value.units).abs() * before.fps > 10_000 * (to.frame - from.frame)
+    if from.frame <= frame < to.frame and (is_fast or from.ease is not :linear) { is_unchanged }
+  }
+
+  prove is_unchanged or trim.may_smooth(before, was, frames, frame)
+  prove every at in 1..was.keyframes.size {
+    (from, to) = (was.keyframes[at - 1].frame, was.keyframes[at].frame)
+    trim.new_frame(to) - trim.new_frame(from) <= to - from
+  } by {
+    cutting_adds_no_frames(trim, was.keyframes[at - 1].frame, was.keyframes[at].frame)
+  }
+}
+
+proof fn cutting_adds_no_frames(trim: Trim, start: Frame, end: Frame) {
+  require trim.start >= 0 and start <= end
+  decreases end
+  claim trim.new_frame(end) - trim.new_frame(start) <= end - start
+
+  if start < end { cutting_adds_no_frames(trim, start, end - 1) }
 }
