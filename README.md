@@ -48,6 +48,19 @@ spans, so a cut-down can be cut again. Old spans in reports and refusals are alw
 Each try cuts the whole animation afresh. At 65,535 frames and 100,000 keyframes, going through a hundred
 scenes takes under two seconds, and a thousand take over half a minute.
 
+### Smoothing drifts
+With `--smooth`, a slow drift carries on across a cut, a little faster, and doesn't jump.
+
+    tmp/retime fit tmp/spot.anim 6s tmp/six.anim --smooth           # the sky doesn't jerk at the cut
+
+A drift is a `linear` move, at any depth, that would still be quiet if it covered its whole distance in
+just its kept frames. It gets no keyframes at a cut that falls between its own two. Other eases, faster
+moves, a cut that takes one of the move's keyframes and a cut at either end of a timeline are cut as
+usual. Each try is judged with its drifts smoothed. If no scene goes, the option changes nothing.
+
+A drift still keeps its speed during a protected passage. It gets a keyframe at that passage's edge, and
+makes up the distance in the unprotected frames around the cut. If it wouldn't be quiet there, it jumps.
+
 ## How sure it is
 The main claims are on `fit` in src/main.stet, and are about the bytes that it reads and saves. Their
 terms are in player.stet, curves.stet, pacing.stet, promises.stet and editing.stet, which restate
@@ -68,6 +81,8 @@ can be skipped.
 - What remains is just the frames outside them, in order, at every depth. Each has its values, to half a
   thousandth, and its keyframes. A clip, a text or a protected span goes only if it has no frame left,
   and a text keeps its minimum. If no scene went, what remains is the input itself.
+- The one exception to those values is with `--smooth`, at an unprotected frame of a drift that runs
+  through a cut. What such a frame shows is only tested.
 
 **Proved of how what remains is retimed**
 - Each appearance of each clip, at any depth, follows that one timing, whether or not it got a copy.
@@ -102,12 +117,14 @@ can be skipped.
 - Which try is taken or refused, and so that no scene goes needlessly. It's compared with retiming each.
 - Which keyframes a cut adds, and their eases: the hold before a jump, and none where they aren't needed.
   The claims about a refusal allow for needless ones, which could put a length out of reach.
+- That a drift is smoothed wherever it should be, and runs straight, and that other tracks get the same
+  keyframes as without `--smooth`. Generated animations are compared with a slow model.
 - That a protected frame is within half a thousandth of the input's after both a cut and a retiming.
   The proofs allow half a thousandth for each.
 - That badly marked scenes are refused, that saved ones are well marked, and that a clip which only
   played in dropped scenes is left out.
-- That a move which was cut takes its old path outside the protected frames too. The cutting is proved
-  to keep the path, but that isn't carried to the saved file.
+- That a move which was cut, and not smoothed, takes its old path outside the protected frames too. The
+  cutting is proved to keep the path, but that isn't carried to the saved file.
 - Which passages a refusal lists as taking one frame each. Only their number is proved.
 - That clips which are timed alike share a copy, what copies are named, and that unused ones are kept.
 - The report, which is compared with what a separate player sees in generated animations.
