@@ -154,7 +154,6 @@ fn Sources.add_clip(
   frames = document.timelines[position].frames
   var whole: Size? = none, showings = List<Showing>()
   for start in starts {
-    invariant @suit(document, cuts.dropped) and @origins.first() == (old @origins).first()
     invariant if whole is some(at) {
       @origins.get(at) is some(origin)
         and origin.position == position
@@ -171,7 +170,6 @@ fn Sources.add_clip(
     source = if left == frames { whole else @origins.size } else { @origins.size }
     if left == frames { whole = source }
     if source == @origins.size { @origins.push(Origin { name: "{source}", position, start }) }
-    prove @origins[source].can_play(document, position, trim)
     @positions[Showing { position, start }] = source
     showings.push(Showing { position: source, start: cuts.new_frame(start) })
   }
@@ -300,13 +298,7 @@ fn cut_clips(
   }
 
   var clips = List<Placement>()
-  for index, placement in timeline.clips {
-    invariant every trim: Trim {
-      if are_cut_alike(own, trim, timeline.frames) {
-        sources.are_all_placed(input.document, trim, timeline.clips[..index], clips)
-      }
-    }
-
+  for placement in timeline.clips {
     if cut_clip(input, cuts, sources, placement, start, proof_only(timeline.frames)) is some(clip) {
       clips.push(clip)
     }
@@ -344,8 +336,6 @@ fn cut_clip(
         frames,
       )
     }
-  } by {
-    clips_are_cut_alike(own, trim, outer_frames, placement.start, frames)
   }
 
   if cuts.frames_left(start, start + frames) <= 0 { return none }

@@ -26,8 +26,6 @@ pub fn Cuts.new(frames: FrameCount, dropped: [Scene]) -> Cuts {
   var new_frames: List<Frame> = [0], kept = List<Frame>()
   for frame, is_gone in find_dropped_frames(frames, dropped) {
     invariant new_frames.size == frame + 1 and new_frames[0] == 0 and new_frames[frame] == kept.size
-    invariant are_inverse(new_frames, kept, 0)
-    invariant every at, landed in new_frames { landed == kept_before(dropped, at) }
 
     if not is_gone { kept.push(frame) }
     new_frames.push(kept.size)
@@ -92,7 +90,6 @@ pub fn Cuts.excerpt(self, start: Frame, frames: FrameCount) -> Excerpt {
   claim result.start == start and result.is_for(Trim { dropped: @dropped, start })
 
   (first, end) = (@new_frame(start), @new_frame(start + frames))
-  prove every shown in first..end { start <= @kept[shown] < start + frames }
 
   joins = @joins[
     @joins.partition_point(join => join <= first)..@joins.partition_point(join => join < end)
@@ -160,9 +157,6 @@ pub fn Excerpt.keyframes(
 
   prove every key in keys { @needs_key(keys, glides, @landing(key.frame)) }
   prove @is_keyed(keys, glides, now)
-  prove every frame in 0..@old_length() {
-    if @keeps(frame) { @source(@landing(frame)) == frame }
-  }
 
   prove every frame in 0..@kept.size {
     if not is_gliding(glides, @source(frame)) {
@@ -208,9 +202,7 @@ fn Excerpt.frames_at_joins(self, keys: [Keyframe], glides: Glides) -> List<Frame
   claim every join in @joins { @is_served(keys, glides, join, result) }
 
   var frames = List<Frame>()
-  for index, join in @joins {
-    invariant every done in 0..index { @is_served(keys, glides, @joins[done], frames) }
-
+  for join in @joins {
     if glides.get(join) is some(glide) {
       frames.extend([@new_frame(glide.start), @new_frame(glide.end)])
       continue

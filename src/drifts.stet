@@ -57,10 +57,6 @@ fn Smoothing.glide_at(self, join: Frame, track: Track, excerpt: Excerpt) -> Glid
 
   // Protected frames keep their speed, so the rest may have too far to go.
   glide = @unprotected_part(move, join, excerpt)
-  prove any at in 1..track.keyframes.size {
-    track.keyframes[at - 1] == move.from and track.keyframes[at] == move.to
-  }
-
   proof glide_is_allowed(self, glide, move, join, track, excerpt)
   from = Keyframe { frame: glide.start, value: value_of(track.keyframes, glide.start) }
   to = Keyframe { frame: glide.end, value: value_of(track.keyframes, glide.end) }

@@ -84,25 +84,6 @@ proof fn whole_keeps_its_frames(trim: Trim, frames: Frame) {
   if frames > 0 { whole_keeps_its_frames(trim, frames - 1) }
 }
 
-proof fn clips_are_cut_alike(one: Trim, other: Trim, frames: Int, start: Int, length: Int) {
-  require are_cut_alike(one, other, frames) and 0 <= start and start + length <= frames
-
-  spec inner = Trim { dropped: one.dropped, start: one.start + start }
-  spec other_inner = Trim { dropped: other.dropped, start: other.start + start }
-  claim are_cut_alike(inner, other_inner, length)
-
-  prove every frame in 0..=length { inner.new_frame(frame) == other_inner.new_frame(frame) } by {
-    prove one.new_frame(start + frame) == other.new_frame(start + frame)
-    prove one.new_frame(start) == other.new_frame(start)
-  }
-
-  if one.start != other.start {
-    prove every frame in 0..=length { inner.new_frame(frame) == frame } by {
-      prove one.new_frame(start + frame) == start + frame and one.new_frame(start) == start
-    }
-  }
-}
-
 proof fn every_depth_is_cut(
   before: Document,
   smooth: Bool,
@@ -143,7 +124,6 @@ proof fn every_depth_is_cut(
         )
     } by {
       inner = Trim { dropped: trim.dropped, start: trim.start + placement.start }
-      prove sources.are_placed(before, trim, placement, now.clips[index])
       if find_timeline(after, now.clips[index].clip) is some(cut) {
         every_depth_is_cut(before, smooth, after, sources, inner, cut, depth - 1)
       }

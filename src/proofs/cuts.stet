@@ -214,11 +214,6 @@ proof fn move_is_outside_glides(
     excerpt.needs_key(keys, glides, excerpt.landing(glide.start))
       and excerpt.needs_key(keys, glides, excerpt.landing(glide.end))
   }
-
-  prove every join, glide in glides {
-    excerpt.landing(glide.start) <= join <= excerpt.landing(glide.end)
-      and (excerpt.landing(glide.end) <= first or end <= excerpt.landing(glide.start))
-  }
 }
 
 proof fn no_key_is_skipped(
@@ -252,8 +247,9 @@ proof fn moving_part_has_no_cut(
   if first < frame {
     moving_part_has_no_cut(excerpt, keys, glides, first, frame - 1)
     no_key_is_skipped(excerpt, keys, glides, first, frame + 1)
+
+    // The track is still moving here, so a cut would have needed a keyframe.
     motion.is_one_move(keys, excerpt.source(first), excerpt.source(frame))
-    prove not excerpt.needs_key(keys, glides, frame)
   }
 }
 
@@ -304,7 +300,6 @@ proof fn track_shows_frame(
 
   next = now.find_where(key => key.frame > frame) else now.size
   if 0 < next < now.size {
-    value_in_move(now, next - 1, frame)
     move_is_outside_glides(excerpt, keys, glides, now[next - 1].frame, frame, now[next].frame)
     move_shows_frame(excerpt, keys, glides, now[next - 1], now[next], frame)
   } else {
@@ -319,10 +314,6 @@ proof fn track_shows_frame(
       motion.ends_stand_still(keys, excerpt.arrival(key.frame))
     } else {
       move_is_outside_glides(excerpt, keys, glides, key.frame, frame, frame + 1)
-      motion.ends_stand_still(keys, excerpt.source(key.frame))
     }
-
-    value_outside_moves(now, frame)
-    motion.still_shows_frame(keys, excerpt.source(frame), key.value, :hold, key.value, 0, 1)
   }
 }

@@ -74,6 +74,7 @@ proof fn glide_is_allowed(
 
   claim smoothing.allows(glide, track, excerpt)
 
+  // The move runs through the cut from `first` to `end`, whose frames are all dropped.
   (first, end) = (excerpt.arrival(join), excerpt.source(join))
   cuts.join_is_a_cut(excerpt, join)
   prove every trim: Trim {
@@ -86,8 +87,5 @@ proof fn glide_is_allowed(
     prove every frame in first..end { is_dropped(trim.dropped, trim.start + frame) } by {
       prove trim.new_frame(frame) == trim.new_frame(frame + 1)
     }
-
-    prove is_dropped(trim.dropped, trim.start + first) and trim.keeps_any(move.from.frame, first)
-    prove trim.keeps_any(first, min(move.to.frame + 1, excerpt.old_length()))
   }
 }

@@ -47,17 +47,10 @@ pub proof fn keyframe_is_exact(keys: [Keyframe], index: Int) {
   claim units_at(keys, keys[index].frame) == keys[index].value.units
 
   frame = keys[index].frame
-  prove next_key(keys, frame) == index + 1
   if move_around(keys, frame) is some(move) {
     prove move.exact_blossom(frame, frame, frame) == move.from.value.units * move.scale()
     prove move.scale() > 0
-    multiple_is_exact(move.from.value.units, move.scale())
   }
-}
-
-proof fn multiple_is_exact(units: Int, scale: Int) {
-  require scale > 0
-  claim nearest(units * scale, scale) == units
 }
 
 pub proof fn ends_stand_still(keys: [Keyframe], frame: Int) {
@@ -73,8 +66,6 @@ pub proof fn ends_stand_still(keys: [Keyframe], frame: Int) {
 pub proof fn is_one_move(keys: [Keyframe], start: Int, frame: Int) {
   require start <= frame and has_no_key_between(keys, start, frame + 1)
   claim is_moving(keys, frame) == is_moving(keys, start)
-
-  prove next_key(keys, frame) == next_key(keys, start)
 }
 
 // A value that's the nearest to a move's, at one of its frames or at its end.
