@@ -67,8 +67,8 @@ terms are in player.stet, curves.stet, pacing.stet, promises.stet and editing.st
 FORMAT.md and the rules apart from the code. That those say the right thing is for a reader to judge,
 with the help of harms.stet, which proves what they rule out.
 
-**Checked on every run,** which stops without saving if a check fails. It's proved that neither check
-can be skipped.
+**Checked on every run of `fit`,** which stops without saving if a check fails. It's proved that neither
+check can be skipped.
 - The new timing has the exact length, keeps every event in order, leaves each protected passage as
   long as it was, and gives each text its minimum.
 - The finished animation is well formed and has that length. In it, each text that appears has its
@@ -77,15 +77,24 @@ can be skipped.
 **Proved of a saved file,** given that those checks passed
 - It reads back as the animation that was checked. That has the input's frame rate, and the length
   that was asked for, with seconds read at that rate.
-- The scenes that went are those given to `--drop` and the first few of the rest, and none that was kept.
-- What remains is just the frames outside them, in order, at every depth. Each has its values, to half a
-  thousandth, and its keyframes. A clip, a text or a protected span goes only if it has no frame left,
-  and a text keeps its minimum. If no scene went, what remains is the input itself.
-- The one exception to those values is with `--smooth`, at an unprotected frame of a drift that runs
-  through a cut. What such a frame shows is only tested.
+- It's the input with some scenes cut out, if any, and the rest retimed. The next two lists take those
+  steps in turn.
 
-**Proved of how what remains is retimed**
-- Each appearance of each clip, at any depth, follows that one timing, whether or not it got a copy.
+**Proved of the cut**
+- The scenes that go are those given to `--drop` and the first few of the rest. One given to `--keep`
+  never does. If no scene goes, this step changes nothing.
+- Just the frames outside those scenes remain, in order, at every depth. A clip, a text or a protected
+  span goes only if it has no frame left, and a text keeps its minimum.
+- A keyframe on a frame that remains stays there, with its value.
+- Each frame that remains shows what it did, to half a thousandth, unless `--smooth` is given and it's an
+  unprotected frame of a drift that runs through a cut. What those frames show is only tested.
+
+The proofs let a track that loses frames gain any number of keyframes, change its eases, and lose a
+keyframe at its timeline's very end, so long as its frames show those values. The lists below take such a
+track as the cut left it. That it has the right keyframes, with a hold before each jump, is only tested.
+
+**Proved of the retiming,** compared with what the cut left
+- Each appearance of each clip, at any depth, follows the same timing, whether or not it got a copy.
   None is lost or added, and nor is a track, a text or a protected passage.
 - Every keyframe keeps its value. No two in the whole picture change order, meet or part. An ease
   changes only if its move is partly protected, and keyframes are added only at protected edges.
@@ -94,14 +103,14 @@ can be skipped.
 - Kept scenes are saved in their order, and their edges follow the timing.
 
 **Proved of a refusal**
-- A length is refused only if, in every try, no timing of what remains could keep the order of events,
-  the protected frames and the texts' minimums. A refusal saves nothing.
-- It's about one of the tries, and is judged by that try's passages, texts and protected spans, all of them.
-- That try has a timing of the shortest length given, and none shorter, though it may be more than
-  a file can hold. Its parts add up, and the texts that it names are enough to rule out a shorter one.
+- A length is called impossible only if, in every try, no timing of what the cut left could keep the order
+  of events, the protected frames and the texts' minimums. A needless keyframe from a cut can cost a
+  frame, so for a cut-down it's only tested that the length is really out of reach.
+- A refusal saves nothing.
+- It describes one of the tries. The shortest length that it gives is exactly that try's, though it may be
+  more than a file can hold. Its parts add up, and the texts that it names are enough to rule out less.
 - If it says that a text is too short and all protected, or that every frame is protected, that's so.
-- These are about the facts that the message is made from. Putting them into words, and into the input's
-  frames, is only tested.
+- Putting these facts into words, and into the input's frame numbers, is only tested.
 
 **Also proved**
 - A file is saved only after a check has found that it isn't the file that was read. That doesn't cover
@@ -114,17 +123,15 @@ can be skipped.
   out a panic, such as from a failed check. Small animations are compared with a search of every timing.
 - Which timing is chosen: what counts as quiet, how evenly time is shared, that busy passages change
   only when they must, and that shortening lengthens a passage only between overlapping texts.
+  [REVIEWS.md](REVIEWS.md) has two cases in which overlapping texts get the wrong timing.
 - Which try is taken or refused, and so that no scene goes needlessly. It's compared with retiming each.
-- Which keyframes a cut adds, and their eases: the hold before a jump, and none where they aren't needed.
-  The claims about a refusal allow for needless ones, which could put a length out of reach.
 - That a drift is smoothed wherever it should be, and runs straight, and that other tracks get the same
   keyframes as without `--smooth`. Generated animations are compared with a slow model.
 - That a protected frame is within half a thousandth of the input's after both a cut and a retiming.
   The proofs allow half a thousandth for each.
 - That badly marked scenes are refused, that saved ones are well marked, and that a clip which only
   played in dropped scenes is left out.
-- That a move which was cut, and not smoothed, takes its old path outside the protected frames too. The
-  cutting is proved to keep the path, but that isn't carried to the saved file.
+- That a move which gets keyframes at protected edges takes its old path outside the protected frames too.
 - Which passages a refusal lists as taking one frame each. Only their number is proved.
 - That clips which are timed alike share a copy, what copies are named, and that unused ones are kept.
 - The report, which is compared with what a separate player sees in generated animations.
