@@ -63,3 +63,70 @@ many texts or scenes, are accepted already, and weren't tried again.
 - **Does a needless hold matter?** An opacity that's held at 0, at 100 from frame 50 and at 0 from 100
   gets a hold at 49 when 50-100 is dropped, though every frame left shows 0. That follows the rule for
   jumps, but adds a frame to the shortest length, so 2 frames is refused.
+
+## 2027-01-09, a second look
+Two more bugs, numbered on from the last review's, which aren't fixed yet. Nothing panicked, and no
+report or refusal said anything false.
+
+**Tried**
+- 40,000 random animations with nested, unused and awkwardly named clips, `--keep`, `--drop` and `--smooth`.
+  Checked the report's rows and the names of copies against the saved file, asked for each length that a
+  refusal offers and for one frame less, and fitted each result again at its own length.
+- 40,000 lengthened with texts that may be short of their minimums, against a separate solver. Only those
+  with overlapping texts went wrong.
+- 30,000 with a clip that plays several times in a row, looking for needless copies.
+- 15,000 with extreme values, frame rates and lengths, in exact arithmetic: protected frames after both a
+  cut and a retiming, and the path of a move that gets keyframes at protected edges.
+- Options in each position, eight runs saving to one name, outputs that are folders, pipes and devices,
+  and JSON with odd numbers, eases, escapes and repeated names.
+- 450,000 keyframes with 20 scenes, 1,500 appearances of a clip of 6,000 keyframes, clips nested three to a
+  level and 60 deep, and 5,000 drifts through 200 cuts. Each took under 2 s.
+
+### Bug 3: making an advertisement longer crushes a move to one frame, or drops a scene
+Pack this, and `fit` it to `12s`, which is four seconds more than it has:
+
+    {"fps": 25, "timelines": [{"name": "ad", "frames": 200,
+      "tracks": [{"layer": "can", "property": "x", "keyframes": [
+        {"frame": 0, "value": 0}, {"frame": 50, "value": 100}]}],
+      "texts": [
+        {"layer": "a", "words": "Offer", "start": 50, "end": 150, "minimum": 200},
+        {"layer": "b", "words": "Terms", "start": 100, "end": 200, "minimum": 200}]}]}
+
+**Right answer.** The 100 new frames go to the quiet 100-150, where both texts are up. Each then has its
+200, and no other passage changes. SPEC.md has the added time shared among quiet passages, and NOTES.md
+has busy ones speed up only "when shortening", and "only if the quiet ones can't give enough".
+
+**What it did.** The two-second move got 1 frame, the quiet passages got 99, 101 and 99, and the report
+said "The quiet passages weren't enough". With `"optional": [{"name": "pour", "start": 0, "end": 50}]`
+added, that scene is dropped unasked, to make the advertisement longer.
+
+This is near the accepted choice of hurrying before lengthening an overlap, but NOTES.md gives that for
+shortening. Here nothing has to get shorter, and the overlap is doubled all the same.
+
+It takes overlapping texts that are short of their minimums, and a cut can leave sound ones so. Make the
+advertisement 350 frames, end the texts at 300 and 350, and `--drop` a scene at 125-275. At `12s`, the move
+gets 1 frame again.
+
+### Bug 4: a clip is copied for an odd frame that could have gone elsewhere
+This one is minor. Pack this, and `fit` it to `15s`:
+
+    {"fps": 25, "timelines": [
+      {"name": "ad", "frames": 300,
+       "tracks": [{"layer": "sky", "property": "x", "keyframes": [
+         {"frame": 175, "value": 0}, {"frame": 200, "value": 1}]}],
+       "clips": [{"layer": "a", "clip": "logo", "start": 0}, {"layer": "b", "clip": "logo", "start": 50},
+         {"layer": "c", "clip": "logo", "start": 100}]},
+      {"name": "logo", "frames": 50}]}
+
+**Right answer.** One `logo`. The exact shares are 62.5 for each logo, 31.25 for each of 150-175 and 175-200,
+and 125 for the rest. So 62, 62, 62, 32, 32 and 125 make the length, with each under a frame from its share.
+NOTES.md says that like passages "are rounded alike if the odd frames can go elsewhere, to save a copy",
+and no event divides these. The program does save one `logo` if the keyframe at 175 is at 174.
+
+**What it did.** The passages got 63, 62, 62, 31, 31 and 126, and `logo` was copied to `logo~2`.
+
+### For the owner to decide
+- **Should the tail of a dropped scene's text keep its whole minimum?** At 25 a second, take a text at 50-205
+  that needs 75 frames and fades out over 200-205, and drop a scene at 50-200. The five frames of fade are
+  slowed to 75, so half of a six-second cut-down is the dropped scene's words fading away. That follows the
+  rules, and the report shows it, but a try that slows a move so much still counts as unhurried.
