@@ -439,3 +439,42 @@ test "--smooth is in the help, and takes no value" with scenarios {
     expect run_command("fit spot.anim 6s out --smooth=yes").exit_code == 2
   })
 }
+
+// Packs some JSON, and compares the report for a length with the expected one.
+fn expect_fit(ad: Str, length: Str, expected: Str) {
+  scenarios.run(main, autostart: false, () => {
+    write_file("ad.json", ad)
+    expect run_command("pack ad.json ad.anim") == CommandResult {}
+    expect run_command("fit ad.anim {length} out") == CommandResult { stdout: expected + "\n" }
+  })
+}
+
+test "like moves are hurried alike, if the text over one has time to spare" with scenarios {
+  ad = `
+    {"fps": 25, "timelines": [{"name": "ad", "frames": 400,
+      "tracks": [{"layer": "can", "property": "x", "keyframes": [
+        {"frame": 0, "value": 0}, {"frame": 100, "value": 100}, {"frame": 200, "value": 0}]}],
+      "texts": [
+        {"layer": "a", "words": "Offer", "start": 100, "end": 300, "minimum": 100},
+        {"layer": "b", "words": "Terms", "start": 200, "end": 400, "minimum": 200}]}]}
+    `
+  expected = """
+    400 frames (16s) -> 300 frames (12s)
+    The quiet passages weren't enough, so busy ones changed speed too.
+
+    Adjusted passages
+      was      now     frames     change  pace
+      0-100    0-50    100 -> 50  -50     busy
+      100-200  50-100  100 -> 50  -50     busy
+
+    Texts
+      was      now      frames      minimum  timeline  words
+      100-300  50-200   200 -> 150  100      ad        Offer
+      200-400  100-300  200 -> 200  200      ad        Terms
+
+    Timelines
+      name  frames      now plays at  what happened
+      ad    400 -> 300  0             rewritten
+    """
+  expect_fit(ad, "12s", expected)
+}

@@ -225,3 +225,8 @@ test "busy passages give up only the frames that the quiet ones can't" (seed: u6
     expect lost == lacking
   }
 }
+
+test "a passage doesn't keep time that its text got from the one it overlaps" {
+  rules = rules_for(List.filled(4, (Pace.quiet, FrameCount(100))), [(1, 3, 100), (2, 4, 200)])
+  expect planned(rules, 251) == [26, 25, 100, 100]
+}
