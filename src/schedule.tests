@@ -230,3 +230,56 @@ test "a passage doesn't keep time that its text got from the one it overlaps" {
   rules = rules_for(List.filled(4, (Pace.quiet, FrameCount(100))), [(1, 3, 100), (2, 4, 200)])
   expect planned(rules, 251) == [26, 25, 100, 100]
 }
+
+// A scene in which some texts may be short of their minimums, and many passages may be alike.
+fn made_up_ad(seed: u64) -> Rules {
+  var rng = random.new(seed)
+  scene = made_up_scene(edit rng)
+  step = 1 + 9 * rng.below(2)
+  paces =
+    scene.passages.map(passage => (passage.pace, FrameCount(Int(passage.frames).round_up(step))))
+  texts = scene.readings.map(text => {
+    can_grow = paces[text.first..text.end].any(((pace, _)) => pace != :protected)
+    more = if can_grow and rng.below(3) == 0 { rng.below(80) } else { 0 }
+    (text.first, text.end, Frame(text.minimum + more))
+  })
+
+  rules_for(paces, texts)
+}
+
+// A dozen lengths from the shortest up, which are closer together where time is tight.
+fn some_lengths(rules: Rules) -> List<FrameCount> {
+  shortest = shortest_length(rules)
+  List.filled_by(12, step => FrameCount(shortest + step * step * 2))
+}
+
+// Whether one passage could pass `count` frames to another, with every text keeping its minimum.
+fn can_pass(rules: Rules, lengths: [Int], giver: Int, taker: Int, count: Int) -> Bool {
+  var after = copy lengths
+  after[giver] -= count
+  after[taker] += count
+  after[giver] >= 1
+    and rules.readings.all(text => after[text.first..text.end].sum() >= text.minimum)
+}
+
+test "no passage has a larger share than one of its pace that it could pass frames to" (seed: u64) {
+  rules = made_up_ad(seed)
+  for frames in some_lengths(rules) {
+    lengths = planned(rules, frames)
+
+    // Frames that are too few to go round some like passages may be put elsewhere, as rounding.
+    timed = List.filled_by(lengths.size, index => {
+      (rules.passages[index].pace, rules.passages[index].frames, lengths[index])
+    })
+
+    count = timed.map(one => timed.count(other => other == one)).max() else 1
+    for giver, rich in rules.passages {
+      for taker, poor in rules.passages {
+        if rich.pace != poor.pace or rich.pace == :protected { continue }
+        if can_pass(rules, lengths, giver, taker, count) {
+          expect (lengths[giver] - count) * poor.frames < (lengths[taker] + 1) * rich.frames
+        }
+      }
+    }
+  }
+}
