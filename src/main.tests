@@ -478,3 +478,37 @@ test "like moves are hurried alike, if the text over one has time to spare" with
     """
   expect_fit(ad, "12s", expected)
 }
+
+test "a move isn't hurried, nor a scene dropped, while a quiet passage can give" with scenarios {
+  ad = `
+    {"fps": 25, "timelines": [{"name": "ad", "frames": 300,
+      "tracks": [{"layer": "can", "property": "x", "keyframes": [
+        {"frame": 0, "value": 0}, {"frame": 50, "value": 100}]}],
+      "texts": [
+        {"layer": "a", "words": "Offer", "start": 0, "end": 175, "minimum": 175},
+        {"layer": "b", "words": "Terms", "start": 150, "end": 300, "minimum": 150},
+        {"layer": "c", "words": "New", "start": 0, "end": 50, "minimum": 10}]}],
+      "optional": [{"name": "end", "start": 275, "end": 300}]}
+    `
+  expected = """
+    300 frames (12s) -> 250 frames (10s)
+
+    Adjusted passages
+      was      now      frames     change  pace
+      50-150   50-100   100 -> 50  -50     quiet
+      150-175  100-175  25 -> 75   +50     quiet
+      175-275  175-235  100 -> 60  -40     quiet
+      275-300  235-250  25 -> 15   -10     quiet
+
+    Texts
+      was      now      frames      minimum  timeline  words
+      0-50     0-50     50 -> 50    10       ad        New
+      0-175    0-175    175 -> 175  175      ad        Offer
+      150-300  100-250  150 -> 150  150      ad        Terms
+
+    Timelines
+      name  frames      now plays at  what happened
+      ad    300 -> 250  0             rewritten
+    """
+  expect_fit(ad, "10s", expected)
+}
