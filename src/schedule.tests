@@ -283,3 +283,17 @@ test "no passage has a larger share than one of its pace that it could pass fram
     }
   }
 }
+
+test "no busy passage changes speed if a quiet one could make up for it" (seed: u64) {
+  rules = made_up_ad(seed)
+  for frames in some_lengths(rules) {
+    lengths = planned(rules, frames)
+    for busy, move in rules.passages {
+      for quiet, rest in rules.passages {
+        if move.pace != :busy or rest.pace != :quiet { continue }
+        expect lengths[busy] >= move.frames or not can_pass(rules, lengths, quiet, busy, 1)
+        expect lengths[busy] <= move.frames or not can_pass(rules, lengths, busy, quiet, 1)
+      }
+    }
+  }
+}
