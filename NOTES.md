@@ -18,6 +18,9 @@
 9. Scenes go in my order, and never one that I keep. None goes unasked if an earlier try reaches the
    length without hurrying a busy passage, in the timing that it would be saved with.
 10. Only drifts are smoothed, and only if I give `--smooth`. Every other move is cut the same either way.
+11. No passage is starved while another could pass it frames, with every text keeping its minimum. Those
+    of one pace get the same share of their old lengths, but for rounding, and a busy one isn't hurried
+    while a quiet one could pass it a frame.
 
 ## Other rules
 - Order is kept among all the keyframes in the picture, and not only within a track.

@@ -1,4 +1,5 @@
 // Chooses a new length for each passage.
+import ./balancing { balance }
 import ./document { FrameCount }
 import ./rules { Conflict, Limits, Rules, edges_of }
 import ./sharing { hand_out }
@@ -13,7 +14,7 @@ pub fn plan(rules: Rules, frames: FrameCount) -> List<Int> fails Conflict {
 
   if rules.conflict(frames) is some(conflict) { fail conflict }
 
-  edges = edges_of(choose_lengths(rules, frames))
+  edges = edges_of(balance(rules, choose_lengths(rules, frames)))
   if not rules.allow(edges, frames) { panic("the chosen timing keeps every rule") }
   edges
 }

@@ -4,14 +4,29 @@ import ./survey { Passage }
 
 // Who is served first. A busy passage gets all of its own frames back before a quiet one gets any,
 // and grows beyond them only if no quiet one has room.
-type Rank = busy_and_hurried | quiet | busy_and_whole
+pub type Rank = busy_and_hurried | quiet | busy_and_whole
 
 // A passage's request for one more frame, when it has `length` and used to have `frames`.
-data Bid { index: Size, rank: Rank, length: Frame, frames: FrameCount }
+pub data Bid { index: Size, rank: Rank, length: Frame, frames: FrameCount }
+
+pub fn Bid.new(index: Size, passage: Passage, length: Frame) -> Bid {
+  busy_rank: Rank = if length < passage.frames { :busy_and_hurried } else { :busy_and_whole }
+  rank: Rank = if passage.pace is :quiet { :quiet } else { busy_rank }
+  Bid { index, rank, length, frames: passage.frames }
+}
+
+// Where the last frames go, if they're too few for all of the like passages that are next in line.
+pub type OddFrames = to_others_first | to_next_in_line
 
 // Adds `count` frames to the lengths, in proportion to the passages' old ones. No length goes over
 // its entry in `most`, and there has to be room for them all.
-pub fn hand_out(edit lengths: [Int], passages: [Passage], most: [Int], count: Size) {
+pub fn hand_out(
+  edit lengths: [Int],
+  passages: [Passage],
+  most: [Int],
+  count: Size,
+  odd_frames: OddFrames = :to_others_first,
+) {
   require lengths.size == passages.size and lengths.size == most.size
   claim lengths.sum() == (old lengths).sum() + count
   claim every index, length in lengths { length >= (old lengths)[index] }
@@ -23,7 +38,15 @@ pub fn hand_out(edit lengths: [Int], passages: [Passage], most: [Int], count: Si
 
   while left > 0 {
     alike = pop_alike(edit bids)
-    winners = if alike.size <= left { alike } else { odd_frame_winners(edit bids, alike, left) }
+    winners = if alike.size <= left {
+      alike
+    } else {
+      match odd_frames {
+        :to_others_first => odd_frame_winners(edit bids, alike, left)
+        :to_next_in_line => spread_through(alike, left)
+      }
+    }
+
     for winner in winners {
       index = winner.index
       lengths[index] += 1
@@ -34,16 +57,12 @@ pub fn hand_out(edit lengths: [Int], passages: [Passage], most: [Int], count: Si
 }
 
 fn bid_if_room(edit bids: Heap<Bid>, index: Size, passage: Passage, length: Int, most: Int) {
-  if length >= most { return }
-
-  busy_rank: Rank = if length < passage.frames { :busy_and_hurried } else { :busy_and_whole }
-  rank: Rank = if passage.pace is :quiet { :quiet } else { busy_rank }
-  bids.push(Bid { index, rank, length, frames: passage.frames }, is_served_before)
+  if length < most { bids.push(Bid(index, passage, length), is_served_before) }
 }
 
 // Within a rank, the order is by (length + ½) / frames, which rounds each share to the nearest
 // frame. Ties are broken so that bids which are alike come one after another.
-fn is_served_before(a: Bid, b: Bid) -> Bool {
+pub fn is_served_before(a: Bid, b: Bid) -> Bool {
   (Int(a.rank), (2 * a.length + 1) * b.frames, b.frames, a.index)
     < (Int(b.rank), (2 * b.length + 1) * a.frames, a.frames, b.index)
 }
@@ -72,11 +91,10 @@ fn odd_frame_winners(edit bids: Heap<Bid>, next_in_line: [Bid], count: Size) -> 
     if winners.size + alike.size <= count { winners.append(alike) }
   }
 
-  // These are spread through the group, or its first part would play slower than the rest.
-  remaining = count - winners.size
-  for at in 0..remaining {
-    winners.push(next_in_line[at * next_in_line.size / remaining])
-  }
+  winners + spread_through(next_in_line, count - winners.size)
+}
 
-  winners
+// Picks `count` bids evenly, or the first part of the group would play slower than the rest.
+fn spread_through(group: [Bid], count: Size) -> List<Bid> {
+  List.filled_by(count, at => group[at * group.size / count])
 }
