@@ -512,3 +512,32 @@ test "a move isn't hurried, nor a scene dropped, while a quiet passage can give"
     """
   expect_fit(ad, "10s", expected)
 }
+
+test "added time goes under overlapping texts, and costs no move or scene" with scenarios {
+  ad = `
+    {"fps": 25, "timelines": [{"name": "ad", "frames": 200,
+      "tracks": [{"layer": "can", "property": "x", "keyframes": [
+        {"frame": 0, "value": 0}, {"frame": 50, "value": 100}]}],
+      "texts": [
+        {"layer": "a", "words": "Offer", "start": 50, "end": 150, "minimum": 200},
+        {"layer": "b", "words": "Terms", "start": 100, "end": 200, "minimum": 200}]}],
+      "optional": [{"name": "pour", "start": 0, "end": 50}]}
+    `
+  expected = """
+    200 frames (8s) -> 300 frames (12s)
+
+    Adjusted passages
+      was      now      frames     change  pace
+      100-150  100-250  50 -> 150  +100    quiet
+
+    Texts
+      was      now      frames      minimum  timeline  words
+      50-150   50-250   100 -> 200  200      ad        Offer
+      100-200  100-300  100 -> 200  200      ad        Terms
+
+    Timelines
+      name  frames      now plays at  what happened
+      ad    200 -> 300  0             rewritten
+    """
+  expect_fit(ad, "12s", expected)
+}

@@ -297,3 +297,13 @@ test "no busy passage changes speed if a quiet one could make up for it" (seed: 
     }
   }
 }
+
+test "when lengthening, an overlap grows as far as it has to before a move is hurried" {
+  rules =
+    rules_for([(:busy, 50), (:quiet, 50), (:quiet, 50), (:quiet, 50)], [(1, 3, 200), (2, 4, 200)])
+  expect planned(rules, 350) == [50, 100, 100, 100]
+  expect planned(rules, 349) == [50, 99, 101, 99]
+  expect planned(rules, 300) == [50, 50, 150, 50]
+  expect planned(rules, 251) == [50, 1, 199, 1]
+  expect planned(rules, 250) == [49, 1, 199, 1]
+}
