@@ -307,3 +307,32 @@ test "when lengthening, an overlap grows as far as it has to before a move is hu
   expect planned(rules, 251) == [50, 1, 199, 1]
   expect planned(rules, 250) == [49, 1, 199, 1]
 }
+
+// The shortest length that hurries nothing. Each text in turn gets what it lacks in its last
+// passage that can grow, which is where that counts for the most of those that end later.
+fn shortest_unhurried(rules: Rules) -> Int {
+  var lengths =
+    rules.passages.map(passage => if passage.pace == :quiet { 1 } else { Int(passage.frames) })
+  for text in rules.readings.sorted_by(reading => reading.end) {
+    lacking = text.minimum - lengths[text.first..text.end].sum()
+    last = rules.passages[..text.end].find_last_where(passage => passage.pace != :protected)
+    if lacking > 0 { lengths[last else panic("a short text can grow")] += lacking }
+  }
+
+  lengths.sum()
+}
+
+test "more time hurries no move, if any timing of that length avoids it" (seed: u64) {
+  rules = made_up_ad(seed)
+  had = rules.passages.sum(passage => Int(passage.frames))
+  enough = shortest_unhurried(rules)
+  for frames in [had, had + 1, had + 20, enough - 1, enough, enough + 1, enough + 20] {
+    if frames < max(had, shortest_length(rules)) { continue }
+    lengths = planned(rules, frames)
+    is_hurried = any index, passage in rules.passages {
+      passage.pace == :busy and lengths[index] < passage.frames
+    }
+
+    expect is_hurried == (frames < enough)
+  }
+}
