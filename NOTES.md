@@ -21,6 +21,8 @@
 11. No passage is starved while another could pass it frames, with every text keeping its minimum. Those
     of one pace get the same share of their old lengths, but for rounding, and a busy one isn't hurried
     while a quiet one could pass it a frame.
+12. If I ask for at least as many frames as a try leaves, it hurries no busy passage unless every timing
+    of that length does. So more time costs me no move and no scene that it needn't.
 
 ## Other rules
 - Order is kept among all the keyframes in the picture, and not only within a track.
@@ -39,6 +41,8 @@
 - Busy passages then give just the frames that are lacking. Only if texts stop that does a quiet
   passage under two of them get frames back, so that those beside it can give more.
 - As a last resort, shortening may lengthen a passage in which one text is going and another coming.
+- When lengthening, such a passage grows before anything is hurried, but only by what the other quiet
+  passages can't give. A quiet one grows before a busy one.
 - A text that's already short of its minimum is lengthened, even if the total length stays the same.
   If none of its passages is quiet, its busy ones slow down.
 - Passages of the same length and pace are rounded alike if the odd frames can go elsewhere, to save a

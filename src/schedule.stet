@@ -31,28 +31,43 @@ fn choose_lengths(rules: Rules, frames: FrameCount) -> List<Int> {
     return natural
   }
 
-  only_quiet_shrink = Limits {
-    least: rules.passages.map(passage => if passage.pace is :quiet {
-      1
-    } else {
-      Int(passage.frames)
-    }),
-    most: natural,
-  }
+  unhurried = by_pace(rules, quiet: widest.least, others: originals)
 
   // Each step starts from the shortest timing of the last, and is only taken if that's too long.
-  var lengths = share_within(rules, only_quiet_shrink, frames)
+  var lengths = share_within(rules, Limits { least: unhurried, most: natural }, frames)
+
+  // A frame that's under two texts at once saves two elsewhere. When lengthening, such a passage
+  // grows before anything is hurried, and a quiet one grows before a busy one.
+  is_lengthening = frames >= originals.sum()
+  if is_lengthening {
+    quiet_grow = Limits {
+      least: unhurried,
+      most: by_pace(rules, quiet: widest.most, others: natural),
+    }
+
+    for limits in [quiet_grow, Limits { least: unhurried, most: widest.most }] {
+      if lengths.sum() > frames { lengths = tighten(rules, limits, lengths, frames) }
+    }
+  }
+
   if lengths.sum() > frames {
     lengths = share_within(rules, Limits { least: widest.least, most: lengths }, frames)
   }
 
-  // A frame that's under two texts at once saves two elsewhere. Such a passage first gets its own
-  // frames back, and only as a last resort grows beyond them.
-  for limits in [Limits { least: widest.least, most: natural }, widest] {
-    if lengths.sum() > frames { lengths = tighten(rules, limits, lengths, frames) }
+  // When shortening, a passage under two texts first gets its own frames back, and only as a last
+  // resort grows beyond them.
+  if lengths.sum() > frames and not is_lengthening {
+    lengths = tighten(rules, Limits { least: widest.least, most: natural }, lengths, frames)
   }
 
-  lengths
+  if lengths.sum() > frames { tighten(rules, widest, lengths, frames) } else { lengths }
+}
+
+// Takes each passage's entry from one list or the other.
+fn by_pace(rules: Rules, quiet: [Int], others: [Int]) -> List<Int> {
+  List.filled_by(rules.passages.size, index => {
+    if rules.passages[index].pace is :quiet { quiet[index] } else { others[index] }
+  })
 }
 
 // Returns lengths that add up to `frames`, or if `limits` don't allow so few, the shortest ones.

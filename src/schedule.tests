@@ -336,3 +336,21 @@ test "more time hurries no move, if any timing of that length avoids it" (seed: 
     expect is_hurried == (frames < enough)
   }
 }
+
+test "when lengthening, quiet passages give first, and a quiet overlap grows before a busy one" {
+  rules = rules_for(
+    [
+      (:quiet, 10),
+      (:quiet, 10),
+      (:quiet, 10),
+      (:quiet, 10),
+      (:busy, 10),
+      (:quiet, 10),
+      (:quiet, 10),
+    ],
+    [(0, 2, 40), (1, 3, 40), (3, 5, 20), (4, 6, 20)],
+  )
+  expect planned(rules, 91) == [20, 20, 20, 10, 10, 10, 1]
+  expect planned(rules, 81) == [10, 30, 10, 10, 10, 10, 1]
+  expect planned(rules, 70) == [1, 39, 1, 8, 12, 8, 1]
+}
