@@ -541,3 +541,35 @@ test "added time goes under overlapping texts, and costs no move or scene" with 
     """
   expect_fit(ad, "12s", expected)
 }
+
+test "a clip isn't copied for an odd frame that another rounding would save" with scenarios {
+  ad = `
+    {"fps": 25, "timelines": [
+      {"name": "ad", "frames": 300,
+       "tracks": [{"layer": "sky", "property": "x", "keyframes": [
+         {"frame": 175, "value": 0}, {"frame": 200, "value": 1}]}],
+       "clips": [
+         {"layer": "a", "clip": "logo", "start": 0},
+         {"layer": "b", "clip": "logo", "start": 50},
+         {"layer": "c", "clip": "logo", "start": 100}]},
+      {"name": "logo", "frames": 50}]}
+    `
+  expected = """
+    300 frames (12s) -> 375 frames (15s)
+
+    Adjusted passages
+      was      now      frames      change  pace
+      0-50     0-62     50 -> 62    +12     quiet
+      50-100   62-124   50 -> 62    +12     quiet
+      100-150  124-186  50 -> 62    +12     quiet
+      150-175  186-218  25 -> 32    +7      quiet
+      175-200  218-250  25 -> 32    +7      quiet
+      200-300  250-375  100 -> 125  +25     quiet
+
+    Timelines
+      name  frames      now plays at  what happened
+      ad    300 -> 375  0             rewritten
+      logo  50 -> 62    0 62 124      rewritten
+    """
+  expect_fit(ad, "15s", expected)
+}
