@@ -1,5 +1,6 @@
 import random
 import ./document { Frame }
+import ./rules { Reading }
 import ./samples { SmallRules, every_timing, rules_for }
 import ./survey { Pace }
 
@@ -353,4 +354,78 @@ test "when lengthening, quiet passages give first, and a quiet overlap grows bef
   expect planned(rules, 91) == [20, 20, 20, 10, 10, 10, 1]
   expect planned(rules, 81) == [10, 30, 10, 10, 10, 10, 1]
   expect planned(rules, 70) == [1, 39, 1, 8, 12, 8, 1]
+}
+
+fn parts_like_passages(rules: Rules, lengths: [Int]) -> Bool {
+  any one, passage in rules.passages {
+    any other, twin in rules.passages {
+      (passage.pace, passage.frames) == (twin.pace, twin.frames) and lengths[one] != lengths[other]
+    }
+  }
+}
+
+// Every way to share `total` among passages of these old lengths, by rounding each share up or
+// down.
+fn roundings(originals: [Int], total: Int) -> List<List<Int>> {
+  var ways: List<List<Int>> = [[]]
+  for frames in originals {
+    (down, up) = (frames * total / originals.sum(), (frames * total).ceil_div(originals.sum()))
+    ways = ways.flat_map(way => List.filled_by(up - down + 1, more => way + [down + more]))
+  }
+
+  ways.filter(way => way.sum() == total)
+}
+
+// Passages of one pace, in a few lengths. They're long enough that none is cut to a single frame.
+fn made_up_twins(edit rng: random.Rng) -> Rules {
+  pace = Pace.all[rng.below(2)]
+  kinds = List.filled_by(2 + rng.below(3), _ => FrameCount(20 + rng.below(60)))
+  rules_for(List.filled_by(4 + rng.below(5), _ => (pace, kinds[rng.below(kinds.size)])))
+}
+
+test "like passages are parted only if every rounding of the exact shares parts some" (seed: u64) {
+  var rng = random.new(seed)
+  rules = made_up_twins(edit rng)
+  originals = rules.passages.map(passage => Int(passage.frames))
+  for _ in 0..10 {
+    frames = originals.sum() / 2 + rng.below(originals.sum())
+    lengths = planned(rules, frames)
+    ways = roundings(originals, frames).filter(way => not parts_like_passages(rules, way))
+
+    // The usual rounding stays, unless it parts some and another way doesn't.
+    is_longer = frames >= originals.sum()
+    var usual = copy if is_longer { originals } else { originals.map(_ => 1) }
+    most = if is_longer { originals.map(_ => frames) } else { originals }
+    hand_out(edit usual, rules.passages, most, frames - usual.sum())
+    if ways.is_empty() or not parts_like_passages(rules, usual) {
+      expect lengths == usual
+    } else {
+      expect ways.has(lengths)
+    }
+  }
+}
+
+test "a text parts like passages only if its minimum calls for that" (seed: u64) {
+  var rng = random.new(seed)
+  twins = made_up_twins(edit rng)
+  originals = twins.passages.map(passage => Int(passage.frames))
+  for _ in 0..10 {
+    frames = originals.sum() / 2 + rng.below(originals.sum())
+    end = 1 + rng.below(originals.size - 1)
+    share = originals[..end].sum() * frames / originals.sum()
+    minimum = share + if rng.below(4) == 0 { 2 + rng.below(6) } else { -rng.below(3) }
+    rules = Rules { ..twins, readings: [Reading { first: 0, end, minimum }] }
+
+    // A text that needs more than its share has just its minimum, and the rest have what's left.
+    ways = if minimum <= share {
+      roundings(originals, frames).filter(way => way[..end].sum() >= minimum)
+    } else {
+      rests = roundings(originals[end..], frames - minimum)
+      roundings(originals[..end], minimum).flat_map(way => rests.map(rest => way + rest))
+    }
+
+    if ways.any(way => not parts_like_passages(rules, way)) {
+      expect not parts_like_passages(rules, planned(rules, frames))
+    }
+  }
 }
