@@ -9,22 +9,20 @@ import ./survey { Passage }
 // The passages from `first` until just before `end`.
 data Stretch { first: Size, end: Size }
 
+fn Stretch.size(self) -> Int { @end - @first }
+
 // Returns a timing of the same length, which is `lengths` itself if that's fair but for rounding.
 pub fn balance(rules: Rules, take lengths: List<Int>) -> List<Int> {
-  most = rules.widest_limits().most
-
   // This ends, because each round trades frames for ones that `hand_out` would give out sooner.
   loop {
     var has_changed = false
     for stretch in unfair_stretches(rules, lengths) {
-      (first, end) = (stretch.first, stretch.end)
-      passages = rules.passages[first..end]
-      var shares = without_spare_frames(rules, lengths, stretch)
-      spare = lengths[first..end].sum() - shares.sum()
-      hand_out(edit shares, passages, most[first..end], spare, odd_frames: :to_next_in_line)
-      if only_odd_frames_moved(passages, lengths[first..end], shares) { continue }
+      inside = rules_within(rules, lengths, stretch)
+      before = lengths[stretch.first..stretch.end]
+      after = share_afresh(inside, before)
+      if is_only_rounding(inside, before, after) { continue }
 
-      for at, share in shares { lengths[first + at] = share }
+      for at, length in after { lengths[stretch.first + at] = length }
       has_changed = true
     }
 
@@ -54,7 +52,7 @@ fn unfair_stretches(rules: Rules, lengths: [Int]) -> List<Stretch> {
     if has_taker { reach } else { none }
   })
 
-  unfair.sorted_by(stretch => stretch.end - stretch.first)
+  unfair.sorted_by(stretch => stretch.size())
 }
 
 // For each passage, the stretch that it can pass frames within, if these texts can't lose any.
@@ -78,28 +76,42 @@ fn standing_after(passage: Passage, length: Int, change: Int) -> Standing {
   (Int(rank), ((length + change) << 32) / passage.frames)
 }
 
-// Returns what's left of a stretch's lengths when every frame that the texts can spare has been
-// taken back, in the opposite order to `hand_out`'s. A text that's up for the whole stretch loses
-// nothing by a frame that moves within it, so it has no say.
-fn without_spare_frames(rules: Rules, lengths: [Int], stretch: Stretch) -> List<Int> {
-  var left = copy lengths[stretch.first..stretch.end]
-  var slack = Slack(rules, lengths, stretch)
-  var last_frames = Heap<Bid>()
-  for at, passage in rules.passages[stretch.first..stretch.end] {
+// The rules for moving frames within a stretch. A text that's up for all of it loses nothing by
+// that, and any other needs whatever it doesn't have outside.
+fn rules_within(rules: Rules, lengths: [Int], stretch: Stretch) -> Rules {
+  readings = rules.readings.filter_map(text => {
+    (first, end) = (max(text.first, stretch.first), min(text.end, stretch.end))
+    if first >= end or Stretch { first, end } == stretch { return none }
+
+    outside = lengths[text.first..first].sum() + lengths[end..text.end].sum()
+    minimum = max(text.minimum - outside, 0)
+    Reading { first: first - stretch.first, end: end - stretch.first, minimum }
+  })
+
+  Rules { passages: rules.passages[stretch.first..stretch.end], readings }
+}
+
+// Takes back every frame that the texts can spare, in the opposite order to `hand_out`'s, and then
+// hands them all out again.
+fn share_afresh(rules: Rules, lengths: [Int]) -> List<Int> {
+  var shares = copy lengths, slack = Slack(rules, lengths), last_frames = Heap<Bid>()
+  for index, passage in rules.passages {
     if passage.pace is not :protected {
-      last_frames.push(Bid(at, passage, left[at] - 1), is_served_after)
+      last_frames.push(Bid(index, passage, shares[index] - 1), is_served_after)
     }
   }
 
   while last_frames.pop(is_served_after) is some(last) {
-    (at, index) = (last.index, stretch.first + last.index)
-    if left[at] > 1 and slack.take_frame(index) {
-      left[at] -= 1
-      last_frames.push(Bid(at, rules.passages[index], left[at] - 1), is_served_after)
+    index = last.index
+    if shares[index] > 1 and slack.take_frame(index) {
+      shares[index] -= 1
+      last_frames.push(Bid(index, rules.passages[index], shares[index] - 1), is_served_after)
     }
   }
 
-  left
+  spare = lengths.sum() - shares.sum()
+  hand_out(edit shares, rules.passages, rules.widest_limits().most, spare, :to_next_in_line)
+  shares
 }
 
 fn is_served_after(a: Bid, b: Bid) -> Bool { is_served_before(b, a) }
@@ -110,12 +122,8 @@ type Slack { texts: List<Reading>, frames: List<Int>, by_block: List<List<Size>>
 
 const block_size = 32
 
-// Has the texts that are up for only part of a stretch.
-fn Slack.new(rules: Rules, lengths: [Int], stretch: Stretch) -> Slack {
-  texts = rules.readings.filter(text => {
-    stretch.first < text.first < stretch.end or stretch.first < text.end < stretch.end
-  })
-
+fn Slack.new(rules: Rules, lengths: [Int]) -> Slack {
+  texts = rules.readings
   var by_block = List.filled(lengths.size / block_size + 1, List<Size>())
   for at, text in texts {
     for block in text.first / block_size..=text.end / block_size { by_block[block].push(at) }
@@ -132,6 +140,16 @@ fn Slack.take_frame(edit self, passage: Size) -> Bool {
 
   for at in over { @frames[at] -= 1 }
   true
+}
+
+// Whether sharing afresh changed too little to count. If a text had only an odd frame to spare,
+// more may still have to move under it. So nothing can be left unfair, but for narrower stretches
+// that get their own turn.
+fn is_only_rounding(rules: Rules, before: [Int], after: [Int]) -> Bool {
+  if not only_odd_frames_moved(rules.passages, before, after) { return false }
+
+  narrower = unfair_stretches(rules, before).filter(stretch => stretch.size() < before.size)
+  Set.of(narrower).has_all(Set.of(unfair_stretches(rules, after)))
 }
 
 // Whether all that changed is that some of a group of like passages got a frame each, from others

@@ -24,3 +24,11 @@ test "odd frames that are passed on are spread through like passages" {
   rules = rules_for([(:quiet, 1), (:quiet, 1), (:quiet, 1), (:quiet, 1), (:quiet, 1), (:quiet, 1)])
   expect balance(rules, [1, 1, 1, 1, 1, 4]) == [2, 1, 2, 1, 2, 1]
 }
+
+test "a text's one spare frame doesn't hide that its passages are uneven" {
+  rules = rules_for([(:busy, 10), (:busy, 10), (:busy, 20), (:busy, 30)], [(2, 4, 40)])
+  expect balance(rules, [1, 1, 11, 30]) == [2, 1, 16, 24]
+
+  twins = rules_for([(:quiet, 3), (:quiet, 2), (:quiet, 3), (:protected, 1)], [(0, 3, 63)])
+  expect balance(twins, [23, 18, 23, 1]) == [24, 16, 24, 1]
+}
