@@ -45,9 +45,11 @@
   passages can't give. A quiet one grows before a busy one.
 - A text that's already short of its minimum is lengthened, even if the total length stays the same.
   If none of its passages is quiet, its busy ones slow down.
-- Passages of the same length and pace are rounded alike if the odd frames can go elsewhere, to save a
-  copy. Otherwise the odd frames are spread evenly through them. Appearances that other events divide
-  differently may still be rounded differently, and get a copy.
+- Like passages are those of the same length and pace. To save a copy, frames that are too few to go
+  round them go to others, one each. That counts as rounding, even under a text that has its minimum.
+- If that still parts some, and rounding each exact share up or down can part none, that's done instead.
+  Otherwise the odd frames are spread evenly through them. README.md gives the limits that texts set.
+- Appearances that other events divide differently may still be rounded differently, and get a copy.
 - A move with no protected part keeps its ease, and is spread over its new length.
 - Copies of `logo` are named `logo~2`, `logo~3` and so on, skipping names that are taken. A version
   that didn't change keeps the name, and otherwise the earliest to appear does.

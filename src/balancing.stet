@@ -2,17 +2,22 @@
 //
 // Texts are given their minimums one at a time. Where two overlap, what the second gets may leave
 // the first with frames to spare, in passages that no longer deserve them.
-import ./rules { Reading, Rules, edges_of }
-import ./sharing { Bid, hand_out, is_served_before }
+import ./rules { Limits, Reading, Rules, edges_of }
+import ./sharing { Bid, OddFrames, hand_out, is_served_before }
 import ./survey { Passage }
 
 // The passages from `first` until just before `end`.
-data Stretch { first: Size, end: Size }
+pub data Stretch { first: Size, end: Size }
 
-fn Stretch.size(self) -> Int { @end - @first }
+pub fn Stretch.size(self) -> Int { @end - @first }
 
 // Returns a timing of the same length, which is `lengths` itself if that's fair but for rounding.
-pub fn balance(rules: Rules, take lengths: List<Int>) -> List<Int> {
+// Odd frames that went to others stay there, unless `odd_frames` says otherwise.
+pub fn balance(
+  rules: Rules,
+  take lengths: List<Int>,
+  odd_frames: OddFrames = :to_others_first,
+) -> List<Int> {
   // This ends, because each round trades frames for ones that `hand_out` would give out sooner.
   loop {
     var has_changed = false
@@ -20,7 +25,7 @@ pub fn balance(rules: Rules, take lengths: List<Int>) -> List<Int> {
       inside = rules_within(rules, lengths, stretch)
       before = lengths[stretch.first..stretch.end]
       after = share_afresh(inside, before)
-      if is_only_rounding(inside, before, after) { continue }
+      if odd_frames is :to_others_first and is_only_rounding(inside, before, after) { continue }
 
       for at, length in after { lengths[stretch.first + at] = length }
       has_changed = true
@@ -33,38 +38,54 @@ pub fn balance(rules: Rules, take lengths: List<Int>) -> List<Int> {
 // Returns the stretches, narrowest first, in which a passage could pass a frame to one of an
 // earlier rank, or to one of its own rank that still wouldn't have a larger share.
 fn unfair_stretches(rules: Rules, lengths: [Int]) -> List<Stretch> {
-  edges = edges_of(lengths)
-  tight = rules.readings.filter(text => edges[text.end] - edges[text.first] <= text.minimum)
-  reaches = reaches_under(tight, lengths.size)
+  unfair = stretches_where(rules, lengths, lengths, (giver, taker) => taker <= giver)
+  unfair.sorted_by(stretch => stretch.size())
+}
+
+// Whether a passage could pass a frame to one of an earlier rank, in every timing within `limits`.
+pub fn must_neglect_a_rank(rules: Rules, limits: Limits) -> Bool {
+  not stretches_where(rules, limits.least, limits.most, (giver, taker) => taker.0 < giver.0)
+    .is_empty()
+}
+
+// Returns the reaches in which the best-off giver owes a frame to some taker. Givers and texts are
+// judged by `least`, and takers by `most`.
+fn stretches_where(
+  rules: Rules,
+  least: [Int],
+  most: [Int],
+  owes: fn(Standing, Standing) -> Bool,
+) -> List<Stretch> {
+  edges = edges_of(least)
+  var reaches = List.filled(least.size, Stretch { first: 0, end: least.size })
+  for text in rules.readings {
+    if edges[text.end] - edges[text.first] <= text.minimum { keep_frames_under(text, edit reaches) }
+  }
+
   var givers = Map<Stretch, Standing>(), takers = List<Standing?>()
   for index, passage in rules.passages {
     is_free = passage.pace is not :protected
-    takers.push(if is_free { standing_after(passage, lengths[index], 1) } else { none })
-    if is_free and lengths[index] > 1 {
-      giver = standing_after(passage, lengths[index], -1)
+    takers.push(if is_free { standing_after(passage, most[index], 1) } else { none })
+    if is_free and least[index] > 1 {
+      giver = standing_after(passage, least[index], -1)
       edit richest = givers.get_or_insert(reaches[index], giver)
       richest = max(richest, giver)
     }
   }
 
-  unfair = givers.filter_map((reach, giver) => {
-    has_taker = takers[reach.first..reach.end].any(taker => taker is some(poor) and poor <= giver)
+  givers.filter_map((reach, giver) => {
+    has_taker =
+      takers[reach.first..reach.end].any(taker => taker is some(poor) and owes(giver, poor))
     if has_taker { reach } else { none }
   })
-
-  unfair.sorted_by(stretch => stretch.size())
 }
 
-// For each passage, the stretch that it can pass frames within, if these texts can't lose any.
-fn reaches_under(texts: [Reading], passage_count: Size) -> List<Stretch> {
-  var reaches = List.filled(passage_count, Stretch { first: 0, end: passage_count })
-  for text in texts {
-    for edit reach in reaches[text.first..text.end] {
-      reach = Stretch { first: max(reach.first, text.first), end: min(reach.end, text.end) }
-    }
+// A passage's reach is the stretch that it can pass frames within. This narrows the reaches under a
+// text that can't lose any.
+pub fn keep_frames_under(text: Reading, edit reaches: [Stretch]) {
+  for edit reach in reaches[text.first..text.end] {
+    reach = Stretch { first: max(reach.first, text.first), end: min(reach.end, text.end) }
   }
-
-  reaches
 }
 
 // The rank of a frame that a passage gains or loses, and its share of its old length after that.
@@ -78,7 +99,7 @@ fn standing_after(passage: Passage, length: Int, change: Int) -> Standing {
 
 // The rules for moving frames within a stretch. A text that's up for all of it loses nothing by
 // that, and any other needs whatever it doesn't have outside.
-fn rules_within(rules: Rules, lengths: [Int], stretch: Stretch) -> Rules {
+pub fn rules_within(rules: Rules, lengths: [Int], stretch: Stretch) -> Rules {
   readings = rules.readings.filter_map(text => {
     (first, end) = (max(text.first, stretch.first), min(text.end, stretch.end))
     if first >= end or Stretch { first, end } == stretch { return none }

@@ -1,6 +1,7 @@
 // Chooses a new length for each passage.
 import ./balancing { balance }
 import ./document { FrameCount }
+import ./rounding { round_alike }
 import ./rules { Conflict, Limits, Rules, edges_of }
 import ./sharing { hand_out }
 
@@ -14,7 +15,7 @@ pub fn plan(rules: Rules, frames: FrameCount) -> List<Int> fails Conflict {
 
   if rules.conflict(frames) is some(conflict) { fail conflict }
 
-  edges = edges_of(balance(rules, choose_lengths(rules, frames)))
+  edges = edges_of(round_alike(rules, balance(rules, choose_lengths(rules, frames))))
   if not rules.allow(edges, frames) { panic("the chosen timing keeps every rule") }
   edges
 }

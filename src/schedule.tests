@@ -196,8 +196,15 @@ test "a scene at its shortest is timed the same, whatever comes before or after 
       text => (Size(offset + text.first), Size(offset + text.end), text.minimum)
     ),
   )
-  expect planned(both, shortest_length(both))
-    == planned(one, shortest_length(one)) + planned(other, shortest_length(other))
+  lengths = first_rounding_at_shortest(both)
+  expect lengths == first_rounding_at_shortest(one) + first_rounding_at_shortest(other)
+
+  // Like passages are rounded together, whichever scene they're in.
+  expect parts_like_passages(both, lengths) or planned(both, shortest_length(both)) == lengths
+}
+
+fn first_rounding_at_shortest(rules: Rules) -> List<Int> {
+  balance(rules, choose_lengths(rules, shortest_length(rules)))
 }
 
 test "one frame more than the quiet passages can give costs a move just that frame" {
@@ -245,7 +252,9 @@ fn made_up_ad(seed: u64) -> Rules {
     (text.first, text.end, Frame(text.minimum + more))
   })
 
-  rules_for(paces, texts)
+  // One that's all protected has just one length, and any other is refused.
+  can_change = paces.any(((pace, _)) => pace != :protected)
+  rules_for(if can_change { paces } else { paces + [(:quiet, 1)] }, texts)
 }
 
 // A dozen lengths from the shortest up, which are closer together where time is tight.
@@ -364,8 +373,7 @@ fn parts_like_passages(rules: Rules, lengths: [Int]) -> Bool {
   }
 }
 
-// Every way to share `total` among passages of these old lengths, by rounding each share up or
-// down.
+// Every way to round the shares of `total` up or down, whatever they then add up to.
 fn roundings(originals: [Int], total: Int) -> List<List<Int>> {
   var ways: List<List<Int>> = [[]]
   for frames in originals {
@@ -373,7 +381,7 @@ fn roundings(originals: [Int], total: Int) -> List<List<Int>> {
     ways = ways.flat_map(way => List.filled_by(up - down + 1, more => way + [down + more]))
   }
 
-  ways.filter(way => way.sum() == total)
+  ways
 }
 
 // Passages of one pace, in a few lengths. They're long enough that none is cut to a single frame.
@@ -390,7 +398,8 @@ test "like passages are parted only if every rounding of the exact shares parts 
   for _ in 0..10 {
     frames = originals.sum() / 2 + rng.below(originals.sum())
     lengths = planned(rules, frames)
-    ways = roundings(originals, frames).filter(way => not parts_like_passages(rules, way))
+    ways = roundings(originals, frames)
+      .filter(way => way.sum() == frames and not parts_like_passages(rules, way))
 
     // The usual rounding stays, unless it parts some and another way doesn't.
     is_longer = frames >= originals.sum()
@@ -413,18 +422,28 @@ test "a text parts like passages only if its minimum calls for that" (seed: u64)
     frames = originals.sum() / 2 + rng.below(originals.sum())
     end = 1 + rng.below(originals.size - 1)
     share = originals[..end].sum() * frames / originals.sum()
-    minimum = share + if rng.below(4) == 0 { 2 + rng.below(6) } else { -rng.below(3) }
+    minimum = share - 2 + rng.below(if rng.below(2) == 0 { 4 } else { 20 })
+    leaves_enough = originals[end..].all(own => own * (frames - minimum) >= originals[end..].sum())
+    if not leaves_enough { continue }  // `roundings` doesn't know that each passage keeps a frame.
+
     rules = Rules { ..twins, readings: [Reading { first: 0, end, minimum }] }
 
-    // A text that needs more than its share has just its minimum, and the rest have what's left.
+    // If the text needs more than its share, its passages share its minimum, and the rest share
+    // what's left.
     ways = if minimum <= share {
-      roundings(originals, frames).filter(way => way[..end].sum() >= minimum)
+      roundings(originals, frames)
     } else {
       rests = roundings(originals[end..], frames - minimum)
       roundings(originals[..end], minimum).flat_map(way => rests.map(rest => way + rest))
     }
 
-    if ways.any(way => not parts_like_passages(rules, way)) {
+    // Busy passages give only the frames that are lacking, so none is hurried to slow another more.
+    is_at_a_cost = twins.passages[0].pace == :busy
+      and minimum > originals[..end].sum()
+      and frames - minimum < originals[end..].sum()
+    most = if is_at_a_cost { minimum } else { frames }
+    valid = ways.filter(way => way.sum() == frames and minimum <= way[..end].sum() <= most)
+    if valid.any(way => not parts_like_passages(rules, way)) {
       expect not parts_like_passages(rules, planned(rules, frames))
     }
   }

@@ -1,0 +1,48 @@
+import ./document { Frame }
+import ./rules { Reading }
+import ./samples { rules_for }
+
+// Three logos and three other passages, under some texts.
+fn logos(texts: [(Size, Size, Frame)]) -> Rules {
+  rules_for(
+    [(:quiet, 50), (:quiet, 50), (:quiet, 50), (:quiet, 25), (:quiet, 25), (:quiet, 100)],
+    texts,
+  )
+}
+
+test "a text's minimum comes before keeping like passages together" {
+  parted: List<Int> = [63, 62, 62, 31, 31, 126]
+  expect round_alike(logos([(0, 3, 186)]), parted) == [62, 62, 62, 32, 32, 125]
+  expect round_alike(logos([(0, 3, 187)]), parted) == parted
+}
+
+test "passages may be rounded up to match one that a text holds" {
+  expect round_alike(logos([(0, 1, 63)]), [63, 62, 62, 31, 31, 126]) == [63, 63, 63, 31, 31, 124]
+}
+
+test "one that a text holds far from the others doesn't keep those apart" {
+  passages = logos([]).passages + logos([]).passages[..1]
+  rules = Rules { passages, readings: [Reading { first: 6, end: 7, minimum: 90 }] }
+  expect round_alike(rules, [63, 62, 62, 31, 31, 126, 90]) == [62, 62, 62, 32, 32, 125, 90]
+}
+
+test "a text that's held at its minimum may be rounded up, unless a move is being hurried" {
+  rules = rules_for([(:quiet, 50), (:quiet, 50), (:quiet, 40), (:quiet, 60)], [(0, 2, 75)])
+  expect round_alike(rules, [38, 37, 8, 13]) == [38, 38, 8, 12]
+
+  hurried = rules_for([(:quiet, 50), (:quiet, 50), (:busy, 40), (:busy, 60)], [(0, 2, 75)])
+  expect round_alike(hurried, [38, 37, 8, 13]) == [38, 37, 8, 13]
+}
+
+test "twins that a text's minimum parts don't keep the logos apart" {
+  passages = logos([]).passages + rules_for([(:quiet, 20), (:quiet, 20), (:quiet, 20)]).passages
+  rules = Rules { passages, readings: [Reading { first: 6, end: 8, minimum: 75 }] }
+  expect round_alike(rules, [63, 62, 62, 31, 31, 126, 38, 37, 25])
+    == [62, 62, 62, 32, 32, 125, 38, 37, 25]
+}
+
+test "a text that rounding left a frame over its minimum still sets the exact shares" {
+  originals: List<FrameCount> = [21, 74, 39, 21, 59, 59, 39, 39]
+  rules = rules_for(originals.map(frames => (Pace.quiet, frames)), [(0, 3, 171)])
+  expect round_alike(rules, [27, 95, 50, 27, 74, 74, 49, 49]) == [26, 95, 50, 26, 74, 74, 50, 50]
+}
