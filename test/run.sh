@@ -91,6 +91,22 @@ expect_text out 'Dropped scenes'
 expect_exit 0 unpack smooth.anim
 if grep -q '"hold"' out; then echo "a drift was held at a cut"; exit 1; fi
 
+# 160 pairs of like moves, the second of each under a text that another overlaps. Each gets half.
+awk 'BEGIN {
+  printf "{\"fps\": 25, \"timelines\": [{\"name\": \"ad\", \"frames\": 64000, \"clips\": ["
+  for (i = 0; i < 160; i++)
+    printf "%s{\"layer\": \"c\", \"clip\": \"swing\", \"start\": %d}", i ? "," : "", i * 400
+  printf "]}, {\"name\": \"swing\", \"frames\": 400, \"tracks\": [{\"layer\": \"can\", \"property\": \"x\","
+  printf "\"keyframes\": [{\"frame\": 0, \"value\": 0}, {\"frame\": 100, \"value\": 100},"
+  printf "{\"frame\": 200, \"value\": 0}]}], \"texts\": ["
+  printf "{\"layer\": \"a\", \"words\": \"Offer\", \"start\": 100, \"end\": 300, \"minimum\": 100},"
+  printf "{\"layer\": \"b\", \"words\": \"Terms\", \"start\": 200, \"end\": 400, \"minimum\": 200}]}]}"
+}' > swings.json
+expect_exit 0 pack swings.json swings.anim
+expect_exit 0 fit swings.anim 48000 fair.anim
+[ "$(grep -c '100 -> 50  *-50  *busy' out)" = 320 ] || { echo "uneven moves: $(head out)"; exit 1; }
+if grep -q 'copied from' out; then echo "like appearances were given a copy"; exit 1; fi
+
 # A report that can't be printed is an error, but the animation has been saved by then.
 if [ -w /dev/full ]; then
   code=0
