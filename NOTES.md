@@ -1,9 +1,11 @@
 # Notes
 
 ## Open questions about the spec
-- **May `--smooth` speed a drift up during a protected passage?** The ticket has a drift run straight
-  between its keyframes, but rule 2 keeps the speed of everything on screen then. Rule 2 wins: the drift
-  makes up the distance outside protected passages, or else jumps. See "Smoothing drifts".
+- **When lengthening, should an overlap grow before other quiet passages shrink?** The ticket has it grow
+  "first, as far as is needed". That's read as needed to spare the moves, so a quiet passage elsewhere
+  still gives its frames first, and can be left with one.
+- **May a text get an odd frame that it doesn't need, to save a copy?** Twins of 35 frames beside a text
+  with 81 that needs 80 could be 36, 35 and 80. That's taken as rounding, so the twins stay alike.
 
 ## Rules that must always hold
 1. I get exactly the number of frames that I asked for.
@@ -38,8 +40,8 @@
 - Quiet passages change in proportion to their lengths. What a text can't give is shared by the rest.
 - When shortening, busy passages speed up only if the quiet ones can't give enough. When lengthening,
   they slow down only if nothing is quiet.
-- Busy passages then give just the frames that are lacking. Only if texts stop that does a quiet
-  passage under two of them get frames back, so that those beside it can give more.
+- Busy passages then give just the frames that are lacking. When shortening, only if texts stop that does
+  a quiet passage under two of them get frames back, so that those beside it can give more.
 - As a last resort, shortening may lengthen a passage in which one text is going and another coming.
 - When lengthening, such a passage grows before anything is hurried, but only by what the other quiet
   passages can't give. A quiet one grows before a busy one.
@@ -66,6 +68,7 @@
   rounded to thousandths.
 - Where it doesn't jump, or plays on one side only, it gets one keyframe at the cut. It gets none if it
   was standing still and had no keyframe there.
+- The hold at a cut stays, even if every frame that's left shows the same value.
 - What's left of a move is busy or quiet by its own speed, and the frame that's held before a jump is
   judged like any other hold.
 - A clip that's cut is named and shared like any other version of it. A copy never takes the name of a
@@ -76,11 +79,13 @@
 
 ### Smoothing drifts
 - A drift is a `linear` move that would be quiet if it covered its whole distance in its kept frames,
-  before retiming. Each appearance of a clip is judged by itself, in each try.
+  before retiming, even if shortening then makes it fast. Each appearance of a clip is judged by itself,
+  in each try.
 - It runs through a cut that's between its keyframes, takes neither, and has a frame of its timeline on
   both sides. It gets no keyframe or hold there, and the cut is still an event.
 - If another cut takes one of its keyframes, it runs straight from or to the keyframe that that cut adds.
 - Protected frames that are kept show what they did. So a drift gets a keyframe at the nearest protected
   edge on each side of the cut, even if that's at the cut, and makes up the distance between those.
-- If that part wouldn't be a drift itself, or has no frames, the cut isn't smoothed.
+- If that part wouldn't be a drift itself, or has no frames, the cut isn't smoothed. A report doesn't
+  mention the jump.
 - Those keyframes belong to the cut, so a report doesn't count them as added at protected edges.

@@ -24,7 +24,19 @@ the file, whose JSON has the same parts. [NOTES.md](NOTES.md) says what counts a
 is shared.
 
 The time that `fit` takes grows with the number of texts that are up at once. At 65,535 frames, a
-hundred take a fraction of a second, but tens of thousands take minutes.
+hundred take a fraction of a second, but tens of thousands take minutes. Twenty thousand that follow one
+another, each overlapping the next, can take a few seconds near their shortest length.
+
+## Rounding and copies
+Passages of the same length and pace may be appearances of one clip, so a frame's difference can cost a
+copy. They get the same length if some way of rounding each exact share up or down parts no such
+passages. A text's minimum comes first, which sets these limits:
+- A text that needs more than its share can hold like passages apart. The others are then rounded alike
+  only among those that share the same frames, such as the ones under one text.
+- A text isn't rounded up past its minimum while a hurried move could have that frame.
+- Where one text is going as another comes, and both are at or near their minimums, frames aren't traded
+  across their ends to work out the exact shares, so a way can be missed.
+- The search gives up after 1,000 roundings that the texts rule out. Without texts it misses none.
 
 ## Dropping scenes
 List the scenes that may go after `"timelines"`, in the order in which they should go.
@@ -44,6 +56,9 @@ none does, it refuses the one that can get shortest, and names the scenes that i
 A scene's frames come out at every depth. A text that's cut keeps its whole minimum, and a track whose
 value differs across a cut is held for a frame and then jumps. Kept scenes are saved with their new
 spans, so a cut-down can be cut again. Old spans in reports and refusals are always the input's.
+
+Mark a scene so that it covers its texts' fades. A text that outlasts a dropped scene, even by a few frames
+of fade-out, keeps its whole minimum, and those frames are slowed to fill it.
 
 Each try cuts the whole animation afresh. At 65,535 frames and 100,000 keyframes, going through a hundred
 scenes takes under two seconds, and a thousand take over half a minute.
@@ -123,7 +138,9 @@ track as the cut left it. That it has the right keyframes, with a hold before ea
   out a panic, such as from a failed check. Small animations are compared with a search of every timing.
 - Which timing is chosen: what counts as quiet, how evenly time is shared, that busy passages change
   only when they must, and that shortening lengthens a passage only between overlapping texts.
-  [REVIEWS.md](REVIEWS.md) has two cases in which overlapping texts get the wrong timing.
+  Generated timings are searched for frames that could pass to a passage that deserves them more.
+- That asking for more time hurries no move that it needn't, and that like passages are rounded alike.
+  The first is compared with a slow model, and the second with every rounding, under at most one text.
 - Which try is taken or refused, and so that no scene goes needlessly. It's compared with retiming each.
 - That a drift is smoothed wherever it should be, and runs straight, and that other tracks get the same
   keyframes as without `--smooth`. Generated animations are compared with a slow model.

@@ -1,4 +1,6 @@
 # Reviews
+Bugs 1 to 4 are fixed. The owner has settled each question below as the program behaves, and README.md and
+NOTES.md have those rules.
 
 ## 2027-01-09, after `--smooth`
 Two bugs, both in how time is shared when texts overlap. Nothing broke the exact length, a protected
