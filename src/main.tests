@@ -10,15 +10,28 @@ const six_second_harbour: [u8] = embed "../test/harbour-6s.json"
 const six_second_spot: [u8] = embed "../test/spot-6s.json"
 const six_second_report: [u8] = embed "../test/lemonade-6s.txt"
 
-// Runs a test's commands on a machine that has the examples, as ad.json and ad.anim, and as
-// spot.json and spot.anim.
+// Writes NAME.json, and packs it as NAME.anim.
+fn write_and_pack(name: Str, source: [u8]) {
+  write_file("{name}.json", source)
+  expect run_command("pack {name}.json {name}.anim") == CommandResult {}
+}
+
+// Runs a test's commands on a machine that has two of the examples, named ad and spot.
 fn with_example(commands: fn()) {
   scenarios.run(main, autostart: false, () => {
-    write_file("ad.json", lemonade)
-    expect run_command("pack ad.json ad.anim") == CommandResult {}
-    write_file("spot.json", spot)
-    expect run_command("pack spot.json spot.anim") == CommandResult {}
+    write_and_pack("ad", lemonade)
+    write_and_pack("spot", spot)
     commands()
+  })
+}
+
+// Packs some JSON and fits it, with the arguments that follow the input. Compares the report, and
+// if `saved` is given, the JSON of the file named out.
+fn expect_fit(source: [u8], arguments: Str, printed: Str, saved: [u8]? = none) {
+  scenarios.run(main, autostart: false, () => {
+    write_and_pack("ad", source)
+    expect run_command("fit ad.anim {arguments}") == CommandResult { stdout: printed + "\n" }
+    if saved is some(unpacked) { expect run_command("unpack out").stdout.bytes == unpacked }
   })
 }
 
@@ -169,12 +182,6 @@ test "a file whose scenes clash can be unpacked, but not retimed" with scenarios
   })
 }
 
-fn expect_report(command: Str, expected: Str) {
-  with_example(() => {
-    expect run_command(command) == CommandResult { stdout: expected + "\n" }
-  })
-}
-
 test "no scene goes if the length can be reached without hurrying" with scenarios {
   expected = """
     375 frames (15s) -> 187 frames (7.48s)
@@ -204,8 +211,8 @@ test "no scene goes if the length can be reached without hurrying" with scenario
       logo  50 -> 26    0 161         rewritten
       pour  125 -> 75   26            rewritten
     """
-  expect_report("fit spot.anim 187 all.anim", expected)
-  expect_report("fit spot.anim 187 all.anim --smooth", expected)
+  expect_fit(spot, "187 out", expected)
+  expect_fit(spot, "187 out --smooth", expected)
 }
 
 test "the first scene goes, and no more if that's enough" with scenarios {
@@ -238,7 +245,7 @@ test "the first scene goes, and no more if that's enough" with scenarios {
       logo    50 -> 37    0             rewritten
       logo~2  50 -> 36    114           copied from logo
     """
-  expect_report("fit spot.anim 6s six.anim", expected)
+  expect_fit(spot, "6s out", expected)
 }
 
 test "a scene that's kept stays, though busy passages have to hurry" with scenarios {
@@ -275,7 +282,7 @@ test "a scene that's kept stays, though busy passages have to hurry" with scenar
       logo  50 -> 26    124           rewritten
       pour  125 -> 69   0             rewritten
     """
-  expect_report("fit spot.anim 6s kept.anim --keep story", expected)
+  expect_fit(spot, "6s out --keep story", expected)
 }
 
 test "a scene that's given to --drop goes, though there's room for it" with scenarios {
@@ -303,7 +310,7 @@ test "a scene that's given to --drop goes, though there's room for it" with scen
       logo  50 -> 50    275           unchanged
       pour  125 -> 125  0             unchanged
     """
-  expect_report("fit spot.anim 13s late.anim --drop opening", expected)
+  expect_fit(spot, "13s out --drop opening", expected)
 }
 
 test "a cut-down is saved with its jump and its kept scene, and can be cut again" with scenarios {
@@ -376,17 +383,7 @@ test "a try is retimed with its drift smoothed, so no frame is held before the c
       spot  375 -> 150  0             rewritten
       logo  50 -> 36    0 114         rewritten
     """
-  expect_report("fit spot.anim 6s six.anim --smooth", expected)
-}
-
-fn expect_smooth_harbour(arguments: Str, expected: Str, saved: [u8]) {
-  with_example(() => {
-    write_file("harbour.json", harbour)
-    expect run_command("pack harbour.json harbour.anim") == CommandResult {}
-    expect run_command("fit harbour.anim {arguments} --smooth")
-      == CommandResult { stdout: expected + "\n" }
-    expect run_command("unpack out").stdout.bytes == saved
-  })
+  expect_fit(spot, "6s out --smooth", expected)
 }
 
 test "drifts carry on across a cut at any depth, and other moves jump" with scenarios {
@@ -403,7 +400,7 @@ test "drifts carry on across a cut at any depth, and other moves jump" with scen
       harbour  300 -> 200  0             rewritten
       photo    150 -> 50   25            rewritten
     """
-  expect_smooth_harbour("8s out --drop story", expected, eight_second_harbour)
+  expect_fit(harbour, "8s out --drop story --smooth", expected, eight_second_harbour)
 }
 
 test "a move that's a drift with one scene dropped may be too fast with two" with scenarios {
@@ -421,7 +418,7 @@ test "a move that's a drift with one scene dropped may be too fast with two" wit
       harbour  300 -> 150  0             rewritten
       photo    150 -> 50   25            rewritten
     """
-  expect_smooth_harbour("6s out --drop story --drop offer", expected, six_second_harbour)
+  expect_fit(harbour, "6s out --drop story --drop offer --smooth", expected, six_second_harbour)
 }
 
 test "if no scene goes, --smooth changes nothing" with scenarios {
@@ -437,15 +434,6 @@ test "--smooth is in the help, and takes no value" with scenarios {
     expect run_command("fit --help").stdout.contains("--smooth")
     expect run_command("fit --smooth spot.anim 6s out").exit_code == 0
     expect run_command("fit spot.anim 6s out --smooth=yes").exit_code == 2
-  })
-}
-
-// Packs some JSON, and compares the report for a length with the expected one.
-fn expect_fit(ad: Str, length: Str, expected: Str) {
-  scenarios.run(main, autostart: false, () => {
-    write_file("ad.json", ad)
-    expect run_command("pack ad.json ad.anim") == CommandResult {}
-    expect run_command("fit ad.anim {length} out") == CommandResult { stdout: expected + "\n" }
   })
 }
 
@@ -476,7 +464,7 @@ test "like moves are hurried alike, if the text over one has time to spare" with
       name  frames      now plays at  what happened
       ad    400 -> 300  0             rewritten
     """
-  expect_fit(ad, "12s", expected)
+  expect_fit(ad, "12s out", expected)
 }
 
 test "a move isn't hurried, nor a scene dropped, while a quiet passage can give" with scenarios {
@@ -510,7 +498,7 @@ test "a move isn't hurried, nor a scene dropped, while a quiet passage can give"
       name  frames      now plays at  what happened
       ad    300 -> 250  0             rewritten
     """
-  expect_fit(ad, "10s", expected)
+  expect_fit(ad, "10s out", expected)
 }
 
 test "added time goes under overlapping texts, and costs no move or scene" with scenarios {
@@ -539,7 +527,7 @@ test "added time goes under overlapping texts, and costs no move or scene" with 
       name  frames      now plays at  what happened
       ad    200 -> 300  0             rewritten
     """
-  expect_fit(ad, "12s", expected)
+  expect_fit(ad, "12s out", expected)
 }
 
 test "a clip isn't copied for an odd frame that another rounding would save" with scenarios {
@@ -571,5 +559,5 @@ test "a clip isn't copied for an odd frame that another rounding would save" wit
       ad    300 -> 375  0             rewritten
       logo  50 -> 62    0 62 124      rewritten
     """
-  expect_fit(ad, "15s", expected)
+  expect_fit(ad, "15s out", expected)
 }
