@@ -8,6 +8,7 @@ const harbour: [u8] = embed "../examples/harbour.json"
 const eight_second_harbour: [u8] = embed "../test/harbour-8s.json"
 const six_second_harbour: [u8] = embed "../test/harbour-6s.json"
 const six_second_spot: [u8] = embed "../test/spot-6s.json"
+const fifteen_second_pan: [u8] = embed "../test/pan-15s.json"
 const six_second_report: [u8] = embed "../test/lemonade-6s.txt"
 
 // Writes NAME.json, and packs it as NAME.anim.
@@ -560,4 +561,103 @@ test "a clip isn't copied for an odd frame that another rounding would save" wit
       logo  50 -> 62    0 62 124      rewritten
     """
   expect_fit(ad, "15s out", expected)
+}
+
+const pan = `
+  {"fps": 25, "timelines": [
+    {"name": "ad", "frames": 200,
+     "tracks": [{"layer": "sky", "property": "x", "keyframes": [
+       {"frame": 0, "value": 0}, {"frame": 200, "value": -8}]}],
+     "clips": [{"layer": "a", "clip": "logo", "start": 50}]},
+    {"name": "logo", "frames": 50, "protected": [{"name": "spin", "start": 0, "end": 25}]}]}
+  `
+
+test "a pan gets keyframes at the edges of a clip's protected passage" with scenarios {
+  expected = """
+    200 frames (8s) -> 375 frames (15s)
+
+    Adjusted passages
+      was      now      frames      change  pace
+      0-50     0-100    50 -> 100   +50     quiet
+      75-100   125-175  25 -> 50    +25     quiet
+      100-200  175-375  100 -> 200  +100    quiet
+
+    Protected passages
+      was    now      frames    timeline  name
+      50-75  100-125  25 -> 25  logo      spin
+
+    Timelines
+      name  frames      now plays at  what happened
+      ad    200 -> 375  0             rewritten, with 2 keyframes added at protected edges
+      logo  50 -> 75    100           rewritten
+    """
+  expect_fit(pan, "15s out", expected, fifteen_second_pan)
+}
+
+test "an input that's refused as the output is unchanged" with scenarios {
+  scenarios.run(main, autostart: false, () => {
+    write_and_pack("pan", pan)
+    original = read_file_bytes("pan.anim")
+    expect run_command("fit pan.anim 15s pan.anim")
+      == stopped(2, "pan.anim: the output would overwrite the input")
+    expect read_file_bytes("pan.anim") == original
+  })
+}
+
+test "when lengthening, a quiet passage may keep one frame before an overlap grows" with scenarios {
+  ad = `
+    {"fps": 25, "timelines": [{"name": "ad", "frames": 200, "texts": [
+      {"layer": "a", "words": "Offer", "start": 50, "end": 150, "minimum": 200},
+      {"layer": "b", "words": "Terms", "start": 100, "end": 200, "minimum": 200}]}]}
+    `
+  expected = """
+    200 frames (8s) -> 300 frames (12s)
+
+    Adjusted passages
+      was      now      frames     change  pace
+      0-50     0-1      50 -> 1    -49     quiet
+      50-100   1-100    50 -> 99   +49     quiet
+      100-150  100-201  50 -> 101  +51     quiet
+      150-200  201-300  50 -> 99   +49     quiet
+
+    Texts
+      was      now      frames      minimum  timeline  words
+      50-150   1-201    100 -> 200  200      ad        Offer
+      100-200  100-300  100 -> 200  200      ad        Terms
+
+    Timelines
+      name  frames      now plays at  what happened
+      ad    200 -> 300  0             rewritten
+    """
+  expect_fit(ad, "12s out", expected)
+}
+
+test "a text may get an odd frame that it doesn't need, to save a copy" with scenarios {
+  ad = `
+    {"fps": 25, "timelines": [
+      {"name": "ad", "frames": 200,
+       "clips": [
+         {"layer": "a", "clip": "logo", "start": 0}, {"layer": "b", "clip": "logo", "start": 50}],
+       "texts": [{"layer": "t", "words": "Terms", "start": 100, "end": 200, "minimum": 80}]},
+      {"name": "logo", "frames": 50}]}
+    `
+  expected = """
+    200 frames (8s) -> 151 frames (6.04s)
+
+    Adjusted passages
+      was      now     frames     change  pace
+      0-50     0-35    50 -> 35   -15     quiet
+      50-100   35-70   50 -> 35   -15     quiet
+      100-200  70-151  100 -> 81  -19     quiet
+
+    Texts
+      was      now     frames     minimum  timeline  words
+      100-200  70-151  100 -> 81  80       ad        Terms
+
+    Timelines
+      name  frames      now plays at  what happened
+      ad    200 -> 151  0             rewritten
+      logo  50 -> 35    0 35          rewritten
+    """
+  expect_fit(ad, "151 out", expected)
 }
