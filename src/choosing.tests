@@ -57,7 +57,7 @@ test "a try is judged with its drifts smoothed" {
   expect chosen(drifting, scenes, 2, smooth: true) == "a"
 }
 
-// The ticket's rule, going by nothing but what each try reports when it's retimed in full.
+// A slow model of the choice, which goes by nothing but what each try reports once it's retimed.
 fn model_choice(whole: CutDown, tries: [List<Scene>], frames: FrameCount) -> List<Scene> {
   var reached: List<Scene>? = none
   for dropped in tries {

@@ -3,7 +3,7 @@ import ./document { FrameCount }
 import ./playback { expect_no_needless_copy, made_up, play }
 import ./retiming { retime }
 import ./scenes as marking
-import ./samples { animate, place, protect, scene, text, value_at }
+import ./samples { cut_down, place, protect, scene, text, value_at }
 
 test "what lies wholly in dropped frames goes, and a text that's cut keeps its minimum" {
   ad = Timeline {
@@ -14,8 +14,8 @@ test "what lies wholly in dropped frames goes, and a text that's cut keeps its m
     protected: [protect("gone", 10, 20), protect("kept", 30, 35)],
   }
 
-  scenes: List<Scene> = [scene("a", 10, 20), scene("b", 20, 30)]
-  cut = CutDown.whole(animate([ad, Timeline { name: "logo", frames: 18 }], scenes)).without(scenes)
+  scenes = [scene("a", 10, 20), scene("b", 20, 30)]
+  cut = cut_down([ad, Timeline { name: "logo", frames: 18 }], scenes)
   expect cut.remains.animation.document.timelines == [
     Timeline {
       name: "0",
@@ -27,8 +27,7 @@ test "what lies wholly in dropped frames goes, and a text that's cut keeps its m
 }
 
 test "a cut is an event, though nothing else happens there" {
-  scenes: List<Scene> = [scene("a", 10, 30)]
-  cut = CutDown.whole(animate([Timeline { name: "ad", frames: 35 }], scenes)).without(scenes)
+  cut = cut_down([Timeline { name: "ad", frames: 35 }], [scene("a", 10, 30)])
   expect cut.remains.survey.passages.map(passage => passage.frames) == [10, 5]
 }
 

@@ -1,49 +1,40 @@
 import ./document { Ease, Track, Value }
-import ./samples { scene, slide }
+import ./samples { cut_keyframes, key, scene, slide }
 
-// What's left of a track in a timeline of 100 frames.
-fn cut(track: Track, spans: [(Frame, Frame)]) -> List<Keyframe> {
-  cuts = Cuts(100, spans.map(((start, end)) => scene("", start, end)))
-  cuts.excerpt(0, 100).keyframes(track.keyframes, Map())
-}
-
-fn key(frame: Frame, value: Value, ease: Ease = :linear) -> Keyframe {
-  Keyframe { frame, value, ease }
-}
-
-const drift = slide([(0, 0), (100, 100)])
+const sweep = slide([(0, 0), (100, 100)])
 
 test "a track that differs across a cut is held, and then jumps" {
   jump = [key(0, 0), key(39, 39, :hold), key(40, 60), key(80, 100)]
-  expect cut(drift, [(40, 60)]) == jump
-  expect cut(drift, [(50, 60), (40, 50)]) == jump
-  expect cut(slide([(45, 1), (55, 2)]), [(40, 60)]) == [key(39, 1, :hold), key(40, 2)]
+  expect cut_keyframes(sweep, [(40, 60)]) == jump
+  expect cut_keyframes(sweep, [(50, 60), (40, 50)]) == jump
+  expect cut_keyframes(slide([(45, 1), (55, 2)]), [(40, 60)]) == [key(39, 1, :hold), key(40, 2)]
 }
 
 test "keyframes that are already beside a jump aren't doubled" {
-  expect cut(slide([(39, 1), (60, 2), (70, 3)], :ease_in), [(40, 60)])
+  expect cut_keyframes(slide([(39, 1), (60, 2), (70, 3)], :ease_in), [(40, 60)])
     == [key(39, 1, :hold), key(40, 2, :ease_in), key(50, 3, :ease_in)]
 }
 
 test "a single frame between two cuts is both after one jump and before another" {
-  expect cut(drift, [(40, 50), (51, 60)])
+  expect cut_keyframes(sweep, [(40, 50), (51, 60)])
     == [key(0, 0), key(39, 39, :hold), key(40, 50, :hold), key(41, 60), key(81, 100)]
 }
 
 test "a track that comes back to the same value doesn't jump" {
-  expect cut(slide([(0, 0), (50, 50), (100, 0)]), [(40, 60)])
+  expect cut_keyframes(slide([(0, 0), (50, 50), (100, 0)]), [(40, 60)])
     == [key(0, 0), key(40, 40), key(80, 0)]
 }
 
 test "a track that plays on one side of a cut doesn't jump" {
-  expect cut(drift, [(0, 10), (70, 100)]) == [key(0, 10), key(60, 70)]
-  expect cut(slide([(2, 1), (8, 2)]), [(0, 10)]) == [key(0, 2)]
-  expect cut(slide([(92, 1), (98, 2)]), [(90, 100)]) == [key(90, 1)]
+  expect cut_keyframes(sweep, [(0, 10), (70, 100)]) == [key(0, 10), key(60, 70)]
+  expect cut_keyframes(slide([(2, 1), (8, 2)]), [(0, 10)]) == [key(0, 2)]
+  expect cut_keyframes(slide([(92, 1), (98, 2)]), [(90, 100)]) == [key(90, 1)]
 }
 
 test "a track that stands still through a cut gains nothing" {
-  expect cut(slide([(10, 1), (90, 2)], :hold), [(40, 60)]) == [key(10, 1, :hold), key(70, 2, :hold)]
-  expect cut(slide([(70, 1), (90, 2)], :ease_out), [(40, 60), (90, 95)])
+  expect cut_keyframes(slide([(10, 1), (90, 2)], :hold), [(40, 60)])
+    == [key(10, 1, :hold), key(70, 2, :hold)]
+  expect cut_keyframes(slide([(70, 1), (90, 2)], :ease_out), [(40, 60), (90, 95)])
     == [key(50, 1, :ease_out), key(70, 2, :ease_out)]
 }
 

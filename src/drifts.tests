@@ -4,7 +4,7 @@ import ./cutdown { CutDown, expect_protected_frames_are_kept, frames_outside, ma
 import ./document { Document, Ease, Scene, Timeline, Value }
 import ./playback { play }
 import ./retiming { retime }
-import ./samples { animate, place, protect, scene, slide, value_at }
+import ./samples { cut_down, cut_keyframes, key, place, protect, scene, scenes_at, slide, value_at }
 
 // What's left of a track in a timeline of 100 frames. At 10 frames a second, a move in x is quiet
 // up to 0.5 a frame.
@@ -13,7 +13,7 @@ fn smoothed(
   spans: [(Frame, Frame)],
   protected: [(Frame, Frame)] = [],
 ) -> List<Keyframe> {
-  cuts = Cuts(100, spans.map(((start, end)) => scene("", start, end)))
+  cuts = Cuts(100, scenes_at(spans))
   excerpt = cuts.excerpt(0, 100)
   is_protected = List.filled_by(100, at => protected.any(((start, end)) => start <= at < end))
   excerpt.keyframes(track.keyframes, Smoothing(10, is_protected, cuts).glides(track, excerpt))
@@ -24,12 +24,7 @@ fn is_cut_as_usual(
   spans: [(Frame, Frame)],
   protected: [(Frame, Frame)] = [],
 ) -> Bool {
-  cuts = Cuts(100, spans.map(((start, end)) => scene("", start, end)))
-  smoothed(track, spans, protected) == cuts.excerpt(0, 100).keyframes(track.keyframes, Map())
-}
-
-fn key(frame: Frame, value: Value, ease: Ease = :linear) -> Keyframe {
-  Keyframe { frame, value, ease }
+  smoothed(track, spans, protected) == cut_keyframes(track, spans)
 }
 
 const drift = slide([(0, 0), (100, 10)])
@@ -115,8 +110,7 @@ test "each appearance of a clip is smoothed by itself, around what's protected i
   }
 
   scenes = [scene("a", 40, 60), scene("b", 140, 160), scene("c", 240, 260), scene("d", 320, 380)]
-  cut = CutDown.whole(animate([ad, sky], scenes), smooth: true).without(scenes)
-  saved = retime(cut, 280).document.timelines
+  saved = retime(cut_down([ad, sky], scenes, smooth: true), 280).document.timelines
   expect saved[0].clips.map(placement => placement.clip) == ["sky", "sky~2", "sky", "sky~3"]
   expect saved[1..].map(clip => clip.tracks[0].keyframes) == [
     [key(0, 0), key(80, 10)],
@@ -141,7 +135,7 @@ pub fn made_up_with_drifts(seed: u64) -> Document {
   document
 }
 
-// A slow model of one appearance of a track in x, from the ticket and NOTES.md. It calls nothing of
+// A slow model of one appearance of a track in x, from README.md and NOTES.md. It calls nothing of
 // the program's. `kept` and `protected` are the timeline's own frames, and both are kept.
 data Model { keys: List<Keyframe>, fps: Int, kept: List<Int>, protected: List<Int> }
 

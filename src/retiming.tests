@@ -1,9 +1,12 @@
 import ./document { Frame, Timeline }
-import ./samples { animate, place, protect, scene, slide, text }
+import ./samples { animate, cut_down, place, protect, scene, scenes_at, slide, text }
 
-fn retimed(take timelines: List<Timeline>, frames: FrameCount) -> List<Timeline> {
-  animation = animate(timelines)
-  retime(CutDown.whole(animation), frames).document.timelines
+fn retimed(
+  take timelines: List<Timeline>,
+  frames: FrameCount,
+  dropped: [(Frame, Frame)] = [],
+) -> List<Timeline> {
+  retime(cut_down(timelines, scenes_at(dropped)), frames).document.timelines
 }
 
 fn outline(timelines: [Timeline]) -> List<Text> {
@@ -143,38 +146,31 @@ test "scenes are saved in their order, with their new spans, and each keeps a fr
   expect retime(CutDown.whole(animation), 3) fails :too_short(_)
 }
 
-fn cut_down(
-  take timelines: List<Timeline>,
-  spans: [(Frame, Frame)],
-  frames: FrameCount,
-) -> List<Timeline> {
-  scenes = spans.map(((start, end)) => scene("{start}", start, end))
-  retime(CutDown.whole(animate(timelines, scenes)).without(scenes), frames).document.timelines
-}
-
 test "a clip that's cut loses frames in that appearance alone" {
-  expect outline(cut_down([twice, card], [(5, 10)], 35))
+  expect outline(retimed([twice, card], 35, dropped: [(5, 10)]))
     == ["ad 35 card~2@0 card@15", "card 20", "card~2 15"]
-  expect outline(cut_down([twice, card], [(15, 30)], 25))
+  expect outline(retimed([twice, card], 25, dropped: [(15, 30)]))
     == ["ad 25 card@0 card~2@15", "card 15", "card~2 10"]
-  expect outline(cut_down([twice, card], [(0, 25)], 15)) == ["ad 15 card@0", "card 15"]
+  expect outline(retimed([twice, card], 15, dropped: [(0, 25)])) == ["ad 15 card@0", "card 15"]
 }
 
 test "appearances that come out alike share a clip, however they were cut" {
-  expect outline(cut_down([twice, card], [(15, 25)], 30)) == ["ad 30 card@0 card@15", "card 15"]
-  expect outline(cut_down([twice, card], [(0, 1)], 10)) == ["ad 10 card@0 card@5", "card 5"]
+  expect outline(retimed([twice, card], 30, dropped: [(15, 25)]))
+    == ["ad 30 card@0 card@15", "card 15"]
+  expect outline(retimed([twice, card], 10, dropped: [(0, 1)])) == ["ad 10 card@0 card@5", "card 5"]
 }
 
 test "cuts may leave two appearances alike and at the same frame" {
   ad = Timeline { ..twice, clips: [place("card", 0), place("card", 2)] }
   worded = Timeline { ..card, texts: [text("Hi", 0, 20, 3)] }
-  expect outline(cut_down([ad, worded], [(0, 5), (10, 40)], 5)) == ["ad 5 card@0 card@0", "card 5"]
+  expect outline(retimed([ad, worded], 5, dropped: [(0, 5), (10, 40)]))
+    == ["ad 5 card@0 card@0", "card 5"]
 }
 
 test "a clip that only played in a dropped scene is left out, unless an unused timeline needs it" {
   ad = Timeline { ..twice, clips: [place("card", 0)] }
   spare = Timeline { name: "spare", frames: 20, clips: [place("card", 0)] }
-  expect outline(cut_down([ad, card], [(0, 20)], 9)) == ["ad 9"]
-  expect outline(cut_down([ad, card, spare], [(0, 20)], 9))
+  expect outline(retimed([ad, card], 9, dropped: [(0, 20)])) == ["ad 9"]
+  expect outline(retimed([ad, card, spare], 9, dropped: [(0, 20)]))
     == ["ad 9", "card 20", "spare 20 card@0"]
 }

@@ -1,10 +1,15 @@
 // Short ways to write animations in tests.
 import ./animation { Animation }
 import ./cutdown { CutDown }
+import ./cuts { Cuts }
 import ./document { Caption, Document, Ease, Frame, Keyframe, Placement, Protection, Timeline }
 import ./document { FrameCount, Scene, Track, Value }
 import ./rules { Reading, Rules }
 import ./survey { Pace, Passage }
+
+pub fn key(frame: Frame, value: Value, ease: Ease = :linear) -> Keyframe {
+  Keyframe { frame, value, ease }
+}
 
 // A track that moves a layer sideways through these frames and values.
 pub fn slide(keys: [(Frame, Value)], ease: Ease = :linear, layer: Str = "box") -> Track {
@@ -28,9 +33,19 @@ pub fn animate(take timelines: List<Timeline>, take optional: List<Scene> = []) 
   Animation(Document { fps: 30, timelines, optional })
 }
 
+// Scenes with these starts and ends, each named after its start.
+pub fn scenes_at(spans: [(Frame, Frame)]) -> List<Scene> {
+  spans.map(((start, end)) => scene("{start}", start, end))
+}
+
 // An animation with all of its scenes dropped, if it has any.
-pub fn cut_down(take timelines: List<Timeline>, scenes: [Scene]) -> CutDown {
-  CutDown.whole(animate(timelines, scenes)).without(scenes)
+pub fn cut_down(take timelines: List<Timeline>, scenes: [Scene], smooth: Bool = false) -> CutDown {
+  CutDown.whole(animate(timelines, scenes), smooth).without(scenes)
+}
+
+// What's left of a track in a timeline of 100 frames, when these spans go and nothing is smoothed.
+pub fn cut_keyframes(track: Track, spans: [(Frame, Frame)]) -> List<Keyframe> {
+  Cuts(100, scenes_at(spans)).excerpt(0, 100).keyframes(track.keyframes, Map())
 }
 
 // Rules for passages of these paces and lengths, and texts that are each (first, end, minimum).
