@@ -1,7 +1,6 @@
 import ./animation { Animation }
-import ./cutdown { made_up_with_scenes }
 import ./document { Timeline }
-import ./drifts { made_up_with_drifts }
+import ./generators { made_up_with_drifts, made_up_with_scenes }
 import ./report
 import ./retiming { retime }
 import ./samples { animate, protect, scene, slide, text }

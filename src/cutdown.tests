@@ -1,6 +1,6 @@
-import random
 import ./document { FrameCount }
-import ./playback { expect_no_needless_copy, made_up, play }
+import ./generators { made_up_with_scenes }
+import ./playback { expect_no_needless_copy, play }
 import ./retiming { retime }
 import ./scenes as marking
 import ./samples { cut_down, place, protect, scene, text, value_at }
@@ -29,25 +29,6 @@ test "what lies wholly in dropped frames goes, and a text that's cut keeps its m
 test "a cut is an event, though nothing else happens there" {
   cut = cut_down([Timeline { name: "ad", frames: 35 }], [scene("a", 10, 30)])
   expect cut.remains.survey.passages.map(passage => passage.frames) == [10, 5]
-}
-
-// A made-up advertisement with scenes in any order, some of which touch.
-pub fn made_up_with_scenes(seed: u64) -> Document {
-  var document = made_up(seed), rng = random.new(~seed), start = 0
-  frames = document.timelines[0].frames
-  spans = Survey.of(Animation(document)).protections
-  for end in 1..=frames {
-    if end < frames and (rng.below(5) > 0 or spans.any(span => span.start < end < span.end)) {
-      continue
-    }
-
-    document.optional.push(scene("s{start}", start, end))
-    start = end
-  }
-
-  rng.shuffle(edit document.optional)
-  document.optional.truncate(min(document.optional.size - 1, 4))
-  document
 }
 
 // All that's on screen at a frame. Nothing in it depends on what the timelines are called.

@@ -1,7 +1,7 @@
-import random
 import ./animation { Animation }
-import ./cutdown { CutDown, expect_protected_frames_are_kept, frames_outside, made_up_with_scenes }
+import ./cutdown { CutDown, expect_protected_frames_are_kept, frames_outside }
 import ./document { Document, Ease, Scene, Timeline, Value }
+import ./generators { made_up_with_drifts }
 import ./playback { play }
 import ./retiming { retime }
 import ./samples { cut_down, cut_keyframes, key, place, protect, scene, scenes_at, slide, value_at }
@@ -117,22 +117,6 @@ test "each appearance of a clip is smoothed by itself, around what's protected i
     [key(0, 0), key(20, 2), key(80, 10)],
     [key(0, 0), key(19, 1.9, :hold), key(20, 8), key(40, 10)],
   ]
-}
-
-// Each timeline gets two more tracks, of long linear moves. Some are too fast to be drifts.
-pub fn made_up_with_drifts(seed: u64) -> Document {
-  var document = made_up_with_scenes(seed), rng = random.new(seed +% 1)
-  for edit timeline in document.timelines {
-    end = timeline.frames
-    middle = 1 + rng.below(end - 1)
-    spreads: List<List<Int>> = [[rng.below(2), end], [0, middle, end]]
-    for frames in spreads {
-      keys = frames.map(frame => (Frame(frame), Value.units(rng.below(1 + 2500 * end))))
-      timeline.tracks.push(slide(keys, layer: "drift {frames.size}"))
-    }
-  }
-
-  document
 }
 
 // A slow model of one appearance of a track in x, from README.md and NOTES.md. It calls nothing of

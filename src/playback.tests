@@ -1,56 +1,13 @@
 // Retimes made-up advertisements, and checks the rules in NOTES.md by playing the old and the new.
 // The player here shares no code with the program.
-import random
 import ./cutdown { CutDown }
-import ./document { Document, Ease, Timeline, Track, Value }
+import ./document { Document, Timeline }
 import ./animation { Animation }
+import ./generators { made_up }
 import ./report
 import ./retiming { retime }
-import ./samples { place, protect, slide, text, value_at }
+import ./samples { value_at }
 import ./survey { Survey }
-
-// Three timelines, each of which may place those after it.
-pub fn made_up(seed: u64) -> Document {
-  var rng = random.new(seed), timelines = List<Timeline>()
-  lengths = [25 + rng.below(16), 8 + rng.below(8), 2 + rng.below(6)]
-  for depth, frames in lengths {
-    var timeline = Timeline { name: "t{depth}", frames }
-    for layer in 0..rng.below(3) { timeline.tracks.push(made_up_track(edit rng, frames, layer)) }
-    for inner in depth + 1..lengths.size {
-      for _ in 0..rng.below(3) {
-        timeline.clips.push(place("t{inner}", rng.below(frames - lengths[inner] + 1)))
-      }
-    }
-
-    for _ in 0..rng.below(3) {
-      start = rng.below(frames)
-      shown = 1 + rng.below(frames - start)
-      timeline.texts.push(text("words", start, start + shown, rng.below(shown + 2)))
-    }
-
-    if rng.below(2) == 0 {
-      start = rng.below(frames)
-      timeline.protected.push(protect("move", start, min(start + 1 + rng.below(6), frames)))
-    }
-
-    timelines.push(timeline)
-  }
-
-  Document { fps: 2, timelines }
-}
-
-// Its values rise, slowly or fast, so a keyframe can be recognized by its value.
-fn made_up_track(edit rng: random.Rng, frames: Int, layer: Int) -> Track {
-  eases: [Ease; 5] = [:linear, :hold, :ease_in, :ease_out, :ease_in_out]
-  var track = slide([], layer: "{layer}"), frame = rng.below(frames), units = 0
-  while frame <= frames {
-    track.keyframes.append(slide([(frame, Value.units(units))], eases[rng.below(5)]).keyframes)
-    frame += 1 + rng.below(frames)
-    units += if rng.below(3) == 0 { 500_000 } else { 2000 }
-  }
-
-  track
-}
 
 pub data Appearance { start: Int, timeline: Timeline }
 
