@@ -1,9 +1,9 @@
 import ./document { FrameCount }
-import ./generators { made_up_with_scenes }
-import ./playback { expect_no_needless_copy, play }
+import ./generators { made_up_with_drifts, made_up_with_scenes }
 import ./retiming { retime }
 import ./scenes as marking
-import ./samples { cut_down, place, protect, scene, text, value_at }
+import ./samples { cut_down, place, protect, scene, text }
+import ./viewer { expect_alike, expect_no_needless_copy, frames_outside, picture }
 
 test "what lies wholly in dropped frames goes, and a text that's cut keeps its minimum" {
   ad = Timeline {
@@ -29,44 +29,6 @@ test "what lies wholly in dropped frames goes, and a text that's cut keeps its m
 test "a cut is an event, though nothing else happens there" {
   cut = cut_down([Timeline { name: "ad", frames: 35 }], [scene("a", 10, 30)])
   expect cut.remains.survey.passages.map(passage => passage.frames) == [10, 5]
-}
-
-// All that's on screen at a frame. Nothing in it depends on what the timelines are called.
-pub data Picture { things: List<Text>, values: List<F64> }
-
-pub fn picture(document: Document, frame: Int) -> Picture {
-  var things = List<Text>(), values = List<F64>()
-  for shown in play(document, document.timelines[0], 0) {
-    at = frame - shown.start
-    if not 0 <= at < shown.timeline.frames { continue }
-
-    things.push("a timeline of {shown.timeline.tracks.map(track => track.layer)}")
-    values.append(shown.timeline.tracks.map(track => value_at(track.keyframes, at)))
-    for each in shown.timeline.texts {
-      if each.start <= at < each.end { things.push("{each.words} for {each.minimum}") }
-    }
-
-    for span in shown.timeline.protected {
-      if span.start <= at < span.end { things.push("frame {at - span.start} of {span.name}") }
-    }
-  }
-
-  for each in document.optional {
-    if each.start <= frame < each.end { things.push(each.name) }
-  }
-
-  Picture { things, values }
-}
-
-pub fn expect_alike(now: Picture, was: Picture) {
-  expect now.things == was.things
-  for track, value in was.values { expect (value - now.values[track]).abs() <= 0.50001 }
-}
-
-// The frames that are in none of the dropped scenes.
-pub fn frames_outside(document: Document, dropped: [Scene]) -> List<Int> {
-  all = List.filled_by(document.timelines[0].frames, frame => Int(frame))
-  all.filter(frame => not dropped.any(each => each.start <= frame < each.end))
 }
 
 test "what remains plays just the frames outside the dropped scenes" (seed: u64) {
@@ -107,7 +69,12 @@ test "in a retimed cut-down, each protected frame shows what it did in the input
   )
 }
 
-pub fn expect_protected_frames_are_kept(whole: CutDown, frames: FrameCount) {
+test "smoothing changes no protected frame, whatever the length" (seed: u64) {
+  whole = CutDown.whole(Animation(made_up_with_drifts(seed)), smooth: true)
+  expect_protected_frames_are_kept(whole, each(18, 47))
+}
+
+fn expect_protected_frames_are_kept(whole: CutDown, frames: FrameCount) {
   original = whole.input.animation.document
   spans = whole.input.survey.protections
   for count in 1..=original.optional.size {

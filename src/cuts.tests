@@ -1,5 +1,6 @@
-import ./document { Ease, Track, Value }
+import ./document { Ease, Value }
 import ./samples { cut_keyframes, key, scene, slide }
+import ./viewer
 
 const sweep = slide([(0, 0), (100, 100)])
 
@@ -62,9 +63,9 @@ test "each frame that's left shows what it did, and a jump is held" (
   cuts = Cuts(20, dropped + [scene("", 1, 3)])
   now = cuts.excerpt(3, 12).keyframes(keys, Map())
   for new_frame, frame in kept {
-    expect (samples.value_at(now, new_frame) - samples.value_at(keys, frame)).abs() <= 0.50001
+    expect (viewer.value_at(now, new_frame) - viewer.value_at(keys, frame)).abs() <= 0.50001
     next = kept.get(new_frame + 1) else continue
-    if (samples.value_at(keys, frame + 1) - samples.value_at(keys, next)).abs() > 1.001 {
+    if (viewer.value_at(keys, frame + 1) - viewer.value_at(keys, next)).abs() > 1.001 {
       expect now.any(each => each.frame == new_frame and each.ease is :hold)
       expect now.any(each => each.frame == new_frame + 1)
     }

@@ -1,10 +1,10 @@
 import ./animation { Animation }
-import ./cutdown { CutDown, expect_protected_frames_are_kept, frames_outside }
-import ./document { Document, Ease, Scene, Timeline, Value }
+import ./cutdown { CutDown }
+import ./document { Ease, Timeline }
 import ./generators { made_up_with_drifts }
-import ./playback { play }
 import ./retiming { retime }
-import ./samples { cut_down, cut_keyframes, key, place, protect, scene, scenes_at, slide, value_at }
+import ./samples { cut_down, cut_keyframes, key, place, protect, scene, scenes_at, slide }
+import ./viewer { frames_outside, play, value_at }
 
 // What's left of a track in a timeline of 100 frames. At 10 frames a second, a move in x is quiet
 // up to 0.5 a frame.
@@ -215,11 +215,6 @@ fn expect_as_modeled(original: Document) {
       }
     }
   }
-}
-
-test "smoothing changes no protected frame, whatever the length" (seed: u64) {
-  whole = CutDown.whole(Animation(made_up_with_drifts(seed)), smooth: true)
-  expect_protected_frames_are_kept(whole, each(18, 47))
 }
 
 test "the made-up advertisements have drifts, and some that meet a protected passage" {

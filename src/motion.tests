@@ -1,4 +1,4 @@
-import ./samples
+import ./viewer
 
 fn move(from: Value, ease: Ease, to: Value, frames: Frame) -> Move {
   Move { from: Keyframe { frame: 0, value: from, ease }, to: Keyframe { frame: frames, value: to } }
@@ -51,7 +51,7 @@ test "a cut curve is within half a thousandth of the whole one" (
   pieces = whole.cut_at([gaps[0], gaps[0] + gaps[1]]) + [whole.to]
   expect pieces[0].value == from
   for frame in 0..=whole.frames() {
-    expect (samples.value_at(pieces, frame) - samples.value_at([whole.from, whole.to], frame)).abs()
+    expect (viewer.value_at(pieces, frame) - viewer.value_at([whole.from, whole.to], frame)).abs()
       <= 0.50001
   }
 }

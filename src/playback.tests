@@ -1,54 +1,26 @@
 // Retimes made-up advertisements, and checks the rules in NOTES.md by playing the old and the new.
-// The player here shares no code with the program.
 import ./cutdown { CutDown }
-import ./document { Document, Timeline }
+import ./document { Document }
 import ./animation { Animation }
 import ./generators { made_up }
 import ./report
 import ./retiming { retime }
-import ./samples { value_at }
 import ./survey { Survey }
+import ./viewer { Appearance, expect_alike, expect_no_needless_copy, picture, play, value_at }
 
-pub data Appearance { start: Int, timeline: Timeline }
-
-pub fn play(document: Document, timeline: Timeline, start: Int) -> List<Appearance> {
-  var all: List<Appearance> = [Appearance { start, timeline }]
-  for placement in timeline.clips {
-    clip = document.timelines.first_where(each => each.name == placement.clip) else panic("no clip")
-    all.append(play(document, clip, start + placement.start))
-  }
-
-  all
-}
-
-// What's on screen at a frame: for each appearance, its tracks' values, or none if it isn't
-// showing.
-fn picture(appearances: [Appearance], frame: Int) -> List<List<F64>?> {
-  appearances.map(shown => {
-    if not 0 <= frame - shown.start < shown.timeline.frames { return none }
-    some(shown.timeline.tracks.map(track => value_at(track.keyframes, frame - shown.start)))
-  })
-}
-
-fn expect_same_picture(before: [List<F64>?], after: [List<F64>?]) {
-  for index, values in before {
-    expect (values is none) == (after[index] is none)
-    (some(was), some(now)) = (values, after[index]) else continue
-    for track, value in was { expect (value - now[track]).abs() <= 0.50001 }
-  }
-}
-
-fn expect_protected_frames_match(before: [Appearance], after: [Appearance]) {
+fn expect_protected_frames_match(original: Document, result: Document) {
+  before = play(original, original.timelines[0], 0)
+  after = play(result, result.timelines[0], 0)
   for index, was in before {
     now = after[index]
     for at, passage in was.timeline.protected {
       moved = now.timeline.protected[at]
       expect moved.end - moved.start == passage.end - passage.start
       for step in 0..passage.end - passage.start {
-        expect_same_picture(
-          picture(before, was.start + passage.start + step),
-          picture(after, now.start + moved.start + step),
-        )
+        (old_frame, new_frame) = (was.start + passage.start + step, now.start + moved.start + step)
+        expect after.map(shown => shown.is_on_screen(new_frame))
+          == before.map(shown => shown.is_on_screen(old_frame))
+        expect_alike(picture(result, new_frame), picture(original, old_frame))
       }
     }
   }
@@ -82,12 +54,6 @@ fn expect_keyframes_keep_their_order(before: [Appearance], after: [Appearance]) 
   }
 }
 
-pub fn expect_no_needless_copy(document: Document) {
-  forms =
-    document.timelines.map(timeline => Timeline { ..timeline, name: timeline.name.cut('~').0 })
-  expect Set.of(forms).size == forms.size
-}
-
 test "the new advertisement keeps every rule" (seed: u64) {
   original = made_up(seed)
   animation = Animation(original)
@@ -106,7 +72,7 @@ test "the new advertisement keeps every rule" (seed: u64) {
     after = play(result, result.timelines[0], 0)
     expect result.fps == original.fps and result.timelines[0].frames == frames
     expect after.size == before.size
-    expect_protected_frames_match(before, after)
+    expect_protected_frames_match(original, result)
     expect_texts_are_readable(before, after)
     expect_keyframes_keep_their_order(before, after)
     expect_no_needless_copy(result)

@@ -100,23 +100,3 @@ pub fn every_timing(rules: Rules, frames: Int) -> List<List<Int>> {
       and rules.readings.all(text => lengths[text.first..text.end].sum() >= text.minimum)
   })
 }
-
-// A track's value at a frame, in thousandths, by the formulas in FORMAT.md.
-pub fn value_at(keyframes: [Keyframe], frame: Int) -> F64 {
-  from = keyframes.last_where(key => key.frame <= frame) else return F64(keyframes[0].value.units)
-  a = F64(from.value.units)
-  to = keyframes.first_where(key => key.frame > frame) else return a
-  b = F64(to.value.units)
-  t = F64(frame - from.frame) / F64(to.frame - from.frame)
-  u = 1.0 - t
-  match from.ease {
-    :linear => a + (b - a) * t
-    :hold => a
-    :ease_in => a + (b - a) * t * t
-    :ease_out => a + (b - a) * (2.0 * t - t * t)
-    :ease_in_out => a + (b - a) * (3.0 * t * t - 2.0 * t * t * t)
-    :bezier(first, second) => {
-      a * u * u * u + 3.0 * u * t * (F64(first.units) * u + F64(second.units) * t) + b * t * t * t
-    }
-  }
-}
