@@ -1,9 +1,12 @@
-// Makes up advertisements from a seed, for the tests that try many.
+// Makes up inputs for the tests that try many.
 import random
 import ./animation { Animation }
-import ./document { Document, Ease, Frame, Timeline, Track, Value }
-import ./samples { place, protect, scene, slide, text }
-import ./survey { Survey }
+import ./document { Document, Ease, Frame, FrameCount, Timeline, Track, Value }
+import ./rules { Rules }
+import ./samples { place, protect, rules_for, scene, slide, text }
+import ./survey { Pace, Survey }
+
+// ## Whole advertisements
 
 // Three timelines, each of which may place those after it.
 pub fn made_up(seed: u64) -> Document {
@@ -81,4 +84,81 @@ pub fn made_up_with_drifts(seed: u64) -> Document {
   }
 
   document
+}
+
+// ## Just the passages and their texts
+
+pub type Short = Int where 1 <= it <= 4
+pub type Minimum = Int where 0 <= it <= 9
+
+// Generated rules that are small enough to try every timing of.
+pub data SmallRules { paces: List<(Pace, Short)>, texts: List<(u8, u8, Minimum)> }
+  where 1 <= paces.size <= 5
+
+pub fn SmallRules.rules(self) -> Rules {
+  texts = @texts.first_items(4).map(((a, b, minimum)) => {
+    (one, other) = (Int(a) % @paces.size, Int(b) % @paces.size)
+    (Size(min(one, other)), Size(max(one, other) + 1), Frame(minimum))
+  })
+
+  rules_for(@paces.map(((pace, frames)) => (pace, FrameCount(frames))), texts)
+}
+
+// Up to thirty passages, under texts that start and end anywhere.
+pub fn made_up_tangle(edit rng: random.Rng) -> Rules {
+  var paces = List<(Pace, FrameCount)>()
+  var texts = List<(Size, Size, Frame)>()
+  for _ in 0..6 + rng.below(25) { paces.push((Pace.all[rng.below(3)], 1 + rng.below(40))) }
+  for _ in 0..rng.below(15) {
+    first = rng.below(paces.size)
+    end = min(first + 1 + rng.below(6), paces.size)
+    had = paces[first..end].sum(((_, frames)) => Int(frames))
+    can_grow = paces[first..end].any(((pace, _)) => pace != :protected)
+    texts.push((first, end, rng.below(had + if can_grow { 10 } else { 1 })))
+  }
+
+  rules_for(paces + [(:quiet, 1)], texts)
+}
+
+// Passages under texts that all have their minimums, and often overlap.
+pub fn made_up_overlaps(edit rng: random.Rng) -> Rules {
+  var paces = List<(Pace, FrameCount)>(), texts = List<(Size, Size, Frame)>()
+  for _ in 0..6 + rng.below(8) {
+    pace: Pace = if rng.below(6) == 0 { :protected } else { Pace.all[rng.below(2)] }
+    paces.push((pace, 1 + rng.below(if rng.below(2) == 0 { 4 } else { 40 })))
+  }
+
+  for _ in 0..3 + rng.below(5) {
+    first = rng.below(paces.size - 1)
+    end = min(first + 2 + rng.below(3) - rng.below(2), paces.size)
+    had = paces[first..end].sum(((_, frames)) => Int(frames))
+    texts.push((first, end, had - rng.below(if rng.below(3) == 0 { had } else { had / 3 + 1 })))
+  }
+
+  rules_for(paces, texts)
+}
+
+// The same, but some texts may be short of their minimums, and many passages may be alike.
+pub fn made_up_short_texts(seed: u64) -> Rules {
+  var rng = random.new(seed)
+  overlaps = made_up_overlaps(edit rng)
+  step = 1 + 9 * rng.below(2)
+  paces =
+    overlaps.passages.map(passage => (passage.pace, FrameCount(Int(passage.frames).round_up(step))))
+  texts = overlaps.readings.map(text => {
+    can_grow = paces[text.first..text.end].any(((pace, _)) => pace != :protected)
+    more = if can_grow and rng.below(3) == 0 { rng.below(80) } else { 0 }
+    (text.first, text.end, Frame(text.minimum + more))
+  })
+
+  // One that's all protected has just one length, and any other is refused.
+  can_change = paces.any(((pace, _)) => pace != :protected)
+  rules_for(if can_change { paces } else { paces + [(:quiet, 1)] }, texts)
+}
+
+// Passages of one pace, in a few lengths. They're long enough that none is cut to a single frame.
+pub fn made_up_twins(edit rng: random.Rng) -> Rules {
+  pace = Pace.all[rng.below(2)]
+  kinds = List.filled_by(2 + rng.below(3), _ => FrameCount(20 + rng.below(60)))
+  rules_for(List.filled_by(4 + rng.below(5), _ => (pace, kinds[rng.below(kinds.size)])))
 }

@@ -1,4 +1,6 @@
-import ./samples { SmallRules, every_timing, rules_for }
+import ./generators { SmallRules }
+import ./models { every_timing }
+import ./samples { rules_for }
 
 test "a timing that breaks any rule isn't allowed" {
   rules = rules_for([(:quiet, 5), (:protected, 5), (:busy, 5)], [(1, 3, 8)])

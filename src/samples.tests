@@ -61,42 +61,3 @@ pub fn rules_for(paces: [(Pace, FrameCount)], texts: [(Size, Size, Frame)] = [])
     readings: texts.map(((first, end, minimum)) => Reading { first, end, minimum }),
   }
 }
-
-pub type Short = Int where 1 <= it <= 4
-pub type Minimum = Int where 0 <= it <= 9
-
-// Generated rules that are small enough to try every timing of.
-pub data SmallRules { paces: List<(Pace, Short)>, texts: List<(u8, u8, Minimum)> }
-  where 1 <= paces.size <= 5
-
-pub fn SmallRules.rules(self) -> Rules {
-  texts = @texts.first_items(4).map(((a, b, minimum)) => {
-    (one, other) = (Int(a) % @paces.size, Int(b) % @paces.size)
-    (Size(min(one, other)), Size(max(one, other) + 1), Frame(minimum))
-  })
-
-  rules_for(@paces.map(((pace, frames)) => (pace, FrameCount(frames))), texts)
-}
-
-// Tries every way to divide `frames` among the passages, and returns the lengths that keep the
-// spec's rules. It calls nothing of the program's.
-pub fn every_timing(rules: Rules, frames: Int) -> List<List<Int>> {
-  var timings: List<List<Int>> = [[]]
-  for passage in rules.passages {
-    var longer = List<List<Int>>()
-    for lengths in timings {
-      for length in 1..=frames - lengths.sum() {
-        if passage.pace != :protected or length == passage.frames {
-          longer.push(lengths + [length])
-        }
-      }
-    }
-
-    timings = longer
-  }
-
-  timings.filter(lengths => {
-    lengths.sum() == frames
-      and rules.readings.all(text => lengths[text.first..text.end].sum() >= text.minimum)
-  })
-}
