@@ -7,7 +7,7 @@ import ./document { Caption, Document, Frame, Placement, Protection, Scene, Time
 import ./drifts { Smoothing }
 import ./editing { Trim, is_cut_down }
 import ./player { find_timeline, has_sound_clips, is_well_formed }
-import ./rewrite { protect_moves }
+import ./rewrite { split_moves }
 import ./survey { Mark, Passage, Survey, find_protected_frames }
 import ./timing { Timing }
 
@@ -273,7 +273,7 @@ fn cut_track(
   glides = smoothing?.glides(track, excerpt) else Glides()
   var keyframes = excerpt.keyframes(track.keyframes, glides)
   if timing is some(known) {
-    frames = protect_moves(keyframes, start, known).map(key => key.frame)
+    frames = split_moves(keyframes, start, known).map(key => key.frame)
     keyframes = excerpt.keyframes(track.keyframes, glides, frames)
   }
 

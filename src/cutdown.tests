@@ -61,7 +61,7 @@ test "a cut-down that needs no retiming is saved as it was cut" (seed: u64) {
   }
 }
 
-// A move may be cut at a scene and then at a protected edge, and mustn't be rounded at both.
+// A move may be cut at a scene and then split at a protected edge, and mustn't be rounded at both.
 test "in a retimed cut-down, each protected frame shows what it did in the input" (seed: u64) {
   expect_protected_frames_are_kept(
     CutDown.whole(Animation(made_up_with_scenes(seed))),

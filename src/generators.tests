@@ -156,7 +156,7 @@ pub fn made_up_short_texts(seed: u64) -> Rules {
   rules_for(if can_change { paces } else { paces + [(:quiet, 1)] }, texts)
 }
 
-// Passages of one pace, in a few lengths. They're long enough that none is cut to a single frame.
+// Passages of one pace, in a few lengths. They're long enough that none shrinks to one frame.
 pub fn made_up_twins(edit rng: random.Rng) -> Rules {
   pace = Pace.all[rng.below(2)]
   kinds = List.filled_by(2 + rng.below(3), _ => FrameCount(20 + rng.below(60)))

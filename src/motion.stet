@@ -41,17 +41,17 @@ fn Move.travel(self) -> Int {
 // Whether the value stays put for the whole move, so that it has no speed to keep.
 pub fn Move.is_still(self) -> Bool { @from.ease is :hold or @travel() == 0 }
 
-// Returns keyframes that draw the same curve, one where the move starts and one at each of `cuts`.
-// Each value is rounded to a thousandth, so the curve is off by at most half of one.
-pub fn Move.cut_at(self, cuts: [Frame]) -> List<Keyframe> {
+// Returns keyframes that draw the same curve, one where the move starts and one at each of
+// `splits`. Each value is rounded to a thousandth, so the curve is off by at most half of one.
+pub fn Move.split_at(self, splits: [Frame]) -> List<Keyframe> {
   require not @is_still()
-  claim result.size == cuts.size + 1 and result[0].frame == @from.frame
+  claim result.size == splits.size + 1 and result[0].frame == @from.frame
   claim result[0].value == @from.value
-    and every index, cut in cuts { result[index + 1].frame == cut }
+    and every index, frame in splits { result[index + 1].frame == frame }
   claim every index, key in result { @is_drawn_by(key, result.get(index + 1) else @to) }
 
-  starts = [@from.frame] + cuts
-  ends = cuts + [@to.frame]
+  starts = [@from.frame] + splits
+  ends = splits + [@to.frame]
   pieces = List.filled_by(starts.size, index => @piece(starts[index], ends[index]))
   proof ends_are_exact(self)
   prove every index, key in pieces { @is_drawn_by(key, pieces.get(index + 1) else @to) } by {
@@ -123,7 +123,7 @@ fn Move.tripled_controls(self) -> [i128; 4] {
     :ease_out => (start + 2 * end, 3 * end)
     :ease_in_out => (3 * start, 3 * end)
     :bezier(one, other) => (3 * i128(one.units), 3 * i128(other.units))
-    :hold => panic("a hold is never cut")
+    :hold => panic("a hold is never split")
   }
 
   [3 * start, first, second, 3 * end]

@@ -24,22 +24,22 @@ test "a hold is busy only as a step of a flip-book" {
   expect not move(0, :hold, 0, 1).is_busy(:opacity, 24)
 }
 
-test "a line is cut into lines" {
-  expect move(0, :linear, -1, 3).cut_at([1, 2]) == [
+test "a line is split into lines" {
+  expect move(0, :linear, -1, 3).split_at([1, 2]) == [
     Keyframe { frame: 0, value: 0 },
     Keyframe { frame: 1, value: -0.333 },
     Keyframe { frame: 2, value: -0.667 },
   ]
 }
 
-test "the longest and widest curve can be cut" {
+test "the longest and widest curve can be split" {
   (low, high) = (Value.units(-(1 << 31)), Value.units((1 << 31) - 1))
-  expect move(low, :bezier(high, low), high, 65_535).cut_at([1, 65_534]).size == 3
+  expect move(low, :bezier(high, low), high, 65_535).split_at([1, 65_534]).size == 3
 }
 
 type Gap = Int where 1 <= it <= 20
 
-test "a cut curve is within half a thousandth of the whole one" (
+test "a split curve is within half a thousandth of the whole one" (
   from: Value,
   ease: Ease,
   to: Value,
@@ -48,7 +48,7 @@ test "a cut curve is within half a thousandth of the whole one" (
   whole = move(from, ease, to, gaps[0] + gaps[1] + gaps[2])
   if whole.is_still() { return }
 
-  pieces = whole.cut_at([gaps[0], gaps[0] + gaps[1]]) + [whole.to]
+  pieces = whole.split_at([gaps[0], gaps[0] + gaps[1]]) + [whole.to]
   expect pieces[0].value == from
   for frame in 0..=whole.frames() {
     expect (viewer.value_at(pieces, frame) - viewer.value_at([whole.from, whole.to], frame)).abs()

@@ -79,7 +79,8 @@ test "the new advertisement keeps every rule" (seed: u64) {
   }
 }
 
-// The claims about a saved file leave a cut move free to go anywhere outside its protected frames.
+// The claims about a saved file leave a split move free to go anywhere outside its protected
+// frames.
 test "every track, put back on its old frames, takes the path that it did" (seed: u64) {
   original = made_up(seed)
   animation = Animation(original)
@@ -167,15 +168,15 @@ test "an advertisement that's asked for at its own length doesn't change" (seed:
   expect retime(CutDown.whole(animation), animation.frames()).document == original
 }
 
-test "the made-up advertisements include ones that need copies and cuts" {
-  var with_copies = 0, with_cuts = 0
+test "the made-up advertisements include ones that need copies and splits" {
+  var with_copies = 0, with_splits = 0
   for seed in 0..100 {
     animation = Animation(made_up(u64(seed)))
     result = retime(CutDown.whole(animation), 47).document catch _ { continue }
     keyframes = result.timelines.flat_map(each => each.tracks.flat_map(track => track.keyframes))
     if result.timelines.size > 3 { with_copies += 1 }
-    if keyframes.any(key => key.ease is :bezier(_, _)) { with_cuts += 1 }
+    if keyframes.any(key => key.ease is :bezier(_, _)) { with_splits += 1 }
   }
 
-  expect with_copies >= 20 and with_cuts >= 20
+  expect with_copies >= 20 and with_splits >= 20
 }

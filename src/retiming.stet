@@ -37,8 +37,8 @@ pub fn retime(cut: CutDown, frames: FrameCount) -> Retiming fails Conflict {
   timing = choose_timing(cut.remains.animation, cut.remains.survey, frames)
   if cut.dropped.is_empty() { return apply(cut, timing, frames) }
 
-  // A move that was cut at a scene has been rounded, and cutting that at a protected edge would
-  // round it twice. Now that those edges are known, both cuts are made from the input.
+  // What a cut leaves of a move has been rounded, and splitting that at a protected edge would
+  // round it twice. Now that those edges are known, it's cut and split straight from the input.
   recut = cut.without(cut.dropped, timing)
   apply(recut, carry_over(timing, recut.remains.value, frames), frames)
 }

@@ -118,16 +118,16 @@ const drifting = Timeline {
   protected: [protect("spin", 30, 60)],
 }
 
-test "a drift is cut at a protected passage's edges, and keeps its speed between them" {
+test "a drift is split at a protected passage's edges, and keeps its speed between them" {
   expect retimed([drifting], 50)[0].tracks == [slide([(0, 0), (10, 3), (40, 6), (50, 9)])]
 }
 
-test "a drift is cut if the protected passage moves within it, though its length is the same" {
+test "a drift is split if the protected passage moves within it, though its length is the same" {
   ad = Timeline { ..drifting, texts: [text("Hi", 0, 30, 40)] }
   expect retimed([ad], 90)[0].tracks == [slide([(0, 0), (40, 3), (70, 6), (90, 9)])]
 }
 
-test "a move isn't cut if it's undisturbed, held or level" {
+test "a move isn't split if it's undisturbed, held or level" {
   expect retimed([drifting], 90) == [drifting]
   ad = Timeline {
     ..drifting,

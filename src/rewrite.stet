@@ -194,34 +194,34 @@ fn retime_track(track: Track, start: Frame, timing: Timing) -> Track {
   proved require are_rising(track.keyframes)
   claim view_at(timing, start).has_track(track, result)
 
-  cut = protect_moves(track.keyframes, start, timing)
-  keyframes = cut.map(key => Keyframe { ..key, frame: timing.distance(start, start + key.frame) })
+  split = split_moves(track.keyframes, start, timing)
+  keyframes = split.map(key => Keyframe { ..key, frame: timing.distance(start, start + key.frame) })
   retimed = Track { layer: track.layer, property: track.property, keyframes }
-  proof track_is_kept(view_at(timing, start), track, cut, retimed)
+  proof track_is_kept(view_at(timing, start), track, split, retimed)
   retimed
 }
 
 // Returns the keyframes at their old frames, with any more that their moves need.
-pub fn protect_moves(keys: [Keyframe], start: Frame, timing: Timing) -> List<Keyframe> {
+pub fn split_moves(keys: [Keyframe], start: Frame, timing: Timing) -> List<Keyframe> {
   proved require are_rising(keys)
   spec view = view_at(timing, start)
-  claim is_cut_from(view, result, keys)
+  claim is_split_from(view, result, keys)
 
-  var cut = List<Keyframe>()
+  var split = List<Keyframe>()
   for index in 0..keys.size - 1 {
     // The moves so far will play as they did wherever they're protected.
-    invariant are_pieces(view, cut, keys[index], keys)
+    invariant are_pieces(view, split, keys[index], keys)
 
-    cut.append(protect_move(keys, index, start, timing))
+    split.append(split_move(keys, index, start, timing))
   }
 
-  cut.push(keys[keys.size - 1])
-  cut
+  split.push(keys[keys.size - 1])
+  split
 }
 
 // Returns the keyframe at `index`, and any more that its move needs to keep its speed where it's
 // protected.
-fn protect_move(keys: [Keyframe], index: Size, start: Frame, timing: Timing) -> List<Keyframe> {
+fn split_move(keys: [Keyframe], index: Size, start: Frame, timing: Timing) -> List<Keyframe> {
   require index < keys.size - 1
   proved require are_rising(keys)
   spec view = view_at(timing, start)
@@ -235,13 +235,13 @@ fn protect_move(keys: [Keyframe], index: Size, start: Frame, timing: Timing) -> 
     return [move.from]
   }
 
-  cuts = timing.cuts_to_protect(start + move.from.frame, start + move.to.frame)
-  if cuts.is_empty() {
+  splits = timing.splits_to_protect(start + move.from.frame, start + move.to.frame)
+  if splits.is_empty() {
     proof spared_move_will_play(view, keys, index)
     return [move.from]
   }
 
-  pieces = move.cut_at(cuts.map(cut => Frame(cut - start)))
+  pieces = move.split_at(splits.map(edge => Frame(edge - start)))
   prove every at, key in pieces {
     next = pieces.get(at + 1) else move.to
     will_play(view, key, next.frame, next.value, keys)

@@ -93,16 +93,16 @@ pub fn Timing.distance(self, from: Int, to: Int) -> Frame {
 }
 
 // A move that's partly protected can't just be stretched, or the protected part would change speed.
-// Returns the old frames at which to cut one that runs from `start` to `end`, if it needs that.
-pub fn Timing.cuts_to_protect(self, start: Int, end: Int) -> [Frame] {
-  claim every index, cut in result {
-    is_protected_edge(@document, cut) and start < cut < (result.get(index + 1) else end) <= end
+// Returns the old frames at which to split one that runs from `start` to `end`, if it needs that.
+pub fn Timing.splits_to_protect(self, start: Int, end: Int) -> [Frame] {
+  claim every index, split in result {
+    is_protected_edge(@document, split) and start < split < (result.get(index + 1) else end) <= end
   }
 
   // Each of the pieces can be stretched as a whole.
   claim @pacing.spares(@document, start, result.first() else end)
-  claim every index, cut in result {
-    @pacing.spares(@document, cut, result.get(index + 1) else end)
+  claim every index, split in result {
+    @pacing.spares(@document, split, result.get(index + 1) else end)
   }
 
   first = @protected_edges.partition_point(edge => edge <= start)
@@ -122,10 +122,10 @@ pub fn Timing.cuts_to_protect(self, start: Int, end: Int) -> [Frame] {
   }
 
   proof whole_move_is_spared(@document, @pacing, start, edges.first() else end)
-  prove every index, cut in edges {
-    @pacing.spares(@document, cut, edges.get(index + 1) else end)
+  prove every index, split in edges {
+    @pacing.spares(@document, split, edges.get(index + 1) else end)
   } by {
-    whole_move_is_spared(@document, @pacing, cut, edges.get(index + 1) else end)
+    whole_move_is_spared(@document, @pacing, split, edges.get(index + 1) else end)
   }
 
   edges

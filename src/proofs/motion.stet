@@ -1,4 +1,4 @@
-// The algebra that shows that a cut curve is the same curve.
+// The algebra that shows that a split curve is the same curve.
 part of motion
 
 // What `blossom` works out, before it's divided by three times the move's length cubed.

@@ -41,21 +41,21 @@ spec fn stands_for(view: View, piece: Keyframe, keys: [Keyframe], index: Int) ->
     and (piece.ease == key.ease or view.is_partly_protected(keys, index))
 }
 
-// Whether `cut` is `keys`, with the extra keyframes that it needs, but still at the old frames.
-spec fn is_cut_from(view: View, cut: [Keyframe], keys: [Keyframe]) -> Bool {
-  cut.size > 0
+// Whether `split` is `keys`, with the extra keyframes that it needs, but still at the old frames.
+spec fn is_split_from(view: View, split: [Keyframe], keys: [Keyframe]) -> Bool {
+  split.size > 0
     and keys.size > 0
-    and stands_for(view, cut[0], keys, 0)
-    and cut[cut.size - 1] == keys[keys.size - 1]
-    and are_pieces(view, cut[..cut.size - 1], cut[cut.size - 1], keys)
+    and stands_for(view, split[0], keys, 0)
+    and split[split.size - 1] == keys[keys.size - 1]
+    and are_pieces(view, split[..split.size - 1], split[split.size - 1], keys)
     and (every index in 0..keys.size {
-      any piece in cut { stands_for(view, piece, keys, index) }
+      any piece in split { stands_for(view, piece, keys, index) }
     })
-    and every piece in cut { view.may_have_keyframe(keys, piece.frame) }
+    and every piece in split { view.may_have_keyframe(keys, piece.frame) }
 }
 
-spec fn is_moved_from(view: View, moved: [Keyframe], cut: [Keyframe]) -> Bool {
-  moved.size == cut.size and every index, key in cut {
+spec fn is_moved_from(view: View, moved: [Keyframe], split: [Keyframe]) -> Bool {
+  moved.size == split.size and every index, key in split {
     is_event(view.document, view.start + key.frame)
       and moved[index].frame == view.new_frame(key.frame)
       and moved[index].value == key.value
@@ -127,56 +127,56 @@ proof fn spared_move_will_play(view: View, keys: [Keyframe], index: Int) {
   }
 }
 
-proof fn pieces_rise(view: View, cut: [Keyframe], keys: [Keyframe]) {
-  require is_cut_from(view, cut, keys)
-  claim are_rising(cut)
+proof fn pieces_rise(view: View, split: [Keyframe], keys: [Keyframe]) {
+  require is_split_from(view, split, keys)
+  claim are_rising(split)
 }
 
 proof fn protected_value_is_kept(
   view: View,
   keys: [Keyframe],
-  cut: [Keyframe],
+  split: [Keyframe],
   moved: [Keyframe],
   frame: Frame,
 ) {
   require view.pacing.keeps_rules(view.document) and 0 <= view.start <= 65_535
-  require are_rising(keys) and are_rising(cut) and are_rising(moved)
-  require is_cut_from(view, cut, keys) and is_moved_from(view, moved, cut)
+  require are_rising(keys) and are_rising(split) and are_rising(moved)
+  require is_split_from(view, split, keys) and is_moved_from(view, moved, split)
   require is_protected(view.document, view.start + frame)
   claim are_close(value_at(moved, view.new_frame(frame)), value_at(keys, frame))
 
-  next = cut.find_where(key => key.frame > frame) else cut.size
-  if next < cut.size {
-    lands_before(view.document, view.pacing, view.start + frame, view.start + cut[next].frame)
+  next = split.find_where(key => key.frame > frame) else split.size
+  if next < split.size {
+    lands_before(view.document, view.pacing, view.start + frame, view.start + split[next].frame)
   }
 
   if next > 0 {
-    lands_after(view.document, view.pacing, view.start + frame, view.start + cut[next - 1].frame)
+    lands_after(view.document, view.pacing, view.start + frame, view.start + split[next - 1].frame)
   }
 
-  if 0 < next < cut.size {
+  if 0 < next < split.size {
     value_in_move(moved, next - 1, view.new_frame(frame))
-    prove will_play(view, cut[next - 1], cut[next].frame, cut[next].value, keys)
+    prove will_play(view, split[next - 1], split[next].frame, split[next].value, keys)
   } else {
     value_outside_moves(keys, frame)
     value_outside_moves(moved, view.new_frame(frame))
   }
 }
 
-proof fn track_is_kept(view: View, was: Track, cut: [Keyframe], now: Track) {
+proof fn track_is_kept(view: View, was: Track, split: [Keyframe], now: Track) {
   require view.pacing.keeps_rules(view.document) and 0 <= view.start <= 65_535
   require are_rising(was.keyframes) and now.layer == was.layer and now.property == was.property
-  require is_cut_from(view, cut, was.keyframes) and is_moved_from(view, now.keyframes, cut)
+  require is_split_from(view, split, was.keyframes) and is_moved_from(view, now.keyframes, split)
   claim view.has_track(was, now)
 
-  pieces_rise(view, cut, was.keyframes)
+  pieces_rise(view, split, was.keyframes)
   prove are_rising(now.keyframes)
   prove every frame: Frame {
     if is_protected(view.document, view.start + frame) {
       are_close(value_at(now.keyframes, view.new_frame(frame)), value_at(was.keyframes, frame))
     }
   } by {
-    protected_value_is_kept(view, was.keyframes, cut, now.keyframes, frame)
+    protected_value_is_kept(view, was.keyframes, split, now.keyframes, frame)
   }
 }
 
