@@ -7,8 +7,8 @@ import ./document { Caption, Document, Frame, Placement, Protection, Scene, Time
 import ./drifts { Smoothing }
 import ./editing { Trim, is_cut_down }
 import ./player { find_timeline, has_sound_clips, is_well_formed }
-import ./rewrite { split_moves }
-import ./survey { Mark, Passage, Survey, find_protected_frames }
+import ./splitting { split_moves }
+import ./survey { Mark, Passage, Survey, find_protected_frames, main_appears_once }
 import ./timing { Timing }
 
 // An animation with its survey.
@@ -49,7 +49,7 @@ pub fn CutDown.whole(take animation: Animation, smooth: Bool = false) -> CutDown
 
 fn uncut(input: Frozen<Reel>, smooth: Bool) -> CutDown {
   appearances = input.survey.appearances
-  proof rewrite.main_appears_once(input.animation.document, appearances)
+  proof main_appears_once(input.animation.document, appearances)
   showings = List.filled_by(appearances.size, position => {
     appearances[position].map(start => Showing { position, start })
   })

@@ -2,17 +2,16 @@
 part proofs/rewrite
 
 import ./animation { Animation }
-import ./curves { are_close, eased, is_close_to_itself, stays_put, still_values_are_close }
-import ./curves { value_at, value_between, value_in_move, value_outside_moves }
+import ./curves { are_close, value_at, value_in_move, value_outside_moves }
 import ./cutdown { CutDown, Showing }
 import ./document { Caption, Document, Frame, Keyframe, Placement, Protection, Timeline, Track }
-import ./document { Scene, Value }
-import ./motion { Move }
+import ./document { Scene }
 import ./pacing { lands_after, lands_before }
 import ./player { are_rising, is_event, is_protected }
-import ./player { Appearance, Route, find_timeline, follow, is_well_formed }
+import ./player { Route, find_timeline, follow, is_well_formed }
 import ./promises { View, is_retiming, keeps_scenes }
-import ./survey { are_appearances_in }
+import ./splitting { is_split_from, split_moves, view_at, will_play }
+import ./survey { main_appears_once }
 import ./timing { Timing }
 
 // One form of a timeline in the result, and the appearances that it plays, as they were before they
@@ -199,55 +198,4 @@ fn retime_track(track: Track, start: Frame, timing: Timing) -> Track {
   retimed = Track { layer: track.layer, property: track.property, keyframes }
   proof track_is_kept(view_at(timing, start), track, split, retimed)
   retimed
-}
-
-// Returns the keyframes at their old frames, with any more that their moves need.
-pub fn split_moves(keys: [Keyframe], start: Frame, timing: Timing) -> List<Keyframe> {
-  proved require are_rising(keys)
-  spec view = view_at(timing, start)
-  claim is_split_from(view, result, keys)
-
-  var split = List<Keyframe>()
-  for index in 0..keys.size - 1 {
-    // The moves so far will play as they did wherever they're protected.
-    invariant are_pieces(view, split, keys[index], keys)
-
-    split.append(split_move(keys, index, start, timing))
-  }
-
-  split.push(keys[keys.size - 1])
-  split
-}
-
-// Returns the keyframe at `index`, and any more that its move needs to keep its speed where it's
-// protected.
-fn split_move(keys: [Keyframe], index: Size, start: Frame, timing: Timing) -> List<Keyframe> {
-  require index < keys.size - 1
-  proved require are_rising(keys)
-  spec view = view_at(timing, start)
-  claim result.size > 0 and stands_for(view, result[0], keys, index)
-  claim are_pieces(view, result, keys[index + 1], keys)
-  claim every piece in result { view.may_have_keyframe(keys, piece.frame) }
-
-  move = Move { from: keys[index], to: keys[index + 1] }
-  if move.is_still() {
-    proof still_move_will_play(view, keys, index)
-    return [move.from]
-  }
-
-  splits = timing.splits_to_protect(start + move.from.frame, start + move.to.frame)
-  if splits.is_empty() {
-    proof spared_move_will_play(view, keys, index)
-    return [move.from]
-  }
-
-  pieces = move.split_at(splits.map(edge => Frame(edge - start)))
-  prove every at, key in pieces {
-    next = pieces.get(at + 1) else move.to
-    will_play(view, key, next.frame, next.value, keys)
-  } by {
-    spared_piece_will_play(view, keys, index, key, pieces.get(at + 1) else move.to)
-  }
-
-  pieces
 }

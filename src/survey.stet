@@ -7,7 +7,7 @@ import ./document {
 }
 import ./motion { Move }
 import ./player { Appearance, Route, appears, find_timeline, follow, places }
-import ./player { clip_appears, has_event, is_event, is_protected }
+import ./player { clip_appears, has_event, is_event, is_protected, is_well_formed }
 import ./player { main_appears, protection_changes_at_events }
 
 pub type Pace = quiet | busy | protected

@@ -1,4 +1,4 @@
-// The lemmas and terms that only the proofs in survey.stet use.
+// The lemmas and terms for the proofs about a survey.
 part of survey
 
 spec fn holds(frames: Set<Frame>, frame: Int) -> Bool { 0 <= frame <= 65_535 and frames.has(frame) }
@@ -58,4 +58,11 @@ spec fn has_events(found: [Bool], timeline: Timeline, start: Int) -> Bool {
   every frame: Int {
     if has_event(timeline, frame) { found.get(start + frame) == true }
   }
+}
+
+pub proof fn main_appears_once(document: Document, appearances: [List<Frame>]) {
+  require is_well_formed(document) and are_appearances_in(document, appearances)
+  claim appearances[0].size > 0 and every start in appearances[0] { start == 0 }
+
+  prove follow(document, :main) == Appearance { position: 0, start: 0 }
 }
