@@ -80,8 +80,7 @@ type Outcome = unhurried | hurried | refused(shortest: Int?)
 fn outcome_of(cut: CutDown, frames: FrameCount) -> Outcome {
   claim (result is :refused(_)) != is_possible(cut.remains.animation.document, frames)
 
-  survey = cut.remains.survey
-  timing = choose_timing(cut.remains.animation, survey, frames) catch conflict {
+  timing = choose_timing(cut.remains.value, frames) catch conflict {
     return match conflict {
       :too_short(shortest) => :refused(shortest.frames)
       :all_is_protected => :refused(cut.remains.animation.frames())
@@ -89,7 +88,7 @@ fn outcome_of(cut: CutDown, frames: FrameCount) -> Outcome {
     }
   }
 
-  is_hurried = survey.passages.any(passage => {
+  is_hurried = cut.remains.survey.passages.any(passage => {
     passage.pace is :busy and timing.distance(passage.start, passage.end()) < passage.frames
   })
 

@@ -32,9 +32,20 @@ pub type CutDown {
   pub readonly remains: Frozen<Reel>,
   // For each of the input's timelines, where its appearances are in what remains, in order.
   pub readonly showings: List<List<Showing>>,
+  // What the tracks that remain were cut from, and how. Both are empty if nothing is dropped.
+  sources: Sources,
+  smoothing: Smoothing?,
 }
   claim is_cut_down(@input.animation.document, @dropped, @smooth, @remains.animation.document)
   claim starts_with_main(@showings)
+  claim if @dropped.size > 0 {
+    @cuts.dropped == @dropped
+      and @smooth == (@smoothing is not none)
+      and (if @smoothing is some(known) { known.is_for(@input.animation.document, @dropped) })
+      and @sources.give_all(
+        @input.animation.document, @dropped, @smooth, @remains.animation.document.timelines,
+      )
+  }
 
 spec fn starts_with_main(showings: [List<Showing>]) -> Bool {
   showings.size > 0
@@ -55,12 +66,12 @@ fn uncut(input: Frozen<Reel>, smooth: Bool) -> CutDown {
   })
 
   cuts = Cuts(input.animation.frames(), [])
-  CutDown { input, dropped: [], smooth, cuts, remains: input, showings }
+  sources = Sources { origins: [], positions: Map() }
+  CutDown { input, dropped: [], smooth, cuts, remains: input, showings, sources, smoothing: none }
 }
 
-// The same input with just these scenes dropped. They have to leave a frame. If the timing of what
-// remains is known, the tracks that are cut get their keyframes at protected edges too.
-pub fn CutDown.without(self, take dropped: List<Scene>, timing: Timing? = none) -> CutDown {
+// The same input with just these scenes dropped. They have to leave a frame.
+pub fn CutDown.without(self, take dropped: List<Scene>) -> CutDown {
   claim result.input.animation.document == @input.animation.document
     and result.dropped == old dropped
     and result.smooth == @smooth
@@ -70,8 +81,46 @@ pub fn CutDown.without(self, take dropped: List<Scene>, timing: Timing? = none) 
   cuts = Cuts(@input.animation.frames(), dropped)
   (sources, showings) = find_sources(@input.value, cuts)
   smoothing: Smoothing? = if @smooth { smoothing_for(@input.value, cuts) } else { none }
-  remains = Frozen.of(Reel(cut_animation(@input.animation, cuts, sources, smoothing, timing)))
-  CutDown { input: @input, dropped, smooth: @smooth, cuts, remains, showings }
+  timelines =
+    sources.origins.map(origin => cut_timeline(@input.animation, cuts, sources, origin, smoothing))
+  remains = Frozen.of(
+    Reel(assemble(@input.animation, cuts, timelines, proof_only(sources), proof_only(@smooth)))
+  )
+  CutDown { input: @input, dropped, smooth: @smooth, cuts, remains, showings, sources, smoothing }
+}
+
+// The same cut-down, in which the tracks that lost frames already have the keyframes that `timing`
+// needs at protected edges. The cut rounded those tracks, and splitting them as they are would
+// round them twice, so they get their values from the input.
+pub fn CutDown.split_for(self, timing: Timing) -> CutDown {
+  proved require @dropped.size > 0
+  claim result.input.animation.document == @input.animation.document
+    and result.dropped == @dropped
+    and result.smooth == @smooth
+
+  timelines = List.filled_by(@sources.origins.size, at => @split_timeline(at, timing))
+  remains = Frozen.of(
+    Reel(assemble(@input.animation, @cuts, timelines, proof_only(@sources), proof_only(@smooth)))
+  )
+  CutDown { ..self, remains }
+}
+
+fn CutDown.split_timeline(self, at: Size, timing: Timing) -> Timeline {
+  proved require @dropped.size > 0 and at < @sources.origins.size
+  claim @sources.give(@input.animation.document, @dropped, @smooth, @sources.origins[at], result)
+
+  origin = @sources.origins[at]
+  was = @input.animation.document.timelines[origin.position]
+  now = @remains.animation.document.timelines[at]
+  excerpt = @cuts.excerpt(origin.start, was.frames)
+  if excerpt.is_whole() { return now }
+
+  tracks = List.filled_by(was.tracks.size, index => {
+    split = split_moves(now.tracks[index].keyframes, @cuts.new_frame(origin.start), timing)
+    cut_track(was.tracks[index], excerpt, @smoothing, split.map(key => key.frame))
+  })
+
+  Timeline { ..now, tracks }
 }
 
 fn smoothing_for(input: Reel, cuts: Cuts) -> Smoothing {
@@ -177,24 +226,19 @@ fn Sources.add_clip(
   showings
 }
 
-fn cut_animation(
+// Makes an animation of the timelines that remain, with the scenes where the cuts leave them.
+fn assemble(
   input: Animation,
   cuts: Cuts,
-  sources: Sources,
-  smoothing: Smoothing?,
-  timing: Timing?,
+  take timelines: List<Timeline>,
+  sources: ProofOnly<Sources>,
+  smooth: ProofOnly<Bool>,
 ) -> Animation {
-  proved require sources.suit(input.document, cuts.dropped)
-  proved require sources.origins.first() is some(main) and main.position == 0 and main.start == 0
-  proved require if smoothing is some(known) { known.is_for(input.document, cuts.dropped) }
-  spec smooth = smoothing is not none
+  proved require sources.give_all(input.document, cuts.dropped, smooth, timelines)
+  claim result.document.timelines == old timelines
   claim if cuts.dropped.size > 0 {
     is_cut_down(input.document, cuts.dropped, smooth, result.document)
   }
-
-  timelines = sources.origins.map(origin => {
-    cut_timeline(input, cuts, sources, origin, smoothing, timing)
-  })
 
   optional = input.document.optional.map(scene => Scene {
     name: scene.name,
@@ -224,7 +268,6 @@ fn cut_timeline(
   sources: Sources,
   origin: Origin,
   smoothing: Smoothing?,
-  timing: Timing?,
 ) -> Timeline {
   proved require sources.suit(input.document, cuts.dropped)
   proved require if smoothing is some(known) { known.is_for(input.document, cuts.dropped) }
@@ -238,25 +281,18 @@ fn cut_timeline(
     }
   }
 
-  start = cuts.new_frame(origin.start)
   Timeline {
     name: origin.name,
     frames: excerpt.frames(),
-    tracks: timeline.tracks.map(track => cut_track(track, excerpt, start, smoothing, timing)),
+    tracks: timeline.tracks.map(track => cut_track(track, excerpt, smoothing)),
     clips: cut_clips(input, cuts, sources, timeline, origin.start),
     texts: cut_texts(timeline.texts, excerpt),
     protected: cut_protections(timeline.protected, excerpt),
   }
 }
 
-// `start` is the frame of what remains at which the excerpt plays.
-fn cut_track(
-  track: Track,
-  excerpt: Excerpt,
-  start: Frame,
-  smoothing: Smoothing?,
-  timing: Timing?,
-) -> Track {
+// Besides the keyframes that its cuts call for, it gets one at each of the new frames in `extra`.
+fn cut_track(track: Track, excerpt: Excerpt, smoothing: Smoothing?, extra: [Frame] = []) -> Track {
   proved require excerpt.can_hold(track.keyframes)
   claim every before: Document {
     every trim: Trim {
@@ -271,12 +307,7 @@ fn cut_track(
   if excerpt.is_whole() { return track }
 
   glides = smoothing?.glides(track, excerpt) else Glides()
-  var keyframes = excerpt.keyframes(track.keyframes, glides)
-  if timing is some(known) {
-    frames = split_moves(keyframes, start, known).map(key => key.frame)
-    keyframes = excerpt.keyframes(track.keyframes, glides, frames)
-  }
-
+  keyframes = excerpt.keyframes(track.keyframes, glides, extra)
   Track { layer: track.layer, property: track.property, keyframes }
 }
 

@@ -34,29 +34,21 @@ pub fn retime(cut: CutDown, frames: FrameCount) -> Retiming fails Conflict {
   claim succeeds == is_possible(remains, frames)
   claim if fails conflict { is_true_of(remains, cut.remains.survey, conflict, frames) }
 
-  timing = choose_timing(cut.remains.animation, cut.remains.survey, frames)
+  timing = choose_timing(cut.remains.value, frames)
   if cut.dropped.is_empty() { return apply(cut, timing, frames) }
 
-  // What a cut leaves of a move has been rounded, and splitting that at a protected edge would
-  // round it twice. Now that those edges are known, it's cut and split straight from the input.
-  recut = cut.without(cut.dropped, timing)
-  apply(recut, carry_over(timing, recut.remains.value, frames), frames)
+  split = cut.split_for(timing)
+  apply(split, carry_over(timing, split.remains.value, frames), frames)
 }
 
 // The same timing, for another animation with the same events.
 fn carry_over(timing: Timing, reel: Reel, frames: FrameCount) -> Timing {
   claim result.document == reel.animation.document
 
-  spec document = reel.animation.document
-  passages = reel.survey.passages
-  edges = [0] + passages.map(passage => Int(timing.new_frame(passage.end())))
-  proof texts_are_on_edges(document, reel.survey)
-  rules = Rules.of(reel.survey)
+  edges = [0] + reel.survey.passages.map(passage => Int(timing.new_frame(passage.end())))
+  rules = rules_of(reel)
   if not rules.allow(edges, frames) { panic("keyframes at protected edges add no events") }
-
-  proof timing_gives_pacing(document, reel.survey, rules, edges, frames)
-  spec pacing = pacing_of(passages, edges)
-  Timing(passages, edges, proof_only(document), proof_only(pacing))
+  timing_from(reel, rules, edges, frames)
 }
 
 fn apply(cut: CutDown, take timing: Timing, frames: FrameCount) -> Retiming {
@@ -108,33 +100,47 @@ spec fn suits_named(pacing: Pacing, document: Document, survey: Survey, named: [
   }
 }
 
-pub fn choose_timing(animation: Animation, survey: Survey, frames: FrameCount) -> Timing
-    fails Conflict {
-  proved require survey.describes(animation.document)
+pub fn choose_timing(reel: Reel, frames: FrameCount) -> Timing fails Conflict {
+  spec document = reel.animation.document
   claim if succeeds {
-    result.document == animation.document and result.pacing.length(animation.document) == frames
+    result.document == document and result.pacing.length(document) == frames
   }
 
-  claim succeeds == is_possible(animation.document, frames)
-  claim if fails conflict { is_true_of(animation.document, survey, conflict, frames) }
+  claim succeeds == is_possible(document, frames)
+  claim if fails conflict { is_true_of(document, reel.survey, conflict, frames) }
 
-  spec document = animation.document
-  proof texts_are_on_edges(document, survey)
-  rules = Rules.of(survey)
+  rules = rules_of(reel)
   edges = schedule.plan(rules, frames) catch conflict {
-    proof conflict_is_true(document, survey, rules, conflict, frames)
+    proof conflict_is_true(document, reel.survey, rules, conflict, frames)
     prove every pacing: Pacing {
       if pacing.keeps_rules(document) { pacing.length(document) != frames }
     } by {
-      pacing_gives_timing(document, survey, rules, pacing)
+      pacing_gives_timing(document, reel.survey, rules, pacing)
     }
 
     fail conflict
   }
 
-  proof timing_gives_pacing(document, survey, rules, edges, frames)
-  spec pacing = pacing_of(survey.passages, edges)
-  Timing(survey.passages, edges, proof_only(document), proof_only(pacing))
+  timing_from(reel, rules, edges, frames)
+}
+
+fn rules_of(reel: Reel) -> Rules {
+  claim result.are_for(reel.survey)
+
+  proof texts_are_on_edges(reel.animation.document, reel.survey)
+  Rules.of(reel.survey)
+}
+
+// The timing that starts each of the reel's passages at its edge.
+fn timing_from(reel: Reel, rules: Rules, edges: [Int], frames: FrameCount) -> Timing {
+  proved require rules.are_for(reel.survey) and rules.are_kept(edges, frames)
+  spec document = reel.animation.document
+  claim result.document == document and result.pacing.length(document) == frames
+  claim is_possible(document, frames)
+
+  proof timing_gives_pacing(document, reel.survey, rules, edges, frames)
+  spec pacing = pacing_of(reel.survey.passages, edges)
+  Timing(reel.survey.passages, edges, proof_only(document), proof_only(pacing))
 }
 
 // A last look at the finished document, which relies on nothing that the timing said. It needn't

@@ -73,6 +73,21 @@ spec fn Sources.give(
     }
 }
 
+// Whether these timelines suit the origins in turn, beginning with the main timeline.
+spec fn Sources.give_all(
+  self,
+  document: Document,
+  dropped: List<Scene>,
+  smooth: Bool,
+  timelines: [Timeline],
+) -> Bool {
+  @origins.first() is some(main)
+    and main.position == 0
+    and main.start == 0
+    and timelines.size == @origins.size
+    and every at, origin in @origins { @give(document, dropped, smooth, origin, timelines[at]) }
+}
+
 proof fn whole_keeps_its_frames(trim: Trim, frames: Frame) {
   require trim.start >= 0
   decreases frames
