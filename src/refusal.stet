@@ -1,10 +1,10 @@
 // Tells the designer why a length is impossible. Spans are in the input's frames.
-import unicode
 import ./cutdown { CutDown }
 import ./document { FrameCount, FrameRate, Scene, max_frames }
 import ./length { count }
 import ./rules { Conflict, Shortest }
 import ./survey { Mark, Passage }
+import ./tables { indented_table }
 
 pub fn explain(conflict: Conflict, cut: CutDown, frames: FrameCount, fps: FrameRate) -> Text {
   protections = cut.surviving(cut.input.survey.protections)
@@ -24,13 +24,13 @@ fn list_dropped(scenes: [Scene]) -> Text {
     .sorted_by(scene => scene.start)
     .map(scene => { ["{scene.start}-{scene.end}", "scene \"{scene.name}\""] })
 
-  "That's with {scenes.size.with_noun("scene", "scenes")} dropped:\n" + listing(rows)
+  "That's with {scenes.size.with_noun("scene", "scenes")} dropped:\n" + indented_table(rows)
 }
 
 fn explain_pinned(text: Mark, protections: [Mark]) -> Text {
   around = protections.filter(passage => passage.start < text.end and text.start < passage.end)
   "at any length, a text is too short, and all of its frames are protected.\n"
-    + listing([row(text, "text", ", which needs {count(text.minimum)}")])
+    + indented_table([row(text, "text", ", which needs {count(text.minimum)}")])
     + list_protections(around)
 }
 
@@ -50,7 +50,7 @@ fn explain_shortest(shortest: Shortest, cut: CutDown, protections: [Mark], fps: 
   if not shortest.texts.is_empty() {
     reason += "Reading time takes {count(shortest.texts.sum(need => need.frames))}:\n"
     texts = cut.texts_in_input()
-    reason += listing(shortest.texts.map(need => {
+    reason += indented_table(shortest.texts.map(need => {
       text = texts[need.text]
       protected = text.minimum - need.frames
       less = if protected > 0 { ", less {protected} protected" } else { "" }
@@ -69,7 +69,7 @@ fn explain_shortest(shortest: Shortest, cut: CutDown, protections: [Mark], fps: 
 }
 
 fn list_protections(protections: [Mark]) -> Text {
-  listing(protections.map(passage => row(passage, "protected", "")))
+  indented_table(protections.map(passage => row(passage, "protected", "")))
 }
 
 // Passages that follow one another share a row.
@@ -82,15 +82,9 @@ fn list_spacers(spacers: [Passage]) -> Text {
     first = last + 1
   }
 
-  listing(rows)
+  indented_table(rows)
 }
 
 fn row(mark: Mark, kind: Str, detail: Str) -> List<Text> {
   ["{mark.start}-{mark.end}", "{kind} \"{mark.name}\" in {mark.timeline}{detail}"]
-}
-
-// The empty first column indents the rows. A table also makes the file's own words safe to print.
-fn listing(rows: [List<Text>]) -> Text {
-  indent: List<Text> = [""]
-  unicode.format_table(rows.map(cells => indent + cells), [])
 }

@@ -1,6 +1,5 @@
 // Tells the designer what was adjusted. Spans are in the main timeline's frames, in the input and
 // in the result.
-import unicode
 import ./cutdown { CutDown }
 import ./cuts { Cuts }
 import ./document { Scene, Timeline }
@@ -8,6 +7,7 @@ import ./length
 import ./retiming { Retiming }
 import ./rewrite { Version }
 import ./survey { Mark, Passage }
+import ./tables { indented_table }
 import ./timing { Timing }
 
 // Every row of a table is as wide as its widest, so a clip's appearances run over several.
@@ -114,10 +114,6 @@ fn spans(start: Int, end: Int, cuts: Cuts, timing: Timing) -> List<Text> {
 
 fn cells(texts: [Str]) -> List<Text> { texts.map(text => Text(text)) }
 
-// The empty first column indents the rows. A table also makes the file's own words safe to print.
 fn section(title: Str, headings: [Str], rows: [List<Text>]) -> Text {
-  if rows.is_empty() { return "" }
-
-  all_rows = [cells(headings)] + rows
-  "\n{title}\n{unicode.format_table(all_rows.map(row => cells([""]) + row), [])}"
+  if rows.is_empty() { "" } else { "\n{title}\n{indented_table([cells(headings)] + rows)}" }
 }
