@@ -8,7 +8,7 @@ import ./drifts { Smoothing }
 import ./editing { Trim, is_cut_down }
 import ./player { find_timeline, has_sound_clips, is_well_formed }
 import ./splitting { split_moves }
-import ./survey { Mark, Passage, Survey, find_protected_frames, main_appears_once }
+import ./survey { Mark, Passage, Survey, TextMark, find_protected_frames, main_appears_once }
 import ./timing { Timing }
 
 // An animation with its survey.
@@ -141,22 +141,29 @@ pub fn CutDown.in_input(self, passage: Passage) -> Passage {
   Passage { ..passage, start: @cuts.old_frame(passage.start) }
 }
 
-// Those of the input's texts or protected spans that have a frame left.
-pub fn CutDown.surviving(self, marks: [Mark]) -> List<Mark> {
-  marks.filter(mark => @cuts.frames_left(mark.start, mark.end) > 0)
+// The input's texts that have a frame left, in its order and its frames.
+pub fn CutDown.surviving_texts(self) -> List<TextMark> {
+  @input.survey.texts.filter(text => @survives(text.span))
 }
+
+pub fn CutDown.surviving_protections(self) -> List<Mark> {
+  @input.survey.protections.filter(span => @survives(span))
+}
+
+fn CutDown.survives(self, span: Mark) -> Bool { @cuts.frames_left(span.start, span.end) > 0 }
 
 // Each of the texts that remain, in turn, as it was in the input. Two that are left with the same
 // span and minimum may be swapped, since whatever a refusal says of one is true of the other.
-pub fn CutDown.texts_in_input(self) -> List<Mark> {
+pub fn CutDown.texts_in_input(self) -> List<TextMark> {
   texts = @remains.survey.texts
   if @dropped.is_empty() { return texts }
 
   order = List
     .filled_by(texts.size, at => at)
-    .sorted_by(at => (texts[at].start, texts[at].end, texts[at].minimum))
-  originals = @surviving(@input.survey.texts)
-    .sorted_by(text => (@cuts.new_frame(text.start), @cuts.new_frame(text.end), text.minimum))
+    .sorted_by(at => (texts[at].span.start, texts[at].span.end, texts[at].minimum))
+  originals = @surviving_texts().sorted_by(
+    text => (@cuts.new_frame(text.span.start), @cuts.new_frame(text.span.end), text.minimum)
+  )
 
   var found = copy texts
   for rank, at in order { found[at] = originals[rank] }

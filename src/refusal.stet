@@ -3,11 +3,11 @@ import ./cutdown { CutDown }
 import ./document { FrameCount, FrameRate, Scene, max_frames }
 import ./length { count }
 import ./rules { Conflict, Shortest }
-import ./survey { Mark, Passage }
+import ./survey { Mark, Passage, TextMark }
 import ./tables { indented_table }
 
 pub fn explain(conflict: Conflict, cut: CutDown, frames: FrameCount, fps: FrameRate) -> Text {
-  protections = cut.surviving(cut.input.survey.protections)
+  protections = cut.surviving_protections()
   reason = match conflict {
     :text_is_pinned(text) => explain_pinned(cut.texts_in_input()[text], protections)
     :all_is_protected => "every frame is protected.\n{list_protections(protections)}"
@@ -27,10 +27,11 @@ fn list_dropped(scenes: [Scene]) -> Text {
   "That's with {scenes.size.with_noun("scene", "scenes")} dropped:\n" + indented_table(rows)
 }
 
-fn explain_pinned(text: Mark, protections: [Mark]) -> Text {
-  around = protections.filter(passage => passage.start < text.end and text.start < passage.end)
+fn explain_pinned(text: TextMark, protections: [Mark]) -> Text {
+  around =
+    protections.filter(passage => passage.start < text.span.end and text.span.start < passage.end)
   "at any length, a text is too short, and all of its frames are protected.\n"
-    + indented_table([row(text, "text", ", which needs {count(text.minimum)}")])
+    + indented_table([row(text.span, "text", ", which needs {count(text.minimum)}")])
     + list_protections(around)
 }
 
@@ -54,7 +55,7 @@ fn explain_shortest(shortest: Shortest, cut: CutDown, protections: [Mark], fps: 
       text = texts[need.text]
       protected = text.minimum - need.frames
       less = if protected > 0 { ", less {protected} protected" } else { "" }
-      row(text, "text", ", which needs {count(text.minimum)}{less}")
+      row(text.span, "text", ", which needs {count(text.minimum)}{less}")
     }))
   }
 

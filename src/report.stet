@@ -6,7 +6,7 @@ import ./document { Scene, Timeline }
 import ./length
 import ./retiming { Retiming }
 import ./rewrite { Version }
-import ./survey { Mark, Passage }
+import ./survey { Mark, Passage, TextMark }
 import ./tables { indented_table }
 import ./timing { Timing }
 
@@ -30,8 +30,8 @@ pub fn describe(cut: CutDown, retiming: Retiming) -> Text {
   report
     + dropped_scenes(cut.dropped)
     + adjusted_passages(adjusted, cut, timing)
-    + protected_passages(cut.surviving(cut.input.survey.protections), cut.cuts, timing)
-    + texts(cut.surviving(cut.input.survey.texts), cut.cuts, timing)
+    + protected_passages(cut.surviving_protections(), cut.cuts, timing)
+    + texts(cut.surviving_texts(), cut.cuts, timing)
     + timelines(cut, retiming)
 }
 
@@ -60,9 +60,10 @@ fn protected_passages(marks: [Mark], cuts: Cuts, timing: Timing) -> Text {
   section("Protected passages", ["was", "now", "frames", "timeline", "name"], rows)
 }
 
-fn texts(marks: [Mark], cuts: Cuts, timing: Timing) -> Text {
-  rows = marks.map(mark => {
-    spans(mark.start, mark.end, cuts, timing) + cells(["{mark.minimum}", mark.timeline, mark.name])
+fn texts(marks: [TextMark], cuts: Cuts, timing: Timing) -> Text {
+  rows = marks.map(text => {
+    mark = text.span
+    spans(mark.start, mark.end, cuts, timing) + cells(["{text.minimum}", mark.timeline, mark.name])
   })
 
   section("Texts", ["was", "now", "frames", "minimum", "timeline", "words"], rows)

@@ -13,7 +13,7 @@ import ./proofs/passages { pacing_of, starts_rise, text_ends_are_events }
 import ./rewrite { Version }
 import ./rules { Conflict, Rules, TextNeed, has_texts_on_edges }
 import ./schedule
-import ./survey { Mark, Passage, Survey, start_of }
+import ./survey { Mark, Passage, Survey, TextMark, start_of }
 import ./timing { Timing }
 
 // The new animation, and how it came from the old one.
@@ -76,8 +76,8 @@ pub spec fn is_true_of(
 ) -> Bool {
   match conflict {
     :text_is_pinned(index) => survey.texts.get(index) is some(text)
-      and text.end - text.start < text.minimum
-      and every frame in text.start..text.end { is_protected(document, frame) }
+      and text.span.end - text.span.start < text.minimum
+      and every frame in text.span.start..text.span.end { is_protected(document, frame) }
     :all_is_protected => document.timelines.first() is some(main)
       and main.frames < frames
       and every frame in 0..main.frames { is_protected(document, frame) }
@@ -96,7 +96,7 @@ pub spec fn is_true_of(
 spec fn suits_named(pacing: Pacing, document: Document, survey: Survey, named: [TextNeed]) -> Bool {
   pacing.keeps_order(document) and pacing.keeps_speed(document) and every need in named {
     survey.texts.get(need.text) is some(text)
-      and pacing.distance(text.start, text.end) >= text.minimum
+      and pacing.distance(text.span.start, text.span.end) >= text.minimum
   }
 }
 
@@ -153,17 +153,31 @@ pub fn is_deliverable(document: Document, before: Survey, frames: FrameCount) ->
   animation = Animation(document) catch _ { return false }
   after = Survey.of(animation)
   animation.frames() == frames
-    and agree_on(after.texts, before.texts, texts => texts.size)
-    and after.texts.all(text => text.frames() >= text.minimum)
-    and agree_on(after.protections, before.protections, marks => marks.map(mark => mark.frames()))
+    and agree_on(after.texts, before.texts, distinct_texts, texts => texts.size)
+    and after.texts.all(text => text.span.frames() >= text.minimum)
+    and agree_on(
+      after.protections,
+      before.protections,
+      distinct_spans,
+      marks => marks.map(mark => mark.frames()),
+    )
 }
 
 // Cuts can leave two appearances of a clip alike and at the same frame. They then share a timeline,
 // and a survey counts them as one.
-fn agree_on<T: Equal>(after: [Mark], before: [Mark], measure: fn([Mark]) -> T) -> Bool {
+fn agree_on<M, T: Equal>(
+  after: [M],
+  before: [M],
+  distinct: fn([M]) -> List<M>,
+  measure: fn([M]) -> T,
+) -> Bool {
   measure(after) == measure(before) or measure(distinct(after)) == measure(distinct(before))
 }
 
-fn distinct(marks: [Mark]) -> List<Mark> {
+fn distinct_texts(texts: [TextMark]) -> List<TextMark> {
+  Set.of(texts.map(text => TextMark { ..text, span: Mark { ..text.span, timeline: "" } })).keys()
+}
+
+fn distinct_spans(marks: [Mark]) -> List<Mark> {
   Set.of(marks.map(mark => Mark { ..mark, timeline: "" })).keys()
 }

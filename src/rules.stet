@@ -32,8 +32,8 @@ pub data TextNeed { text: Size, frames: Int }
 pub spec fn has_texts_on_edges(survey: Survey) -> Bool {
   passages = survey.passages
   run_until(passages, start_of(passages, passages.size)) and every text in survey.texts {
-    start_of(passages, index_at(passages, text.start)) == text.start
-      and start_of(passages, index_at(passages, text.end)) == text.end
+    start_of(passages, index_at(passages, text.span.start)) == text.span.start
+      and start_of(passages, index_at(passages, text.span.end)) == text.span.end
   }
 }
 
@@ -42,8 +42,8 @@ pub spec fn Rules.are_for(self, survey: Survey) -> Bool {
   @passages == survey.passages
     and @readings.size == survey.texts.size
     and every at, text in survey.texts {
-      start_of(@passages, @readings[at].first) == text.start
-        and start_of(@passages, @readings[at].end) == text.end
+      start_of(@passages, @readings[at].first) == text.span.start
+        and start_of(@passages, @readings[at].end) == text.span.end
         and @readings[at].minimum == text.minimum
     }
 }
@@ -56,8 +56,8 @@ pub fn Rules.of(survey: Survey) -> Rules {
   }
 
   readings = survey.texts.map(text => Reading {
-    first: survey.passages.partition_point(passage => passage.start < text.start),
-    end: survey.passages.partition_point(passage => passage.start < text.end),
+    first: survey.passages.partition_point(passage => passage.start < text.span.start),
+    end: survey.passages.partition_point(passage => passage.start < text.span.end),
     minimum: text.minimum,
   })
 

@@ -16,15 +16,17 @@ pub type Pace = quiet | busy | protected
 // a protected span, at any depth, or of a scene.
 pub data Passage { start: Frame, frames: FrameCount, pace: Pace }
 
-// One appearance of a text or a protected span, in the main timeline's frames. It needs `minimum`
-// frames, which for a protected span is all of them.
-pub data Mark { name: Text, timeline: Text, start: Frame, end: Frame, minimum: Frame }
+// One appearance of a protected span or a text, in the main timeline's frames. A text's name is its
+// words.
+pub data Mark { name: Text, timeline: Text, start: Frame, end: Frame }
+
+pub data TextMark { span: Mark, minimum: Frame }
 
 pub data Survey {
   // For each timeline, the frames at which it appears, in order and without repeats.
   appearances: List<List<Frame>>,
   passages: List<Passage>,
-  texts: List<Mark>,
+  texts: List<TextMark>,
   protections: List<Mark>,
 }
 
@@ -84,7 +86,7 @@ pub spec fn start_of(passages: [Passage], index: Int) -> Int {
 }
 
 // Whether there's a mark for each appearance of each text, and no others.
-pub spec fn are_texts_of(document: Document, marks: [Mark]) -> Bool {
+pub spec fn are_texts_of(document: Document, marks: [TextMark]) -> Bool {
   (every mark in marks { mark.is_a_text_of(document) }) and every route: Route {
     if follow(document, route) is some(shown) {
       has_texts(marks, document.timelines[shown.position], shown.start)
@@ -92,7 +94,7 @@ pub spec fn are_texts_of(document: Document, marks: [Mark]) -> Bool {
   }
 }
 
-pub spec fn Mark.is_a_text_of(self, document: Document) -> Bool {
+pub spec fn TextMark.is_a_text_of(self, document: Document) -> Bool {
   any route: Route {
     follow(document, route) is some(shown)
       and any text in document.timelines[shown.position].texts {
@@ -101,17 +103,17 @@ pub spec fn Mark.is_a_text_of(self, document: Document) -> Bool {
   }
 }
 
-spec fn has_texts(marks: [Mark], timeline: Timeline, start: Int) -> Bool {
+spec fn has_texts(marks: [TextMark], timeline: Timeline, start: Int) -> Bool {
   every text in timeline.texts {
     any mark in marks { mark.is_text(text, timeline, start) }
   }
 }
 
-spec fn Mark.is_text(self, text: Caption, timeline: Timeline, start: Int) -> Bool {
-  @name == text.words
-    and @timeline == timeline.name
-    and @start == start + text.start
-    and @end == start + text.end
+spec fn TextMark.is_text(self, text: Caption, timeline: Timeline, start: Int) -> Bool {
+  @span.name == text.words
+    and @span.timeline == timeline.name
+    and @span.start == start + text.start
+    and @span.end == start + text.end
     and @minimum == text.minimum
 }
 
@@ -150,7 +152,7 @@ pub fn Survey.of(animation: Animation) -> Survey {
   claim result.describes(animation.document)
 
   appearances = find_appearances(animation)
-  protections = find_protections(animation.document, appearances)
+  (texts, protections) = find_marks(animation.document, appearances)
   passages = divide(
     proof_only(animation.document),
     find_events(animation, appearances),
@@ -158,7 +160,7 @@ pub fn Survey.of(animation: Animation) -> Survey {
     find_protected_frames(animation, protections),
   )
 
-  Survey { appearances, passages, texts: find_texts(animation.document, appearances), protections }
+  Survey { appearances, passages, texts, protections }
 }
 
 // Appearances that start together always get the same timing, so they count as one. That keeps
@@ -295,53 +297,46 @@ fn busy_moves_in(timeline: Timeline, fps: FrameRate) -> List<Move> {
   moves
 }
 
-fn find_texts(document: Document, appearances: [List<Frame>]) -> List<Mark> {
+// Returns each appearance of a text, and each of a protected span, in order of time.
+fn find_marks(document: Document, appearances: [List<Frame>]) -> (List<TextMark>, List<Mark>) {
   proved require are_appearances_in(document, appearances)
-  claim are_texts_of(document, result)
+  claim are_texts_of(document, result.0) and are_protections_of(document, result.1)
 
-  var marks = List<Mark>()
+  var texts = List<TextMark>(), protections = List<Mark>()
   for position, timeline in document.timelines {
-    invariant every mark in marks { mark.is_a_text_of(document) }
+    invariant every mark in texts { mark.is_a_text_of(document) }
+    invariant every mark in protections { mark.is_a_protection_of(document) }
     invariant every done in 0..position {
-      every start in appearances[done] { has_texts(marks, document.timelines[done], start) }
+      every start in appearances[done] {
+        has_texts(texts, document.timelines[done], start)
+          and has_protections(protections, document.timelines[done], start)
+      }
     }
 
-    for start in appearances[position] { marks.append(texts_at(timeline, start)) }
+    for start in appearances[position] {
+      texts.append(texts_at(timeline, start))
+      protections.append(protections_at(timeline, start))
+    }
   }
 
-  marks.sort_by(mark => (mark.start, mark.end))
-  marks
+  texts.sort_by(text => (text.span.start, text.span.end))
+  protections.sort_by(span => (span.start, span.end))
+  (texts, protections)
 }
 
-fn texts_at(timeline: Timeline, start: Frame) -> List<Mark> {
+fn texts_at(timeline: Timeline, start: Frame) -> List<TextMark> {
   claim result.size == timeline.texts.size
   claim every at, text in timeline.texts { result[at].is_text(text, timeline, start) }
 
-  timeline.texts.map(text => Mark {
-    name: text.words,
-    timeline: timeline.name,
-    start: start + text.start,
-    end: start + text.end,
+  timeline.texts.map(text => TextMark {
+    span: Mark {
+      name: text.words,
+      timeline: timeline.name,
+      start: start + text.start,
+      end: start + text.end,
+    },
     minimum: text.minimum,
   })
-}
-
-fn find_protections(document: Document, appearances: [List<Frame>]) -> List<Mark> {
-  proved require are_appearances_in(document, appearances)
-  claim are_protections_of(document, result)
-
-  var marks = List<Mark>()
-  for position, timeline in document.timelines {
-    invariant every mark in marks { mark.is_a_protection_of(document) }
-    invariant every done in 0..position {
-      every start in appearances[done] { has_protections(marks, document.timelines[done], start) }
-    }
-
-    for start in appearances[position] { marks.append(protections_at(timeline, start)) }
-  }
-
-  marks.sort_by(mark => (mark.start, mark.end))
-  marks
 }
 
 fn protections_at(timeline: Timeline, start: Frame) -> List<Mark> {
@@ -353,7 +348,6 @@ fn protections_at(timeline: Timeline, start: Frame) -> List<Mark> {
     timeline: timeline.name,
     start: start + passage.start,
     end: start + passage.end,
-    minimum: passage.end - passage.start,
   })
 }
 

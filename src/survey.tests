@@ -36,7 +36,8 @@ test "what's in a nested clip counts at each of its appearances" {
   ]
   survey = Survey.of(animate(timelines))
   expect survey.appearances == [[0], [0, 30], [5, 35], []]
-  expect survey.texts.map(mark => (mark.start, mark.end, mark.minimum)) == [(9, 20, 8), (39, 50, 8)]
+  expect survey.texts.map(text => (text.span.start, text.span.end, text.minimum))
+    == [(9, 20, 8), (39, 50, 8)]
   expect outline(timelines)
     == "0-5 quiet, 5-9 busy, 9-20 quiet, 20-30 quiet, 30-35 quiet, 35-39 busy, 39-50 quiet"
 }

@@ -3,7 +3,7 @@ import ../document { Document }
 import ../pacing { Pacing }
 import ../player { events_are_inside, is_event }
 import ../player { is_protected, is_well_formed }
-import ../survey { Mark, Passage, are_passages_of, run_until, start_of }
+import ../survey { Passage, TextMark, are_passages_of, run_until, start_of }
 
 pub proof fn starts_rise(passages: [Passage], end: Int) {
   require run_until(passages, end)
@@ -44,9 +44,9 @@ pub proof fn edges_are_events(document: Document, passages: [Passage]) {
   events_are_inside(document, 0)
 }
 
-pub proof fn text_ends_are_events(document: Document, mark: Mark) {
+pub proof fn text_ends_are_events(document: Document, mark: TextMark) {
   require mark.is_a_text_of(document)
-  claim is_event(document, mark.start) and is_event(document, mark.end)
+  claim is_event(document, mark.span.start) and is_event(document, mark.span.end)
 }
 
 // The pacing in which each passage starts at its edge.

@@ -11,11 +11,11 @@ proof fn texts_are_on_edges(document: Document, survey: Survey) {
 
   spec passages = survey.passages
   prove every text in survey.texts {
-    start_of(passages, index_at(passages, text.start)) == text.start
-      and start_of(passages, index_at(passages, text.end)) == text.end
+    start_of(passages, index_at(passages, text.span.start)) == text.span.start
+      and start_of(passages, index_at(passages, text.span.end)) == text.span.end
   } by {
     text_ends_are_events(document, text)
-    has_its_frame(document, passages, text.start)
+    has_its_frame(document, passages, text.span.start)
   }
 }
 
@@ -49,7 +49,9 @@ proof fn timing_gives_pacing(
     events_are_inside(document, frame)
   }
 
-  prove every mark in survey.texts { pacing.distance(mark.start, mark.end) >= mark.minimum }
+  prove every mark in survey.texts {
+    pacing.distance(mark.span.start, mark.span.end) >= mark.minimum
+  }
 }
 
 spec fn edges_in(passages: [Passage], pacing: Pacing) -> List<Int> {
@@ -77,7 +79,9 @@ proof fn pacing_gives_timing(document: Document, survey: Survey, rules: Rules, p
   }
 
   prove if pacing.keeps_reading_time(document) {
-    every mark in survey.texts { pacing.distance(mark.start, mark.end) >= mark.minimum }
+    every mark in survey.texts {
+      pacing.distance(mark.span.start, mark.span.end) >= mark.minimum
+    }
   }
 }
 
