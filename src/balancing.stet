@@ -11,7 +11,7 @@ pub data Stretch { first: Size, end: Size }
 
 pub fn Stretch.size(self) -> Int { @end - @first }
 
-// Returns a timing of the same length, which is `lengths` itself if that's fair but for rounding.
+// Returns lengths with the same total, which are these ones if they're fair but for rounding.
 // Odd frames that went to others stay there, unless `odd_frames` says otherwise.
 pub fn balance(
   rules: Rules,
@@ -42,7 +42,7 @@ fn unfair_stretches(rules: Rules, lengths: [Int]) -> List<Stretch> {
   unfair.sorted_by(stretch => stretch.size())
 }
 
-// Whether a passage could pass a frame to one of an earlier rank, in every timing within `limits`.
+// Whether a passage could pass a frame to one of an earlier rank, with any lengths within `limits`.
 pub fn must_neglect_a_rank(rules: Rules, limits: Limits) -> Bool {
   not stretches_where(rules, limits.least, limits.most, (giver, taker) => taker.0 < giver.0)
     .is_empty()

@@ -1,4 +1,4 @@
-// Works out the shares that a timing's passages would have if frames could be divided.
+// Works out the shares that the passages would have if frames could be divided.
 import ./balancing { Stretch, keep_frames_under }
 import ./rules { Reading, Rules, edges_of }
 import ./survey { Pace }
@@ -17,7 +17,7 @@ pub fn Share.rounded_up(self) -> Int { @parts.ceil_div(parts_per_frame) }
 // Texts keep those frames within `reach`.
 pub data Pool { reach: Stretch, shares: List<Share> }
 
-// Spreads the frames that each pace has in a fair timing, and returns the pools, narrowest first.
+// Spreads the frames that each pace has in fair lengths, and returns the pools, narrowest first.
 pub fn exact_shares(rules: Rules, lengths: [Int]) -> List<Pool> {
   texts = texts_at_minimum(rules, lengths)
   pools = pools_of(:quiet, rules, texts, lengths) + pools_of(:busy, rules, texts, lengths)

@@ -91,7 +91,7 @@ pub fn made_up_with_drifts(seed: u64) -> Document {
 pub type Short = Int where 1 <= it <= 4
 pub type Minimum = Int where 0 <= it <= 9
 
-// Generated rules that are small enough to try every timing of.
+// Generated rules that are small enough to try all the lengths of.
 pub data SmallRules { paces: List<(Pace, Short)>, texts: List<(u8, u8, Minimum)> }
   where 1 <= paces.size <= 5
 

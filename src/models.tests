@@ -4,11 +4,11 @@ import ./rules { Rules }
 
 // Tries every way to divide `frames` among the passages, and returns the lengths that keep the
 // spec's rules.
-pub fn every_timing(rules: Rules, frames: Int) -> List<List<Int>> {
-  var timings: List<List<Int>> = [[]]
+pub fn valid_lengths(rules: Rules, frames: Int) -> List<List<Int>> {
+  var ways: List<List<Int>> = [[]]
   for passage in rules.passages {
     var longer = List<List<Int>>()
-    for lengths in timings {
+    for lengths in ways {
       for length in 1..=frames - lengths.sum() {
         if passage.pace != :protected or length == passage.frames {
           longer.push(lengths + [length])
@@ -16,10 +16,10 @@ pub fn every_timing(rules: Rules, frames: Int) -> List<List<Int>> {
       }
     }
 
-    timings = longer
+    ways = longer
   }
 
-  timings.filter(lengths => {
+  ways.filter(lengths => {
     lengths.sum() == frames
       and rules.readings.all(text => lengths[text.first..text.end].sum() >= text.minimum)
   })

@@ -115,7 +115,7 @@ pub fn choose_timing(reel: Reel, frames: FrameCount) -> Timing fails Conflict {
     prove every pacing: Pacing {
       if pacing.keeps_rules(document) { pacing.length(document) != frames }
     } by {
-      pacing_gives_timing(document, reel.survey, rules, pacing)
+      pacing_gives_edges(document, reel.survey, rules, pacing)
     }
 
     fail conflict
@@ -138,7 +138,7 @@ fn timing_from(reel: Reel, rules: Rules, edges: [Int], frames: FrameCount) -> Ti
   claim result.document == document and result.pacing.length(document) == frames
   claim is_possible(document, frames)
 
-  proof timing_gives_pacing(document, reel.survey, rules, edges, frames)
+  proof edges_give_pacing(document, reel.survey, rules, edges, frames)
   spec pacing = pacing_of(reel.survey.passages, edges)
   Timing(reel.survey.passages, edges, proof_only(document), proof_only(pacing))
 }

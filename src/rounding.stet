@@ -6,7 +6,7 @@ import ./exact { Pool, Share, exact_shares }
 import ./rules { Limits, Rules, edges_of }
 import ./survey { Pace, Passage }
 
-// Returns a timing of the same length, which is `lengths` itself unless another parts fewer.
+// Returns lengths with the same total, which are these ones unless others part fewer.
 pub fn round_alike(rules: Rules, take lengths: List<Int>) -> List<Int> {
   parted = count_parted(rules, lengths)
   if parted == 0 { return lengths }
@@ -140,8 +140,8 @@ fn Search.finish(edit self, rules: Rules, lengths: [Int], at: Size, extra: Int) 
   false
 }
 
-// Whether a timing within `limits` might give each text its minimum, hurry no more than `lengths`
-// does, and leave no frame due to an earlier rank. Once the limits meet, it does.
+// Whether lengths within `limits` might give each text its minimum, hurry no more than `lengths`
+// does, and leave no frame due to an earlier rank. Once the limits meet, they do.
 fn could_replace(rules: Rules, limits: Limits, lengths: [Int]) -> Bool {
   latest = edges_of(limits.most)
   rules.readings.all(text => latest[text.end] - latest[text.first] >= text.minimum)

@@ -1,6 +1,8 @@
-// What a new timing has to satisfy, and why a length can't.
+// What the passages' new lengths have to satisfy, and why a total can't be reached.
 //
-// A timing is a list of edges: the new frame at which each passage starts, and then the new end.
+// `lengths` always has each passage's new number of frames. `edges` says the same another way: it
+// has the new frame at which each passage starts, and then the new end. Once the edges are chosen,
+// they make a Timing, which maps old frames to new ones.
 part proofs/rules
 
 import ./document { Frame, FrameCount, max_frames }
@@ -64,7 +66,7 @@ pub fn Rules.of(survey: Survey) -> Rules {
   Rules { passages: survey.passages, readings }
 }
 
-// The rules that a timing has to keep, as the claims use them.
+// The rules that the edges have to keep, as the claims use them.
 pub spec fn Rules.are_kept(self, edges: [Int], frames: Int) -> Bool {
   @keep_their_pace(edges) and edges[@passages.size] == frames and @can_be_read(edges)
 }
@@ -90,7 +92,7 @@ spec fn Limits.contain(self, edges: [Int]) -> Bool {
   }
 }
 
-// Whether these edges are a timing of `frames` frames that keeps every rule.
+// Whether these edges end at `frames`, and keep every rule.
 pub fn Rules.allow(self, edges: [Int], frames: FrameCount) -> Bool {
   claim result == @are_kept(edges, frames)
 
@@ -106,7 +108,7 @@ pub fn Rules.allow(self, edges: [Int], frames: FrameCount) -> Bool {
   keeps_pace and @readings.all(text => edges[text.end] - edges[text.first] >= text.minimum)
 }
 
-// The limits that no timing may break.
+// The limits that no lengths may break.
 pub fn Rules.widest_limits(self) -> Limits {
   Limits {
     least: @passages.map(passage => protected_length(passage) else 1),
@@ -151,7 +153,7 @@ spec fn Rules.unprotected_need(self, text: Reading) -> Int {
 }
 
 // Whether the parts of `shortest` are right and add up, and the texts that it names are enough to
-// rule out any shorter timing.
+// rule out anything shorter.
 pub spec fn Rules.are_accounted_for(self, shortest: Shortest) -> Bool {
   shortest.protected == @protected_before(@passages.size)
     and (every need in shortest.texts {
@@ -167,7 +169,7 @@ pub spec fn Rules.are_accounted_for(self, shortest: Shortest) -> Bool {
     }
 }
 
-// Whether a timing keeps the rules, leaving out each text that isn't in `named`.
+// Whether these edges keep the rules, leaving out each text that isn't in `named`.
 pub spec fn Rules.keep_named(self, edges: [Int], named: [TextNeed]) -> Bool {
   @keep_their_pace(edges) and every need in named {
     @readings.get(need.text) is some(text) and edges[text.end] - edges[text.first] >= text.minimum
@@ -176,7 +178,7 @@ pub spec fn Rules.keep_named(self, edges: [Int], named: [TextNeed]) -> Bool {
 
 // Returns what makes a length impossible, or none if it's possible.
 pub fn Rules.conflict(self, frames: FrameCount) -> Conflict? {
-  // A length is only refused if no timing at all could keep the rules.
+  // A length is only refused if no edges at all could keep the rules.
   claim every edges: List<Int> {
     if @are_kept(edges, frames) { result is none }
   }
@@ -207,12 +209,12 @@ pub fn Rules.conflict(self, frames: FrameCount) -> Conflict? {
   if earliest[@passages.size] > frames { :too_short(@explain_shortest(earliest)) } else { none }
 }
 
-// Returns the timing within `limits` that has every edge as early as it can be, and so is the
-// shortest. Each text has to be able to reach its minimum within them.
+// Returns edges that are each as early as `limits` allow, and so make the shortest total.
+// Each text has to be able to reach its minimum within them.
 pub fn Rules.earliest_edges(self, limits: Limits) -> List<Int> {
   require limits.least.size == @passages.size
   claim result.size == @passages.size + 1
-  claim @no_timing_is_earlier(limits, result)
+  claim @no_edges_are_earlier(limits, result)
   claim if @have_room_in(limits) { limits.contain(result) and @can_be_read(result) }
   claim if @have_room_in(limits) { @need_every_extra_frame(limits, result) }
 
@@ -292,8 +294,8 @@ spec fn Rules.have_room_in(self, limits: Limits) -> Bool {
   }
 }
 
-// Whether every timing within `limits` has its first edges at or after these.
-spec fn Rules.no_timing_is_earlier(self, limits: Limits, edges: [Int]) -> Bool {
+// Whether all edges that keep to `limits` and suit the texts are at or after these.
+spec fn Rules.no_edges_are_earlier(self, limits: Limits, edges: [Int]) -> Bool {
   every other: List<Int> {
     if limits.contain(other) and @can_be_read(other) {
       every at, edge in edges { at < other.size and edge <= other[at] }
@@ -301,7 +303,7 @@ spec fn Rules.no_timing_is_earlier(self, limits: Limits, edges: [Int]) -> Bool {
   }
 }
 
-// Finds the chain of texts that holds the earliest timing open. A text's extra frames are all in
+// Finds the chain of texts that holds the earliest edges apart. A text's extra frames are all in
 // its last unprotected passage, so the chain is followed backward from those.
 fn Rules.explain_shortest(self, earliest: [Int]) -> Shortest {
   proved require @keep_their_pace(earliest) and @have_a_text_for_each_extra(earliest)
@@ -318,7 +320,7 @@ fn Rules.explain_shortest(self, earliest: [Int]) -> Shortest {
       + texts.sum(need => need.frames)
       + spacers.size
 
-    // From `end` on, the earliest timing has just the frames that have been accounted for.
+    // From `end` on, the earliest edges have just the frames that have been accounted for.
     invariant earliest[@passages.size] - earliest[end] == taken
 
     // Each text is charged only for what the protected frames don't give it.
@@ -326,7 +328,7 @@ fn Rules.explain_shortest(self, earliest: [Int]) -> Shortest {
       @readings.get(need.text) is some(text) and 0 < need.frames == @unprotected_need(text)
     }
 
-    // No timing that suits the texts named so far can do with fewer.
+    // No edges that suit the texts named so far can do with fewer.
     invariant every edges: List<Int> {
       if @keep_named(edges, texts) { edges[@passages.size] - edges[end] >= taken }
     }

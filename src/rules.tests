@@ -1,8 +1,8 @@
 import ./generators { SmallRules }
-import ./models { every_timing }
+import ./models { valid_lengths }
 import ./samples { rules_for }
 
-test "a timing that breaks any rule isn't allowed" {
+test "edges that break any rule aren't allowed" {
   rules = rules_for([(:quiet, 5), (:protected, 5), (:busy, 5)], [(1, 3, 8)])
   expect rules.allow([0, 1, 6, 9], 9)
   expect not rules.allow([0, 1, 6, 9], 10)
@@ -37,11 +37,13 @@ test "a refusal names the texts that are in the way, and no others" {
   expect rules.conflict(41) is none
 }
 
-test "a length is refused just when no timing exists, and the reasons add up" (small: SmallRules) {
+test "a length is refused just when no lengths suit it, and the reasons add up" (
+  small: SmallRules,
+) {
   rules = small.rules()
   for frames in 1..=14 {
     conflict = rules.conflict(frames)
-    expect (conflict is none) == not every_timing(rules, frames).is_empty()
+    expect (conflict is none) == not valid_lengths(rules, frames).is_empty()
     :too_short(shortest) = conflict else continue
 
     expect shortest.frames
@@ -49,7 +51,7 @@ test "a length is refused just when no timing exists, and the reasons add up" (s
 
     // The texts that it names are enough to make the length impossible.
     named = Rules { ..rules, readings: shortest.texts.map(need => rules.readings[need.text]) }
-    expect every_timing(named, frames).is_empty()
+    expect valid_lengths(named, frames).is_empty()
 
     // Each unprotected passage is named once, for a text or else by itself.
     for index, passage in rules.passages {

@@ -5,7 +5,7 @@ import ./rounding { round_alike }
 import ./rules { Conflict, Limits, Rules, edges_of }
 import ./sharing { hand_out }
 
-// Returns the edges of a timing that's `frames` long, or fails if there's no such timing.
+// Returns edges that end at `frames` and keep every rule, or fails if there are none.
 pub fn plan(rules: Rules, frames: FrameCount) -> List<Int> fails Conflict {
   claim if succeeds { rules.are_kept(result, frames) }
   claim if fails conflict { rules.bear_out(conflict, frames) }
@@ -16,7 +16,7 @@ pub fn plan(rules: Rules, frames: FrameCount) -> List<Int> fails Conflict {
   if rules.conflict(frames) is some(conflict) { fail conflict }
 
   edges = edges_of(round_alike(rules, balance(rules, choose_lengths(rules, frames))))
-  if not rules.allow(edges, frames) { panic("the chosen timing keeps every rule") }
+  if not rules.allow(edges, frames) { panic("the chosen edges keep every rule") }
   edges
 }
 
@@ -34,7 +34,8 @@ fn choose_lengths(rules: Rules, frames: FrameCount) -> List<Int> {
 
   unhurried = by_pace(rules, quiet: widest.least, others: originals)
 
-  // Each step starts from the shortest timing of the last, and is only taken if that's too long.
+  // Each step starts from the shortest lengths of the last, and is only taken if those are too
+  // long.
   var lengths = share_within(rules, Limits { least: unhurried, most: natural }, frames)
 
   // A frame that's under two texts at once saves two elsewhere. When lengthening, such a passage
@@ -80,8 +81,8 @@ fn share_within(rules: Rules, limits: Limits, frames: FrameCount) -> List<Int> {
   fair
 }
 
-// Shortens a timing toward `frames`, as far as `limits` allow, by moving the time of overlapping
-// texts into the passages that they have in common.
+// Brings the total down toward `frames`, as far as `limits` allow, by moving the time of
+// overlapping texts into the passages that they have in common.
 fn tighten(rules: Rules, limits: Limits, lengths: [Int], frames: FrameCount) -> List<Int> {
   shortest = shortest_like(rules, limits, lengths)
   is_enough = shortest[lengths.size] <= frames
@@ -89,8 +90,8 @@ fn tighten(rules: Rules, limits: Limits, lengths: [Int], frames: FrameCount) -> 
   even_out(rules, limits, lengths, edges)
 }
 
-// Returns the edges of a timing that's as short as `limits` allow. Many are, and the earliest of
-// them piles each text's time into its last passage. So this works backward from that one's end,
+// Returns edges that end as early as `limits` allow. Many do, and the earliest of
+// them pile each text's time into its last passage. So this works backward from where those end,
 // and changes a passage from its entry in `lengths` only where it has to.
 fn shortest_like(rules: Rules, limits: Limits, lengths: [Int]) -> List<Int> {
   var edges = rules.earliest_edges(limits)
@@ -133,9 +134,9 @@ fn meet_minimums(rules: Rules, limits: Limits) -> List<Int> {
   lengths
 }
 
-// Returns the timing of `frames` frames on the way from `short` to `long`. Rounding every edge down
-// leaves each distance between two edges no less than the smaller of the two that it had, and no
-// more than the larger, so any rule that both timings keep still holds.
+// Returns the edges that end at `frames`, on the way from `short` to `long`. Rounding every edge
+// down leaves each distance between two edges no less than the smaller of the two that it had, and
+// no more than the larger, so any rule that both keep still holds.
 fn blend(short: [Int], long: [Int], frames: FrameCount) -> List<Int> {
   require short.size == long.size and short.size > 0
   require short[short.size - 1] <= frames < long[short.size - 1]

@@ -1,8 +1,8 @@
 import random
 import ./generators { SmallRules, made_up_overlaps, made_up_short_texts, made_up_tangle }
 import ./generators { made_up_twins }
-import ./models { can_pass, every_timing, goes_one_way, is_handover, parts_like_passages }
-import ./models { roundings, shortest_unhurried, spares_busy }
+import ./models { can_pass, goes_one_way, is_handover, parts_like_passages }
+import ./models { roundings, shortest_unhurried, spares_busy, valid_lengths }
 import ./rules { Reading }
 import ./samples { rules_for }
 import ./survey { Pace }
@@ -140,27 +140,23 @@ fn shortest_length(rules: Rules) -> FrameCount {
   shortest.frames
 }
 
-test "the plan is one of the valid timings, and takes no liberty that it needn't" (
-  small: SmallRules,
-) {
+test "the plan is one of the valid ones, and takes no liberty that it needn't" (small: SmallRules) {
   rules = small.rules()
   originals = rules.passages.map(passage => Int(passage.frames))
-  was_valid = every_timing(rules, originals.sum()).has(originals)
+  was_valid = valid_lengths(rules, originals.sum()).has(originals)
   for frames in 1..=14 {
-    timings = every_timing(rules, frames)
+    ways = valid_lengths(rules, frames)
     lengths = planned(rules, frames) catch _ {
-      expect timings.is_empty()
+      expect ways.is_empty()
       continue
     }
 
-    expect timings.has(lengths)
+    expect ways.has(lengths)
     if not was_valid { continue }
 
-    if timings.any(timing => goes_one_way(originals, timing)) {
-      expect goes_one_way(originals, lengths)
-    }
+    if ways.any(way => goes_one_way(originals, way)) { expect goes_one_way(originals, lengths) }
 
-    if timings.any(timing => goes_one_way(originals, timing) and spares_busy(rules, timing)) {
+    if ways.any(way => goes_one_way(originals, way) and spares_busy(rules, way)) {
       expect spares_busy(rules, lengths)
     }
   }
@@ -209,7 +205,7 @@ test "busy passages give up only the frames that the quiet ones can't" (seed: u6
   }
 }
 
-test "more time hurries no move, if any timing of that length avoids it" (seed: u64) {
+test "more time hurries no move, if any plan of that length avoids it" (seed: u64) {
   rules = made_up_short_texts(seed)
   had = rules.passages.sum(passage => Int(passage.frames))
   enough = shortest_unhurried(rules)

@@ -1,4 +1,5 @@
-// Shows that a timing of a survey's passages and a pacing of its document come to the same thing.
+// Shows that the new edges of a survey's passages and a pacing of its document come to the same
+// thing.
 import ../document { Document }
 import ../pacing { Pacing }
 import ../player { events_are_inside, is_event }

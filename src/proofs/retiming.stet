@@ -19,7 +19,7 @@ proof fn texts_are_on_edges(document: Document, survey: Survey) {
   }
 }
 
-proof fn timing_gives_pacing(
+proof fn edges_give_pacing(
   document: Document,
   survey: Survey,
   rules: Rules,
@@ -58,7 +58,7 @@ spec fn edges_in(passages: [Passage], pacing: Pacing) -> List<Int> {
   range_list(0, passages.size + 1).map(index => pacing.at(start_of(passages, index)))
 }
 
-proof fn pacing_gives_timing(document: Document, survey: Survey, rules: Rules, pacing: Pacing) {
+proof fn pacing_gives_edges(document: Document, survey: Survey, rules: Rules, pacing: Pacing) {
   require belong_together(document, survey, rules)
   require pacing.keeps_order(document) and pacing.keeps_speed(document)
 
@@ -135,7 +135,7 @@ proof fn conflict_is_true(
     prove every edges: List<Int> {
       if rules.are_kept(edges, shortest.frames) { is_possible(document, shortest.frames) }
     } by {
-      timing_gives_pacing(document, survey, rules, edges, shortest.frames)
+      edges_give_pacing(document, survey, rules, edges, shortest.frames)
     }
 
     prove every pacing: Pacing {
@@ -143,7 +143,7 @@ proof fn conflict_is_true(
         pacing.length(document) >= shortest.frames
       }
     } by {
-      pacing_gives_timing(document, survey, rules, pacing)
+      pacing_gives_edges(document, survey, rules, pacing)
       prove rules.keep_named(edges_in(survey.passages, pacing), shortest.texts)
     }
   }
