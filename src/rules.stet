@@ -108,6 +108,8 @@ pub fn Rules.allow(self, edges: [Int], frames: FrameCount) -> Bool {
   keeps_pace and @readings.all(text => edges[text.end] - edges[text.first] >= text.minimum)
 }
 
+pub fn Rules.old_lengths(self) -> List<Int> { @passages.map(passage => Int(passage.frames)) }
+
 // The limits that no lengths may break.
 pub fn Rules.widest_limits(self) -> Limits {
   Limits {

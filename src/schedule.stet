@@ -20,49 +20,74 @@ pub fn plan(rules: Rules, frames: FrameCount) -> List<Int> fails Conflict {
   edges
 }
 
-// Takes as few liberties as a possible length allows.
+// A way to find frames, when the passages take too many. An overlap is a passage under two texts,
+// one going and one coming, so a frame that it gains saves one on each side.
+type Liberty =
+  | shrink_quiet         // Quiet passages get shorter.
+  | hurry_busy           // Busy ones do too.
+  | grow_quiet_overlaps  // Quiet overlaps grow, and nothing is hurried.
+  | grow_any_overlaps    // Busy ones do too, and still nothing is hurried.
+  | restore_overlaps     // Overlaps get their own frames back, and anything else may shrink.
+  | grow_and_hurry       // Overlaps grow, and anything else may shrink.
+
+const when_shortening: List<Liberty> = [
+  :shrink_quiet,
+  :hurry_busy,
+  :restore_overlaps,
+  :grow_and_hurry,
+]
+
+const when_lengthening: List<Liberty> = [
+  :shrink_quiet,
+  :grow_quiet_overlaps,
+  :grow_any_overlaps,
+  :hurry_busy,
+  :grow_and_hurry,
+]
+
+// Takes as few liberties as a possible length allows. Each starts from the shortest lengths that
+// the one before could reach. Even lengthening can need them, if texts are short of their minimums.
 fn choose_lengths(rules: Rules, frames: FrameCount) -> List<Int> {
-  widest = rules.widest_limits()
-  originals = rules.passages.map(passage => Int(passage.frames))
+  most = rules.widest_limits().most
+  originals = rules.old_lengths()
 
   // These are the original lengths, unless a text was already short of its minimum.
-  var natural = meet_minimums(rules, Limits { least: originals, most: widest.most })
+  var natural = meet_minimums(rules, Limits { least: originals, most })
   if natural.sum() <= frames {
-    hand_out(edit natural, rules.passages, widest.most, frames - natural.sum())
+    hand_out(edit natural, rules.passages, most, frames - natural.sum())
     return natural
   }
 
-  unhurried = by_pace(rules, quiet: widest.least, others: originals)
+  var lengths = copy natural
+  for liberty in if frames < originals.sum() { when_shortening } else { when_lengthening } {
+    lengths = take_liberty(liberty, rules, natural, lengths, frames)
+    if lengths.sum() <= frames { break }
+  }
 
-  // Each step starts from the shortest lengths of the last, and is only taken if those are too
-  // long.
-  var lengths = share_within(rules, Limits { least: unhurried, most: natural }, frames)
+  lengths
+}
 
-  // A frame that's under two texts at once saves two elsewhere. When lengthening, such a passage
-  // grows before anything is hurried, and a quiet one grows before a busy one.
-  is_lengthening = frames >= originals.sum()
-  if is_lengthening {
-    quiet_grow = Limits {
-      least: unhurried,
-      most: by_pace(rules, quiet: widest.most, others: natural),
+// Brings the total of `lengths` down to `frames`, or as near as this liberty can.
+fn take_liberty(
+  liberty: Liberty,
+  rules: Rules,
+  natural: [Int],
+  lengths: [Int],
+  frames: FrameCount,
+) -> List<Int> {
+  Limits { least, most } = rules.widest_limits()
+  unhurried = by_pace(rules, quiet: least, others: rules.old_lengths())
+  match liberty {
+    :shrink_quiet => share_within(rules, Limits { least: unhurried, most: lengths }, frames)
+    :hurry_busy => share_within(rules, Limits { least, most: lengths }, frames)
+    :grow_quiet_overlaps => {
+      only_quiet = by_pace(rules, quiet: most, others: natural)
+      tighten(rules, Limits { least: unhurried, most: only_quiet }, lengths, frames)
     }
-
-    for limits in [quiet_grow, Limits { least: unhurried, most: widest.most }] {
-      if lengths.sum() > frames { lengths = tighten(rules, limits, lengths, frames) }
-    }
+    :grow_any_overlaps => tighten(rules, Limits { least: unhurried, most }, lengths, frames)
+    :restore_overlaps => tighten(rules, Limits { least, most: natural }, lengths, frames)
+    :grow_and_hurry => tighten(rules, Limits { least, most }, lengths, frames)
   }
-
-  if lengths.sum() > frames {
-    lengths = share_within(rules, Limits { least: widest.least, most: lengths }, frames)
-  }
-
-  // When shortening, a passage under two texts first gets its own frames back, and only as a last
-  // resort grows beyond them.
-  if lengths.sum() > frames and not is_lengthening {
-    lengths = tighten(rules, Limits { least: widest.least, most: natural }, lengths, frames)
-  }
-
-  if lengths.sum() > frames { tighten(rules, widest, lengths, frames) } else { lengths }
 }
 
 // Takes each passage's entry from one list or the other.
