@@ -184,12 +184,11 @@ fn only_odd_frames_moved(passages: [Passage], before: [Int], after: [Int]) -> Bo
 
   group = bids.peek() else panic("an unfair stretch has a passage that can change")
   every at, passage in passages {
-    moved = Bid(group.index, passage, min(before[at], after[at]))
-    ends_in_group = moved.frames == group.frames and after[at] == group.length + 1
+    is_ahead_in_group = passage.kind() == group.kind and after[at] == group.length + 1
     match after[at] - before[at] {
       0 => true
-      1 => moved == group
-      -1 => moved.rank == group.rank and not ends_in_group
+      1 => is_ahead_in_group
+      -1 => Bid(at, passage, after[at]).rank == group.rank and not is_ahead_in_group
       else => false
     }
   }

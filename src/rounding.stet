@@ -1,10 +1,8 @@
 // Looks for a way to round the passages' exact shares that gives like passages the same length.
-// They may be two appearances of one clip, and a frame's difference would cost a copy of it.
 import ./balancing { balance, must_neglect_a_rank, rules_within }
-import ./document { FrameCount }
 import ./exact { Pool, Share, exact_shares }
 import ./rules { Limits, Rules, edges_of }
-import ./survey { Pace, Passage }
+import ./survey { Kind }
 
 // Returns lengths with the same total, which are these ones unless others part fewer.
 pub fn round_alike(rules: Rules, take lengths: List<Int>) -> List<Int> {
@@ -22,23 +20,18 @@ pub fn round_alike(rules: Rules, take lengths: List<Int>) -> List<Int> {
 fn count_parted(rules: Rules, lengths: [Int]) -> Int {
   var kinds = Set<Kind>(), versions = Set<(Kind, Int)>()
   for index, passage in rules.passages {
-    kinds.add(kind_of(passage))
-    versions.add((kind_of(passage), lengths[index]))
+    kinds.add(passage.kind())
+    versions.add((passage.kind(), lengths[index]))
   }
 
   versions.size - kinds.size
 }
 
-// Passages of one kind are alike.
-type Kind = (Pace, FrameCount)
-
-fn kind_of(passage: Passage) -> Kind { (passage.pace, passage.frames) }
-
 // Texts may part some like passages whatever the rounding. Those in one pool can still be kept
 // together, if that pool's own frames allow it.
 fn round_each_pool(rules: Rules, pools: [Pool], take lengths: List<Int>) -> List<Int> {
   for pool in pools {
-    kinds = pool.shares.chunks_by(share => rules.passages[share.index].frames)
+    kinds = pool.shares.chunks_by(share => rules.passages[share.index].kind())
     if kinds.all(like => like.all(share => lengths[share.index] == lengths[like[0].index])) {
       continue
     }
@@ -62,7 +55,7 @@ fn group_alike(rules: Rules, shares: [Share]) -> List<Group> {
   var groups = Map<Kind, Group>()
   for share in shares {
     (least, most) = (share.rounded_down(), share.rounded_up())
-    kind = kind_of(rules.passages[share.index])
+    kind = rules.passages[share.index].kind()
     edit group = groups.get_or_insert(kind, Group { members: [], least, most })
     group.members.push(share.index)
     group.least = max(group.least, least)

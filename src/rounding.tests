@@ -1,6 +1,7 @@
-import ./document { Frame }
+import ./document { Frame, FrameCount }
 import ./rules { Reading }
 import ./samples { rules_for }
+import ./survey { Pace }
 
 // Three logos and three other passages, under some texts.
 fn logos(texts: [(Size, Size, Frame)]) -> Rules {

@@ -1,18 +1,18 @@
 // Shares frames among passages, one at a time, to whichever is furthest behind.
-import ./document { Frame, FrameCount }
-import ./survey { Passage }
+import ./document { Frame }
+import ./survey { Kind, Passage }
 
 // Who is served first. A busy passage gets all of its own frames back before a quiet one gets any,
 // and grows beyond them only if no quiet one has room.
 pub type Rank = busy_and_hurried | quiet | busy_and_whole
 
-// A passage's request for one more frame, when it has `length` and used to have `frames`.
-pub data Bid { index: Size, rank: Rank, length: Frame, frames: FrameCount }
+// A passage's request for one more frame, when it has `length`.
+pub data Bid { index: Size, kind: Kind, length: Frame, rank: Rank }
 
 pub fn Bid.new(index: Size, passage: Passage, length: Frame) -> Bid {
   busy_rank: Rank = if length < passage.frames { :busy_and_hurried } else { :busy_and_whole }
   rank: Rank = if passage.pace is :quiet { :quiet } else { busy_rank }
-  Bid { index, rank, length, frames: passage.frames }
+  Bid { index, kind: passage.kind(), length, rank }
 }
 
 // Where the last frames go, if they're too few for all of the like passages that are next in line.
@@ -63,16 +63,15 @@ fn bid_if_room(edit bids: Heap<Bid>, index: Size, passage: Passage, length: Int,
 // Within a rank, the order is by (length + ½) / frames, which rounds each share to the nearest
 // frame. Ties are broken so that bids which are alike come one after another.
 pub fn is_served_before(a: Bid, b: Bid) -> Bool {
-  (Int(a.rank), (2 * a.length + 1) * b.frames, b.frames, a.index)
-    < (Int(b.rank), (2 * b.length + 1) * a.frames, a.frames, b.index)
+  (Int(a.rank), (2 * a.length + 1) * b.kind.frames, b.kind.frames, a.index)
+    < (Int(b.rank), (2 * b.length + 1) * a.kind.frames, a.kind.frames, b.index)
 }
 
-// Passages that are alike are served together, since they may be two appearances of one clip, and
-// a frame's difference between them would cost a copy of it.
+// Like passages that have the same length so far are served together.
 fn pop_alike(edit bids: Heap<Bid>) -> List<Bid> {
   first = bids.pop(is_served_before) else panic("the passages have room for every frame")
   var alike: List<Bid> = [first]
-  while bids.peek() is some(next) and Bid { ..next, index: first.index } == first {
+  while bids.peek() is some(next) and next.kind == first.kind and next.length == first.length {
     alike.push(next)
     bids.pop(is_served_before)
   }

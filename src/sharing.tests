@@ -1,3 +1,5 @@
+import ./document { FrameCount }
+
 fn quiet(frames: FrameCount) -> Passage { Passage { start: 0, frames, pace: :quiet } }
 
 fn busy(frames: FrameCount) -> Passage { Passage { start: 0, frames, pace: :busy } }

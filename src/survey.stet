@@ -16,6 +16,10 @@ pub type Pace = quiet | busy | protected
 // a protected span, at any depth, or of a scene.
 pub data Passage { start: Frame, frames: FrameCount, pace: Pace }
 
+// Passages of one kind are called like passages. They may be two appearances of one clip, and then
+// a frame's difference between them would cost a copy of it.
+pub data Kind { pace: Pace, frames: FrameCount }
+
 // One appearance of a protected span or a text, in the main timeline's frames. A text's name is its
 // words.
 pub data Mark { name: Text, timeline: Text, start: Frame, end: Frame }
@@ -31,6 +35,8 @@ pub data Survey {
 }
 
 pub fn Passage.end(self) -> Int { @start + @frames }
+
+pub fn Passage.kind(self) -> Kind { Kind { pace: @pace, frames: @frames } }
 
 pub fn Mark.frames(self) -> Int { @end - @start }
 
