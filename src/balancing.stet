@@ -59,7 +59,7 @@ fn stretches_where(
   edges = edges_of(least)
   var reaches = List.filled(least.size, Stretch { first: 0, end: least.size })
   for text in rules.readings {
-    if edges[text.end] - edges[text.first] <= text.minimum { keep_frames_under(text, edit reaches) }
+    if text.spare_frames(edges) <= 0 { keep_frames_under(text, edit reaches) }
   }
 
   var givers = Map<Stretch, Standing>(), takers = List<Standing?>()
@@ -150,8 +150,8 @@ fn Slack.new(rules: Rules, lengths: [Int]) -> Slack {
     for block in text.first / block_size..=text.end / block_size { by_block[block].push(at) }
   }
 
-  frames = texts.map(text => lengths[text.first..text.end].sum() - text.minimum)
-  Slack { texts, frames, by_block }
+  edges = edges_of(lengths)
+  Slack { texts, frames: texts.map(text => text.spare_frames(edges)), by_block }
 }
 
 // Takes a frame from each text over a passage, or returns false if one of them has none to spare.

@@ -27,9 +27,10 @@ pub fn exact_shares(rules: Rules, lengths: [Int]) -> List<Pool> {
 // The texts that have just their minimums, or so little more that rounding could have left it. Such
 // frames may be needed by a text that runs in or out of this one, and then it doesn't count.
 fn texts_at_minimum(rules: Rules, lengths: [Int]) -> List<Reading> {
-  near = rules.readings.filter(text => spare_frames(text, lengths) <= text.end - text.first)
+  edges = edges_of(lengths)
+  near = rules.readings.filter(text => text.spare_frames(edges) <= text.end - text.first)
   near.filter(text => {
-    spare_frames(text, lengths) == 0
+    text.spare_frames(edges) == 0
       or not near.any(other => hands_over(text, other) or hands_over(other, text))
   })
 }
@@ -59,9 +60,11 @@ fn pools_of(pace: Pace, rules: Rules, texts: [Reading], take lengths: List<Int>)
     short = furthest_short(unheld.keys(), edges_of(parts))
     if short.is_empty() { return pools }
 
+    // No two of these are up at once, so what one gives back doesn't change another's spare frames.
+    edges = edges_of(lengths)
     for text in short {
       // What it has beyond its minimum goes back to a pool that runs out of it.
-      spare = spare_frames(text, lengths)
+      spare = text.spare_frames(edges)
       richest = passages_of(pace, rules, text.first, text.end)
         .filter(index => reaches[index].first < text.first or text.end < reaches[index].end)
         .max_by(index => lengths[index] * parts_per_frame - parts[index])
@@ -80,10 +83,6 @@ fn passages_of(pace: Pace, rules: Rules, first: Size, end: Size) -> List<Size> {
   List
     .filled_by(end - first, at => Size(first + at))
     .filter(index => rules.passages[index].pace == pace)
-}
-
-fn spare_frames(text: Reading, lengths: [Int]) -> Int {
-  lengths[text.first..text.end].sum() - text.minimum
 }
 
 // Returns the texts that lack the most in all, with no two up at once. What those get may be enough

@@ -137,7 +137,7 @@ fn Search.finish(edit self, rules: Rules, lengths: [Int], at: Size, extra: Int) 
 // does, and leave no frame due to an earlier rank. Once the limits meet, they do.
 fn could_replace(rules: Rules, limits: Limits, lengths: [Int]) -> Bool {
   latest = edges_of(limits.most)
-  rules.readings.all(text => latest[text.end] - latest[text.first] >= text.minimum)
+  rules.readings.all(text => text.spare_frames(latest) >= 0)
     and frames_hurried(rules, limits.most) <= frames_hurried(rules, lengths)
     and not must_neglect_a_rank(rules, limits)
 }

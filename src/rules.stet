@@ -12,6 +12,9 @@ import ./survey { Passage, Survey, run_until, start_of }
 // A text that's up for the passages from `first` until just before `end`.
 pub data Reading { first: Size, end: Size, minimum: Frame } where first < end
 
+// The frames that a text has beyond its minimum, which is negative if it's short of that.
+pub fn Reading.spare_frames(self, edges: [Int]) -> Int { edges[@end] - edges[@first] - @minimum }
+
 pub data Rules { passages: List<Passage>, readings: List<Reading> }
   where every reading in readings { reading.end <= passages.size }
 
