@@ -3,7 +3,7 @@
 // Texts are given their minimums one at a time. Where two overlap, what the second gets may leave
 // the first with frames to spare, in passages that no longer deserve them.
 import ./rules { Limits, Reading, Rules, edges_of }
-import ./sharing { Bid, OddFrames, hand_out, is_served_before }
+import ./sharing { Bid, OddFrames, hand_out, is_served_before, rank_of }
 import ./survey { Passage }
 
 // The passages from `first` until just before `end`.
@@ -44,7 +44,7 @@ fn unfair_stretches(rules: Rules, lengths: [Int]) -> List<Stretch> {
 
 // Whether a passage could pass a frame to one of an earlier rank, with any lengths within `limits`.
 pub fn must_neglect_a_rank(rules: Rules, limits: Limits) -> Bool {
-  not stretches_where(rules, limits.least, limits.most, (giver, taker) => taker.0 < giver.0)
+  not stretches_where(rules, limits.least, limits.most, (giver, taker) => taker.rank < giver.rank)
     .is_empty()
 }
 
@@ -90,11 +90,17 @@ pub fn keep_frames_under(text: Reading, edit reaches: [Stretch]) {
 
 // The rank of a frame that a passage gains or loses, and its share of its old length after that.
 // The share has 32 binary places, which is enough to tell any two apart.
-type Standing = (Int, Int)
+data Standing {
+  rank: Int,  // its position among the cases of Rank
+  share: Int,
+}
+
+// Rank counts first, and the lower standing deserves a frame more.
+Standing is Ordered
 
 fn standing_after(passage: Passage, length: Int, change: Int) -> Standing {
-  rank = Bid(0, passage, min(length, length + change)).rank
-  (Int(rank), ((length + change) << 32) / passage.frames)
+  rank = rank_of(passage, min(length, length + change))
+  Standing { rank: Int(rank), share: ((length + change) << 32) / passage.frames }
 }
 
 // The rules for moving frames within a stretch. A text that's up for all of it loses nothing by
@@ -188,7 +194,7 @@ fn only_odd_frames_moved(passages: [Passage], before: [Int], after: [Int]) -> Bo
     match after[at] - before[at] {
       0 => true
       1 => is_ahead_in_group
-      -1 => Bid(at, passage, after[at]).rank == group.rank and not is_ahead_in_group
+      -1 => rank_of(passage, after[at]) == group.rank and not is_ahead_in_group
       else => false
     }
   }

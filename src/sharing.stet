@@ -6,13 +6,17 @@ import ./survey { Kind, Passage }
 // and grows beyond them only if no quiet one has room.
 pub type Rank = busy_and_hurried | quiet | busy_and_whole
 
+// The rank of a passage's next frame, when it has `length`.
+pub fn rank_of(passage: Passage, length: Int) -> Rank {
+  if passage.pace is :quiet { return :quiet }
+  if length < passage.frames { :busy_and_hurried } else { :busy_and_whole }
+}
+
 // A passage's request for one more frame, when it has `length`.
 pub data Bid { index: Size, kind: Kind, length: Frame, rank: Rank }
 
 pub fn Bid.new(index: Size, passage: Passage, length: Frame) -> Bid {
-  busy_rank: Rank = if length < passage.frames { :busy_and_hurried } else { :busy_and_whole }
-  rank: Rank = if passage.pace is :quiet { :quiet } else { busy_rank }
-  Bid { index, kind: passage.kind(), length, rank }
+  Bid { index, kind: passage.kind(), length, rank: rank_of(passage, length) }
 }
 
 // Where the last frames go, if they're too few for all of the like passages that are next in line.
