@@ -3,7 +3,7 @@
 // Texts are given their minimums one at a time. Where two overlap, what the second gets may leave
 // the first with frames to spare, in passages that no longer deserve them.
 import ./rules { Limits, Reading, Rules, edges_of }
-import ./sharing { Bid, OddFrames, hand_out, is_served_before, rank_of }
+import ./sharing { Bid, hand_out, is_served_before, rank_of }
 import ./survey { Passage }
 
 // The passages from `first` until just before `end`.
@@ -11,12 +11,18 @@ pub data Stretch { first: Size, end: Size }
 
 pub fn Stretch.size(self) -> Int { @end - @first }
 
-// Returns lengths with the same total, which are these ones if they're fair but for rounding.
-// Odd frames that went to others stay there, unless `odd_frames` says otherwise.
-pub fn balance(
+// Returns lengths with the same total, in which no passage could pass a frame to one that deserves
+// it more.
+pub fn balance(rules: Rules, take lengths: List<Int>) -> List<Int> {
+  balance_unless(rules, lengths, (_, _, _) => false)
+}
+
+// The same, but a stretch is left as it is if `is_excused` says so. That's given the stretch's own
+// rules, its lengths, and what they would become.
+pub fn balance_unless(
   rules: Rules,
   take lengths: List<Int>,
-  odd_frames: OddFrames = :to_others_first,
+  is_excused: fn(Rules, [Int], [Int]) -> Bool,
 ) -> List<Int> {
   // This ends, because each round trades frames for ones that `hand_out` would give out sooner.
   loop {
@@ -25,7 +31,7 @@ pub fn balance(
       inside = rules_within(rules, lengths, stretch)
       before = lengths[stretch.first..stretch.end]
       after = share_afresh(inside, before)
-      if odd_frames is :to_others_first and is_only_rounding(inside, before, after) { continue }
+      if is_excused(inside, before, after) { continue }
 
       for at, length in after { lengths[stretch.first + at] = length }
       has_changed = true
@@ -37,7 +43,7 @@ pub fn balance(
 
 // Returns the stretches, narrowest first, in which a passage could pass a frame to one of an
 // earlier rank, or to one of its own rank that still wouldn't have a larger share.
-fn unfair_stretches(rules: Rules, lengths: [Int]) -> List<Stretch> {
+pub fn unfair_stretches(rules: Rules, lengths: [Int]) -> List<Stretch> {
   unfair = stretches_where(rules, lengths, lengths, (giver, taker) => taker <= giver)
   unfair.sorted_by(stretch => stretch.size())
 }
@@ -137,7 +143,7 @@ fn share_afresh(rules: Rules, lengths: [Int]) -> List<Int> {
   }
 
   spare = lengths.sum() - shares.sum()
-  hand_out(edit shares, rules.passages, rules.widest_limits().most, spare, :to_next_in_line)
+  hand_out(edit shares, rules.passages, rules.widest_limits().most, spare)
   shares
 }
 
@@ -167,35 +173,4 @@ fn Slack.take_frame(edit self, passage: Size) -> Bool {
 
   for at in over { @frames[at] -= 1 }
   true
-}
-
-// Whether sharing afresh changed too little to count. If a text had only an odd frame to spare,
-// more may still have to move under it. So nothing can be left unfair, but for narrower stretches
-// that get their own turn.
-fn is_only_rounding(rules: Rules, before: [Int], after: [Int]) -> Bool {
-  if not only_odd_frames_moved(rules.passages, before, after) { return false }
-
-  narrower = unfair_stretches(rules, before).filter(stretch => stretch.size() < before.size)
-  Set.of(narrower).has_all(Set.of(unfair_stretches(rules, after)))
-}
-
-// Whether all that changed is that some of a group of like passages got a frame each, from others
-// that lost one each. Those frames were too few for the whole group, and `hand_out` puts such
-// frames elsewhere on purpose, to save a copy.
-fn only_odd_frames_moved(passages: [Passage], before: [Int], after: [Int]) -> Bool {
-  var bids = Heap<Bid>()
-  for at, passage in passages {
-    if passage.pace is not :protected { bids.push(Bid(at, passage, after[at]), is_served_before) }
-  }
-
-  group = bids.peek() else panic("an unfair stretch has a passage that can change")
-  every at, passage in passages {
-    is_ahead_in_group = passage.kind() == group.kind and after[at] == group.length + 1
-    match after[at] - before[at] {
-      0 => true
-      1 => is_ahead_in_group
-      -1 => rank_of(passage, after[at]) == group.rank and not is_ahead_in_group
-      else => false
-    }
-  }
 }

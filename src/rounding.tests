@@ -3,6 +3,32 @@ import ./rules { Reading }
 import ./samples { rules_for }
 import ./survey { Pace }
 
+test "an odd frame goes elsewhere, and not to one of two twins" {
+  (pace, expected) = each((Pace.quiet, [33, 23, 33]), (:busy, [35, 20, 34]))
+  var lengths: List<Int> = [1, 1, 1]
+  passages = rules_for([(:quiet, 30), (pace, 20), (:quiet, 30)]).passages
+  hand_out_alike(edit lengths, passages, [1000, 1000, 1000], 86)
+  expect lengths == expected
+}
+
+test "an odd frame that was kept from like passages stays where it is" {
+  expect balance_alike(rules_for([(:quiet, 3), (:quiet, 91), (:quiet, 91)]), [2, 15, 15])
+    == [2, 15, 15]
+
+  held = rules_for([(:quiet, 24), (:quiet, 24), (:quiet, 24)], [(1, 2, 18)])
+  expect balance_alike(held, [7, 19, 7]) == [7, 19, 7]
+  expect balance_alike(held, [7, 20, 7]) == [8, 18, 8]
+  expect balance_alike(held, [19, 21, 19]) == [20, 20, 19]
+}
+
+test "a text's one spare frame doesn't hide that its passages are uneven" {
+  rules = rules_for([(:busy, 10), (:busy, 10), (:busy, 20), (:busy, 30)], [(2, 4, 40)])
+  expect balance_alike(rules, [1, 1, 11, 30]) == [2, 1, 16, 24]
+
+  twins = rules_for([(:quiet, 3), (:quiet, 2), (:quiet, 3), (:protected, 1)], [(0, 3, 63)])
+  expect balance_alike(twins, [23, 18, 23, 1]) == [24, 16, 24, 1]
+}
+
 // Three logos and three other passages, under some texts.
 fn logos(texts: [(Size, Size, Frame)]) -> Rules {
   rules_for(

@@ -1,9 +1,7 @@
 // Chooses a new length for each passage.
-import ./balancing { balance }
 import ./document { FrameCount }
-import ./rounding { round_alike }
+import ./rounding { balance_alike, hand_out_alike, round_alike }
 import ./rules { Conflict, Limits, Rules, edges_of }
-import ./sharing { hand_out }
 
 // Returns edges that end at `frames` and keep every rule, or fails if there are none.
 pub fn plan(rules: Rules, frames: FrameCount) -> List<Int> fails Conflict {
@@ -15,7 +13,16 @@ pub fn plan(rules: Rules, frames: FrameCount) -> List<Int> fails Conflict {
 
   if rules.conflict(frames) is some(conflict) { fail conflict }
 
-  edges = edges_of(round_alike(rules, balance(rules, choose_lengths(rules, frames))))
+  // These have the right total and keep every rule, and each later step leaves that so. But texts
+  // were served one at a time, so a passage may have frames that its text turned out not to need.
+  valid = choose_lengths(rules, frames)
+
+  // No passage now has frames that another deserves more, but for rounding. That may still part
+  // like passages.
+  fair = balance_alike(rules, valid)
+
+  // Like passages are brought together, if another rounding of their exact shares can do it.
+  edges = edges_of(round_alike(rules, fair))
   if not rules.allow(edges, frames) { panic("the chosen edges keep every rule") }
   edges
 }
@@ -54,7 +61,7 @@ fn choose_lengths(rules: Rules, frames: FrameCount) -> List<Int> {
   // These are the original lengths, unless a text was already short of its minimum.
   var natural = meet_minimums(rules, Limits { least: originals, most })
   if natural.sum() <= frames {
-    hand_out(edit natural, rules.passages, most, frames - natural.sum())
+    hand_out_alike(edit natural, rules.passages, most, frames - natural.sum())
     return natural
   }
 
@@ -102,7 +109,7 @@ fn share_within(rules: Rules, limits: Limits, frames: FrameCount) -> List<Int> {
   var fair = meet_minimums(rules, limits)
   if fair.sum() > frames { return tighten(rules, limits, fair, frames) }
 
-  hand_out(edit fair, rules.passages, limits.most, frames - fair.sum())
+  hand_out_alike(edit fair, rules.passages, limits.most, frames - fair.sum())
   fair
 }
 
@@ -147,7 +154,7 @@ fn meet_minimums(rules: Rules, limits: Limits) -> List<Int> {
     (first, end) = (text.first, text.end)
     lacking = text.minimum - lengths[first..end].sum()
     if lacking > 0 {
-      hand_out(
+      hand_out_alike(
         edit lengths[first..end],
         rules.passages[first..end],
         limits.most[first..end],
@@ -210,7 +217,7 @@ fn even_out(rules: Rules, limits: Limits, before: [Int], edges: [Int]) -> List<I
     grows = frames > had.sum()
     var shares = copy if grows { had } else { limits.least[first..end] }
     most = if grows { limits.most[first..end] } else { had }
-    hand_out(edit shares, rules.passages[first..end], most, frames - shares.sum())
+    hand_out_alike(edit shares, rules.passages[first..end], most, frames - shares.sum())
     lengths.append(shares)
     first = end
   }

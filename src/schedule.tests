@@ -283,7 +283,7 @@ test "passages at their shortest are timed the same, whatever comes before or af
 }
 
 fn first_rounding_at_shortest(rules: Rules) -> List<Int> {
-  balance(rules, choose_lengths(rules, shortest_length(rules)))
+  balance_alike(rules, choose_lengths(rules, shortest_length(rules)))
 }
 
 // ## Generated: like passages are rounded alike
@@ -302,7 +302,7 @@ test "like passages are parted only if every rounding of the exact shares parts 
     is_longer = frames >= originals.sum()
     var usual = copy if is_longer { originals } else { originals.map(_ => 1) }
     most = if is_longer { originals.map(_ => frames) } else { originals }
-    hand_out(edit usual, rules.passages, most, frames - usual.sum())
+    hand_out_alike(edit usual, rules.passages, most, frames - usual.sum())
     if ways.is_empty() or not parts_like_passages(rules, usual) {
       expect lengths == usual
     } else {

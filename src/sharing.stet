@@ -19,20 +19,31 @@ pub fn Bid.new(index: Size, passage: Passage, length: Frame) -> Bid {
   Bid { index, kind: passage.kind(), length, rank: rank_of(passage, length) }
 }
 
-// Where the last frames go, if they're too few for all of the like passages that are next in line.
-pub type OddFrames = to_others_first | to_next_in_line
-
 // Adds `count` frames to the lengths, in proportion to the passages' old ones. No length goes over
 // its entry in `most`, and there has to be room for them all.
-pub fn hand_out(
+pub fn hand_out(edit lengths: [Int], passages: [Passage], most: [Int], count: Size) {
+  require lengths.size == passages.size and lengths.size == most.size
+  claim lengths.sum() == (old lengths).sum() + count
+  claim every index, length in lengths { length >= (old lengths)[index] }
+
+  odd = hand_out_rounds(edit lengths, passages, most, count)
+  give_one_each(edit lengths, spread_through(odd.next_in_line, odd.count))
+}
+
+// The last frames to be handed out, which are too few for all of the like passages that are next.
+pub data OddFrames { count: Size, next_in_line: List<Bid>, other_bids: Heap<Bid> }
+  where count == 0 or count < next_in_line.size
+
+// Hands out frames for as long as there are enough to go round the like passages that are next in
+// line, and returns the rest.
+pub fn hand_out_rounds(
   edit lengths: [Int],
   passages: [Passage],
   most: [Int],
   count: Size,
-  odd_frames: OddFrames = :to_others_first,
-) {
+) -> OddFrames {
   require lengths.size == passages.size and lengths.size == most.size
-  claim lengths.sum() == (old lengths).sum() + count
+  claim lengths.sum() + result.count == (old lengths).sum() + count
   claim every index, length in lengths { length >= (old lengths)[index] }
 
   var bids = Heap<Bid>(), left = count
@@ -42,22 +53,26 @@ pub fn hand_out(
 
   while left > 0 {
     alike = pop_alike(edit bids)
-    winners = if alike.size <= left {
-      alike
-    } else {
-      match odd_frames {
-        :to_others_first => odd_frame_winners(edit bids, alike, left)
-        :to_next_in_line => spread_through(alike, left)
-      }
+    if alike.size > left {
+      return OddFrames { count: left, next_in_line: alike, other_bids: bids }
     }
 
-    for winner in winners {
+    for winner in alike {
       index = winner.index
       lengths[index] += 1
       left -= 1
       bid_if_room(edit bids, index, passages[index], lengths[index], most[index])
     }
   }
+
+  OddFrames { count: 0, next_in_line: [], other_bids: bids }
+}
+
+pub fn give_one_each(edit lengths: [Int], winners: [Bid]) {
+  claim lengths.sum() == (old lengths).sum() + winners.size
+  claim every index, length in lengths { length >= (old lengths)[index] }
+
+  for winner in winners { lengths[winner.index] += 1 }
 }
 
 fn bid_if_room(edit bids: Heap<Bid>, index: Size, passage: Passage, length: Int, most: Int) {
@@ -72,7 +87,7 @@ pub fn is_served_before(a: Bid, b: Bid) -> Bool {
 }
 
 // Like passages that have the same length so far are served together.
-fn pop_alike(edit bids: Heap<Bid>) -> List<Bid> {
+pub fn pop_alike(edit bids: Heap<Bid>) -> List<Bid> {
   first = bids.pop(is_served_before) else panic("the passages have room for every frame")
   var alike: List<Bid> = [first]
   while bids.peek() is some(next) and next.kind == first.kind and next.length == first.length {
@@ -83,21 +98,7 @@ fn pop_alike(edit bids: Heap<Bid>) -> List<Bid> {
   alike
 }
 
-// Chooses who gets the last `count` frames, which are too few for all of `next_in_line`. Smaller
-// groups of the same rank get one each instead, and that group is only divided for what remains.
-fn odd_frame_winners(edit bids: Heap<Bid>, next_in_line: [Bid], count: Size) -> List<Bid> {
-  require count < next_in_line.size
-
-  var winners = List<Bid>()
-  while winners.size < count and bids.peek()?.rank == next_in_line[0].rank {
-    alike = pop_alike(edit bids)
-    if winners.size + alike.size <= count { winners.append(alike) }
-  }
-
-  winners + spread_through(next_in_line, count - winners.size)
-}
-
 // Picks `count` bids evenly, or the first part of the group would play slower than the rest.
-fn spread_through(group: [Bid], count: Size) -> List<Bid> {
+pub fn spread_through(group: [Bid], count: Size) -> List<Bid> {
   List.filled_by(count, at => group[at * group.size / count])
 }

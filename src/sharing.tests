@@ -1,13 +1,28 @@
 import ./document { FrameCount }
+import ./rounding { hand_out_alike }
 
 fn quiet(frames: FrameCount) -> Passage { Passage { start: 0, frames, pace: :quiet } }
 
 fn busy(frames: FrameCount) -> Passage { Passage { start: 0, frames, pace: :busy } }
 
+// These tests hold whether or not odd frames go to others first.
+fn hand_out_either_way(edit lengths: [Int], passages: [Passage], most: [Int], count: Size) {
+  if each(true, false) {
+    hand_out(edit lengths, passages, most, count)
+  } else {
+    hand_out_alike(edit lengths, passages, most, count)
+  }
+}
+
 // Starts each passage at one frame, and hands out the rest of `total`.
 fn share(passages: [Passage], total: Int) -> List<Int> {
   var lengths = List.filled(passages.size, 1)
-  hand_out(edit lengths, passages, List.filled(passages.size, 1000), total - passages.size)
+  hand_out_either_way(
+    edit lengths,
+    passages,
+    List.filled(passages.size, 1000),
+    total - passages.size,
+  )
   lengths
 }
 
@@ -20,14 +35,9 @@ test "a busy passage is made whole first, and grows last" {
   expect share([busy(10), busy(20)], 60) == [20, 40]
 }
 
-test "an odd frame goes elsewhere, and not to one of two twins" {
-  expect share([quiet(30), quiet(20), quiet(30)], 89) == [33, 23, 33]
-  expect share([quiet(30), busy(20), quiet(30)], 89) == [35, 20, 34]
-}
-
 test "a full passage is passed over" {
   var lengths: List<Int> = [1, 1]
-  hand_out(edit lengths, [quiet(10), quiet(10)], [3, 99], 18)
+  hand_out_either_way(edit lengths, [quiet(10), quiet(10)], [3, 99], 18)
   expect lengths == [3, 17]
 }
 
@@ -41,7 +51,7 @@ test "quiet passages grow in proportion, give or take rounding" (
   passages = [quiet(first)] + rest.map(quiet)
   var lengths = passages.map(passage => Int(passage.frames))
   before = lengths.sum()
-  hand_out(edit lengths, passages, List.filled(passages.size, 1000), extra)
+  hand_out_either_way(edit lengths, passages, List.filled(passages.size, 1000), extra)
   expect lengths.sum() == before + extra
 
   // Some common factor puts each length from half a frame below its share to one and a half above.
