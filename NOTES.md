@@ -1,4 +1,5 @@
 # Notes
+README.md explains the words that are used here, such as passage, busy, hurried and try.
 
 ## Rules that must always hold
 1. I get exactly the number of frames that I asked for.
@@ -29,12 +30,8 @@
       that length hurries something, so more time costs me no move and no scene that it needn't.
 
 ## Other rules
-- A passage runs from one event to the next. An event is a keyframe, or either end of a clip, a text
-  or a protected span, at any depth, or of a scene, kept or dropped. Every passage keeps at least one frame.
-- A passage is busy if any move in it averages more, in a second, than 5% of the picture in x or y,
-  10% of scale or opacity, or 10 degrees. Otherwise it's quiet, unless it's protected.
 - A `bezier` is measured through its control values, so one that swings out and back can be busy.
-- A hold is quiet, unless it lasts a quarter of a second or less before a jump that would be busy, as in
+- A hold is quiet, unless it lasts a quarter of a second or less and its jump makes it a fast move, as in
   a flip-book.
 - A text is visible for the span that the file gives it, whatever its opacity.
 - A move that's partly protected gets new keyframes at the passage's edges, if it would otherwise change

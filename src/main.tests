@@ -2,6 +2,8 @@
 import server/scenarios { CommandResult, check_all_or_nothing, read_file_bytes, run_command }
 import server/scenarios { write_file }
 
+const readme: [u8] = embed "../README.md"
+const sale: [u8] = embed "../examples/sale.json"
 const lemonade: [u8] = embed "../examples/lemonade.json"
 const spot: [u8] = embed "../examples/spot.json"
 const harbour: [u8] = embed "../examples/harbour.json"
@@ -38,6 +40,21 @@ fn expect_fit(source: [u8], arguments: Str, printed: Str, saved: [u8]? = none) {
 
 fn stopped(exit_code: u8, message: Str) -> CommandResult {
   CommandResult { exit_code, stderr: "retime: {message}\n" }
+}
+
+// Whether README.md has these lines as an indented block of their own.
+fn is_in_readme(lines: Str) -> Bool {
+  block = lines.lines().map(line => Text(if line.is_empty() { "" } else { "    {line}" }))
+  readme.contains("\n\n{block.join("\n")}\n\n")
+}
+
+test "the example in README.md runs as shown" with scenarios {
+  scenarios.run(main, autostart: false, () => {
+    write_and_pack("sale", sale)
+    expect is_in_readme(sale.utf8_lossy())
+    expect is_in_readme(run_command("fit sale.anim 6s sale-6.anim").stdout)
+    expect is_in_readme(run_command("fit sale.anim 4s sale-4.anim").stderr)
+  })
 }
 
 test "an animation that's unpacked packs to the same bytes" with scenarios {
