@@ -25,6 +25,7 @@ pub fn Cuts.new(frames: FrameCount, dropped: [Scene]) -> Cuts {
 
   var new_frames: List<Frame> = [0], kept = List<Frame>()
   for frame, is_gone in find_dropped_frames(frames, dropped) {
+    // Each frame lands after the ones that were kept before it.
     invariant new_frames.size == frame + 1 and new_frames[0] == 0 and new_frames[frame] == kept.size
 
     if not is_gone { kept.push(frame) }

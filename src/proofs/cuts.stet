@@ -310,7 +310,6 @@ proof fn track_shows_frame(
     if next == 0 {
       prove not glides.has(key.frame)
       prove not excerpt.needs_key(keys, glides, key.frame - 1)
-      prove excerpt.source(frame) < excerpt.arrival(key.frame) <= keys[0].frame
       motion.ends_stand_still(keys, excerpt.arrival(key.frame))
     } else {
       move_is_outside_glides(excerpt, keys, glides, key.frame, frame, frame + 1)

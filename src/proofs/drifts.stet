@@ -76,7 +76,7 @@ proof fn glide_is_allowed(
 
   // The move runs through the cut from `first` to `end`, whose frames are all dropped.
   (first, end) = (excerpt.arrival(join), excerpt.source(join))
-  cuts.join_is_a_cut(excerpt, join)
+  cuts.join_is_a_cut(excerpt, join)  // This is why those frames are dropped.
   prove every trim: Trim {
     if excerpt.is_for(trim) {
       (every frame in first..end { is_dropped(trim.dropped, trim.start + frame) })
