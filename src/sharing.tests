@@ -5,25 +5,29 @@ fn quiet(frames: FrameCount) -> Passage { Passage { start: 0, frames, pace: :qui
 
 fn busy(frames: FrameCount) -> Passage { Passage { start: 0, frames, pace: :busy } }
 
-// These tests hold whether or not odd frames go to others first.
-fn hand_out_either_way(edit lengths: [Int], passages: [Passage], most: [Int], count: Size) {
-  if each(true, false) {
-    hand_out(edit lengths, passages, most, count)
-  } else {
-    hand_out_alike(edit lengths, passages, most, count)
-  }
+// These tests hold whether or not odd frames go to others first, so this returns both results.
+fn hand_out_both_ways(
+  lengths: [Int],
+  passages: [Passage],
+  most: [Int],
+  count: Size,
+) -> List<List<Int>> {
+  var plain = copy lengths, alike = copy lengths
+  hand_out(edit plain, passages, most, count)
+  hand_out_alike(edit alike, passages, most, count)
+  [plain, alike]
 }
 
 // Starts each passage at one frame, and hands out the rest of `total`.
+fn share_both_ways(passages: [Passage], total: Int) -> List<List<Int>> {
+  count = passages.size
+  hand_out_both_ways(List.filled(count, 1), passages, List.filled(count, 1000), total - count)
+}
+
 fn share(passages: [Passage], total: Int) -> List<Int> {
-  var lengths = List.filled(passages.size, 1)
-  hand_out_either_way(
-    edit lengths,
-    passages,
-    List.filled(passages.size, 1000),
-    total - passages.size,
-  )
-  lengths
+  ways = share_both_ways(passages, total)
+  expect ways[0] == ways[1]
+  ways[0]
 }
 
 expect share([quiet(10), quiet(20), quiet(30)], 120) == [20, 40, 60]
@@ -36,9 +40,7 @@ test "a busy passage is made whole first, and grows last" {
 }
 
 test "a full passage is passed over" {
-  var lengths: List<Int> = [1, 1]
-  hand_out_either_way(edit lengths, [quiet(10), quiet(10)], [3, 99], 18)
-  expect lengths == [3, 17]
+  expect hand_out_both_ways([1, 1], [quiet(10), quiet(10)], [3, 99], 18) == [[3, 17], [3, 17]]
 }
 
 type Length = Int where 1 <= it <= 40
@@ -49,15 +51,16 @@ test "quiet passages grow in proportion, give or take rounding" (
   extra: u8,
 ) {
   passages = [quiet(first)] + rest.map(quiet)
-  var lengths = passages.map(passage => Int(passage.frames))
-  before = lengths.sum()
-  hand_out_either_way(edit lengths, passages, List.filled(passages.size, 1000), extra)
-  expect lengths.sum() == before + extra
+  before = passages.map(passage => Int(passage.frames))
+  for lengths in hand_out_both_ways(before, passages, List.filled(passages.size, 1000), extra) {
+    expect lengths.sum() == before.sum() + extra
 
-  // Some common factor puts each length from half a frame below its share to one and a half above.
-  for i, a in passages {
-    for j, b in passages {
-      expect (2 * lengths[i] - 3) * b.frames <= (2 * lengths[j] + 1) * a.frames
+    // Some common factor puts each length from half a frame below its share to one and a half
+    // above.
+    for i, a in passages {
+      for j, b in passages {
+        expect (2 * lengths[i] - 3) * b.frames <= (2 * lengths[j] + 1) * a.frames
+      }
     }
   }
 }
@@ -74,9 +77,11 @@ test "passages that are alike stay in step, wherever among them you look" (
 ) {
   passages = List.filled(count, quiet(frames)) + others.map(quiet)
   total = max(passages.size, passages.sum(passage => Int(passage.frames)) * percent / 100)
-  alike = share(passages, total)[..count]
-  for size in 1..=count {
-    runs = List.filled_by(count - size + 1, first => alike[first..first + size].sum())
-    expect (runs.max() else 0) - (runs.min() else 0) <= 1
+  for lengths in share_both_ways(passages, total) {
+    alike = lengths[..count]
+    for size in 1..=count {
+      runs = List.filled_by(count - size + 1, first => alike[first..first + size].sum())
+      expect (runs.max() else 0) - (runs.min() else 0) <= 1
+    }
   }
 }
