@@ -115,6 +115,9 @@ fn spans(start: Int, end: Int, cuts: Cuts, timing: Timing) -> List<Text> {
 
 fn cells(texts: [Str]) -> List<Text> { texts.map(text => Text(text)) }
 
-fn section(title: Str, headings: [Str], rows: [List<Text>]) -> Text {
-  if rows.is_empty() { "" } else { "\n{title}\n{indented_table([cells(headings)] + rows)}" }
+fn section(title: Str, headings: [Str], take rows: List<List<Text>>) -> Text {
+  if rows.is_empty() { return "" }
+
+  rows.insert(0, cells(headings))
+  "\n{title}\n{indented_table(rows)}"
 }
